@@ -81,5 +81,3 @@ fn parse_due(text: [u8]) -> Micros? { Micros.of(try decimals.parse(text, 6)) }
 // A list is this line, and then a `frame_line` for each frame.
 pub fn buffer_line(buffer: u32) -> Text { "buffer {buffer}\n" }
 pub fn frame_line(frame: Frame) -> Text { "{frame.size} {decimals.seconds(frame.due)}\n" }
-
-pub fn Track.total_bytes(self) -> Int { @frames.sum(frame => Int(frame.size)) }

@@ -1,0 +1,32 @@
+// A stream's time is divided into slots, each as long as it takes to send one packet. The player's
+// clock starts as some slot begins, and the functions here count slots from then.
+
+must not panic
+
+import ./decimals
+import ./packets
+import ./tracks { Micros }
+
+pub type Rate = u32 where it > 0  // in bits a second
+
+// A slot lasts this many microseconds, divided by the rate.
+pub const slot_scale = packets.size * 8 * 1_000_000
+
+// Returns how many slots have ended by a time. A frame that's due then has to be sent in those.
+pub fn slots_ended(time: Micros, rate: Rate) -> Size {
+  claim result * slot_scale <= time * rate < (result + 1) * slot_scale
+
+  Int(i128(time) * rate / slot_scale)
+}
+
+// Returns how many slots began before a time. A frame that's due then is in its buffer for those.
+pub fn slots_begun(time: Micros, rate: Rate) -> Size {
+  claim (result - 1) * slot_scale < time * rate <= result * slot_scale
+
+  Int((i128(time) * rate + (slot_scale - 1)) / slot_scale)
+}
+
+// Returns how long some slots last, in seconds. It rounds up, so that waiting that long is enough.
+pub fn seconds(slots: Size, rate: Rate) -> Text {
+  decimals.seconds((i128(slots) * slot_scale + (rate - 1)) / rate)
+}
