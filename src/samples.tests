@@ -1,0 +1,35 @@
+// Small, crowded tracks for generated tests. A slot lasts about 10 ms at `rate`, and the frames are
+// a few slots apart, so that ties, full buffers, padding and late frames are all common.
+
+import ./timing { Rate }
+import ./tracks { Frame, Track }
+
+pub type SmallRate = u32 where 100_000 <= it <= 400_000
+type SmallSize = u32 where it <= 700
+type SpareRoom = Int where -20 <= it <= 900
+type Gap = Int where 0 <= it <= 12
+
+pub data Sample { spare_room: SpareRoom, frames: List<(SmallSize, Gap)> }
+
+pub const slot_each_ms: Rate = 1_504_000
+
+pub fn tracks_of(samples: [Sample]) -> List<Track> {
+  var all = List<Track>()
+  for index, sample in samples.first_items(4) {
+    var frames = List<Frame>(), due = 0, largest = 0
+    for (size, gap) in sample.frames.first_items(12) {
+      due += gap * 5000
+      largest = max(largest, Int(size))
+      frames.push(Frame { size, due })
+    }
+
+    all.push(Track { name: "t{index}", buffer: u32(max(largest + sample.spare_room, 0)), frames })
+  }
+
+  all
+}
+
+// Makes a track from each frame's size and its due time in milliseconds.
+pub fn track(name: Str, buffer: u32, frames: [(u32, Int)]) -> Track {
+  Track { name, buffer, frames: frames.map(((size, ms)) => Frame { size, due: ms * 1000 }) }
+}

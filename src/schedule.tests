@@ -1,0 +1,93 @@
+import ./samples { Sample, SmallRate, slot_each_ms, track, tracks_of }
+
+// Draws the slots after the header, with each track's number or a dot for padding.
+fn picture(all: [Track], planned: [Burst]) -> Text {
+  var slots = ""
+  for burst in planned {
+    slots.add(".".repeat(burst.slot - 1 - all.size - slots.size))
+    slots.add("{burst.track}".repeat(burst.count))
+  }
+
+  slots
+}
+
+fn drawn(all: [Track], delay: Size) -> Text { picture(all, bursts(all, slot_each_ms, delay)) }
+
+test "the most urgent packet goes first, and the first track wins a tie" {
+  expect drawn([track("a", 999, [(300, 9)]), track("b", 999, [(9, 1), (9, 9)])], 3) == "1001"
+}
+
+test "padding goes while the buffer is full" {
+  expect drawn([track("a", 100, [(100, 1), (100, 5), (100, 6)])], 2) == "00...0"
+}
+
+test "a less urgent track fills in, until the urgent one has room again" {
+  all = [track("a", 100, [(100, 3), (100, 4)]), track("b", 999, [(800, 20)])]
+  expect drawn(all, 3) == "0110111"
+}
+
+test "a frame's room can't be used in the slot during which it's due" {
+  frames = [Frame { size: 100, due: 1001 }, Frame { size: 100, due: 3000 }]
+  expect drawn([Track { name: "a", buffer: 100, frames }], 2) == "0.0"
+}
+
+test "a failure names the late frame" {
+  all = [track("a", 999, [(9, 1)]), track("b", 600, [(600, 5), (600, 7), (600, 8)])]
+  expect bursts(all, slot_each_ms, 3) fails Late { track: 1, frame: 1, missing: 2 }
+}
+
+test "a frame that's larger than its buffer is late" {
+  all = [track("a", 399, [(9, 1), (400, 1000)])]
+  expect bursts(all, slot_each_ms, 50) fails Late { track: 0, frame: 1, missing: 1 }
+}
+
+// The spec's words, a slot at a time, with each buffer added up afresh. Times are in microseconds
+// times the rate.
+fn plain_schedule(all: [Track], rate: Int, delay: Int) -> Text fails Late {
+  slot_time = 188 * 8 * 1_000_000
+  var unsent = List<List<(Int, Int)>>()  // each packet's frame, and how many of its bytes it has
+  for each_track in all {
+    var cut = List<(Int, Int)>()
+    for index, frame in each_track.frames {
+      cut.push((index, min(Int(frame.size), 173)))
+      for at in 173..Int(frame.size) by 183 { cut.push((index, min(Int(frame.size) - at, 183))) }
+    }
+
+    unsent.push(cut)
+  }
+
+  var slots = "", arrived = List.filled(all.size, List<(Int, Int)>())
+  while unsent.any(cut => not cut.is_empty()) {
+    start = (1 + all.size + slots.size - delay) * slot_time
+    waiting = List
+      .filled_by(all.size, t => t)
+      .filter(t => not unsent[t].is_empty())
+      .sorted_by(t => all[t].frames[unsent[t][0].0].due)
+    urgent = waiting[0]
+    frame = unsent[urgent][0].0
+    if all[urgent].frames[frame].due * rate < start + slot_time {
+      fail Late { track: urgent, frame, missing: unsent[urgent].count(p => p.0 == frame) }
+    }
+
+    fitting = waiting.filter(t => {
+      held = arrived[t].filter(p => all[t].frames[p.0].due * rate > start).sum(p => p.1)
+      held + unsent[t][0].1 <= all[t].buffer
+    })
+
+    if fitting.first() is some(t) {
+      arrived[t].push(unsent[t].remove(0))
+      slots.add("{t}")
+    } else {
+      slots.add(".")
+    }
+  }
+
+  slots
+}
+
+test "bursts match a plain scheduler" (samples: List<Sample>, rate: SmallRate, delay: u8) {
+  all = tracks_of(samples)
+  expected = plain_schedule(all, rate, delay) catch late { "{late}" }
+  actual = picture(all, bursts(all, rate, delay)) catch late { "{late}" }
+  expect actual == expected
+}
