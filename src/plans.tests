@@ -1,0 +1,113 @@
+import random
+import ./samples { slot_each_ms, track }
+import ./tracks { Frame }
+
+test "the delay covers the header and the first frames" {
+  expect plan([track("a", 999, [(400, 0)]), track("b", 9, [(9, 0)])], slot_each_ms, none).delay == 7
+}
+
+test "the delay covers a large frame that comes later" {
+  expect plan([track("a", 9999, [(9, 0), (1800, 4)])], slot_each_ms, none).delay == 9
+}
+
+test "tracks that begin late, or have no frames, need no delay" {
+  expect plan([track("a", 9, [(9, 50)]), track("b", 0, [])], slot_each_ms, none).delay == 0
+}
+
+test "a frame that's due in years is planned at once" {
+  frames = [Frame { size: 9, due: (1 << 48) - 9 }, Frame { size: 9, due: (1 << 48) - 1 }]
+  planned = plan([Track { name: "a", buffer: 9, frames }], 4294967295, none)
+  expect planned.bursts.map(burst => burst.slot) == [2, 803_807_060_726_806]
+}
+
+test "a ceiling on the delay is met, or the delay that's needed is given" {
+  all = [track("a", 9999, [(9, 0), (1800, 4)])]
+  expect plan(all, slot_each_ms, each(9, 100)).delay == 9
+  expect plan(all, slot_each_ms, 8) fails Refusal {
+    late: Late { track: 0, frame: 1, missing: 1 },
+    cause: :delay_too_short(9),
+  }
+}
+
+test "a longer delay isn't suggested if it wouldn't help" {
+  expect plan([track("a", 400, [(400, 0), (400, 2)])], slot_each_ms, 0) fails Refusal {
+    late: Late { track: 0, frame: 1, missing: 1 },
+    cause: :rate_too_low,
+  }
+
+  expect plan([track("a", 399, [(400, 0)])], slot_each_ms, 0) fails Refusal {
+    late: Late { track: 0, frame: 0, missing: 1 },
+    cause: :larger_than_buffer,
+  }
+}
+
+// Tries every order of packets and padding, with a slot each millisecond. A state is how many
+// packets of each track have gone.
+fn some_order_works(all: [Track], delay: Int) -> Bool {
+  cuts = all.map(each_track => {
+    var cut = List<(Int, Int)>()  // each packet's due time, and how many of a frame's bytes it has
+    for frame in each_track.frames {
+      cut.push((frame.due, min(Int(frame.size), 173)))
+      for at in 173..Int(frame.size) by 183 { cut.push((frame.due, min(frame.size - at, 183))) }
+    }
+
+    cut
+  })
+
+  var states = Set.of([List.filled(all.size, 0)]), start = (1 + all.size - delay) * 1000
+  while not states.is_empty() {
+    if states.has(cuts.map(cut => cut.size)) { return true }
+    var reached = Set<List<Int>>()
+    for state in states {
+      var is_late = false
+      for t, cut in cuts {
+        if cut[state[t]..].any(p => p.0 < start + 1000) { is_late = true }
+      }
+
+      if is_late { continue }
+
+      reached.add(state)
+      for t, cut in cuts {
+        if state[t] == cut.size { continue }
+        if cut[..state[t] + 1].filter(p => p.0 > start).sum(p => p.1) > all[t].buffer { continue }
+        var after = copy state
+        after[t] += 1
+        reached.add(after)
+      }
+    }
+
+    states = reached
+    start += 1000
+  }
+
+  false
+}
+
+fn random_track(edit rng: random.Rng) -> Track {
+  var frames = List<Frame>(), due = 0
+  for _ in 0..rng.below(4) {
+    due += 500 * rng.below(9)
+    frames.push(Frame { size: u32(rng.below(400)), due })
+  }
+
+  Track { name: "a", buffer: u32(350 + rng.below(200)), frames }
+}
+
+test "no order of packets does better than the plan" {
+  set_time_limit(120s)
+  var rng = random.new(1), accepted = 0, refused = 0
+  for _ in 0..400 {
+    all = [random_track(edit rng), random_track(edit rng), random_track(edit rng)]
+    planned = plan(all, slot_each_ms, none) catch _ {
+      expect not some_order_works(all, 32)  // which is enough to send everything beforehand
+      refused += 1
+      continue
+    }
+
+    expect some_order_works(all, planned.delay)
+    expect planned.delay == 0 or not some_order_works(all, planned.delay - 1)
+    accepted += 1
+  }
+
+  expect accepted > 100 and refused > 100
+}
