@@ -2,7 +2,9 @@
 // a few slots apart, so that ties, full buffers, padding and late frames are all common.
 
 import ./timing { Rate }
+import ./plans { Plan }
 import ./tracks { Frame, Track }
+import ./writer
 
 pub type SmallRate = u32 where 100_000 <= it <= 400_000
 type SmallSize = u32 where it <= 700
@@ -32,4 +34,26 @@ pub fn tracks_of(samples: [Sample]) -> List<Track> {
 // Makes a track from each frame's size and its due time in milliseconds.
 pub fn track(name: Str, buffer: u32, frames: [(u32, Int)]) -> Track {
   Track { name, buffer, frames: frames.map(((size, ms)) => Frame { size, due: ms * 1000 }) }
+}
+
+// Returns the bytes of a track's frames. They differ from track to track, and don't soon repeat.
+pub fn data_of(all: [Track], track_number: Size) -> List<u8> {
+  size = all[track_number].frames.sum(frame => Int(frame.size))
+  List.filled_by(size, at => u8((at + at / 251 + 100 * track_number) % 251 + 1))
+}
+
+pub fn stream_of(all: [Track], plan: Plan) -> List<u8> {
+  contents = List.filled_by(all.size, number => data_of(all, number))
+  var stream = List<u8>(), positions = List.filled(all.size, 0)
+  writer.write(
+    all,
+    plan,
+    (number, edit into) => {
+      into.copy_from(contents[number][positions[number]..positions[number] + into.size])
+      positions[number] += into.size
+    },
+    bytes => stream.extend(bytes),
+  )
+
+  stream
 }

@@ -1,0 +1,39 @@
+import crc
+import ./samples { data_of, slot_each_ms, stream_of, track }
+
+// Pads each packet with zeros, and adds its checksum.
+fn sealed(contents: [List<u8>]) -> List<u8> {
+  var stream = List<u8>(), covered = List<u8>()
+  for content in contents {
+    packet = content + List.filled(184 - content.size, u8(0))
+    covered.extend(packet)
+    stream.extend(packet)
+    stream.put_be32(crc.crc32c(0, covered))
+  }
+
+  stream
+}
+
+test "the format, worked by hand" {
+  all = [track("hi", 200, [(200, 0), (2, 2)]), track("z", 7, [(0, 4_294_968)])]
+  bytes = data_of(all, 0)
+  expect stream_of(all, plans.plan(all, slot_each_ms, none)) == sealed([
+    ['W', 'E', 'A', 'V', 1, 2, 0, 0x16, 0xf3, 0, 0, 0, 0, 0, 0, 0, 0, 5],
+    [0, 0, 0, 200, 0, 0, 0, 0, 0, 0, 0, 2, 2, 'h', 'i'],
+    [0, 0, 0, 7, 0, 0, 0, 0, 0, 0, 0, 1, 1, 'z'],
+    concat([[0, 0, 0, 0, 200, 0, 0, 0, 0, 0, 0], bytes[..173]]),
+    concat([[0], bytes[173..200]]),
+    concat([[0, 0, 0, 0, 2, 0, 0, 0, 0, 0x07, 0xd0], bytes[200..]]),
+    [1, 0, 0, 0, 0, 0, 1, 0, 0, 0x02, 0xc0],
+  ])
+}
+
+test "padding has nothing left over from an earlier block" {
+  all = [track("a", 400, [(400, 3000), (400, 4000)])]
+  stream = stream_of(all, plans.plan(all, slot_each_ms, none))
+  expect stream.size == 3003 * 188
+  for slot in 5..3000 {
+    expect stream[slot * 188] == 255
+    expect stream[slot * 188 + 1..slot * 188 + 184].all(byte => byte == 0)
+  }
+}
