@@ -1,0 +1,55 @@
+// The checker's model of one buffer in the player. It shares no logic with the scheduler's, and
+// compares exact times where that one counts slots.
+
+must only panic explicitly
+
+// A time on the player's clock, in microseconds multiplied by the rate. Both due times and the
+// edges of slots are whole numbers of these.
+pub type Ticks = i128 where -(1 << 100) <= it <= 1 << 100
+
+pub data Stored { size: u32, due: Ticks }
+
+pub type Buffer {
+  pub readonly capacity: u32,
+  pub readonly level: u32 = 0,
+  complete: Deque<Stored> = Deque(),  // oldest first
+  arriving: u32 = 0,                  // the bytes so far of a frame that isn't complete
+}
+  claim @level <= @capacity
+  claim @level == @complete.items().sum(frame => Int(frame.size)) + @arriving
+
+pub type Violation = late | overflow(excess: Int)
+
+pub fn Buffer.new(capacity: u32) -> Buffer { Buffer { capacity } }
+
+spec fn Buffer.not_due_by(self, time: Int) -> Int {
+  @complete.items().sum(frame => if frame.due > time { Int(frame.size) } else { 0 }) + @arriving
+}
+
+// Takes in some bytes of the frame that's due at `due`, which are sent from `start` to `end`.
+pub fn Buffer.receive(edit self, size: u8, due: Ticks, start: Ticks, end: Ticks) fails Violation {
+  claim (fails :late) == (end > due)
+
+  // The bytes are only accepted if they fit beside all of those that aren't due yet.
+  claim if succeeds { (old self).not_due_by(start) + size <= @capacity }
+  claim if succeeds { @not_due_by(start) == (old self).not_due_by(start) + size }
+
+  if end > due { fail :late }
+  while @complete.first() is some(oldest) and oldest.due <= start {
+    invariant @not_due_by(start) == (old self).not_due_by(start)
+
+    @level -= oldest.size
+    @complete.pop_front()
+  }
+
+  level = Int(@level) + size
+  if level > @capacity { fail :overflow(level - @capacity) }
+  @level = u32(level)
+  @arriving += size
+}
+
+// Makes a frame of the bytes that have arrived since the last one.
+pub fn Buffer.complete_frame(edit self, due: Ticks) {
+  @complete.push_back(Stored { size: @arriving, due })
+  @arriving = 0
+}
