@@ -23,8 +23,8 @@ import ./tracks { Frame, Name }
 
 const magic = "WEAV"
 const version = 1
-const checksum_at = 1 + packets.body_size
 
+pub const checksum_at = 1 + packets.body_size
 pub const padding = 255
 
 pub data StreamHeader { track_count: u8, rate: Rate, delay: Size }
@@ -40,6 +40,25 @@ pub fn put_stream_header(edit packet: [u8], header: StreamHeader) {
   packet.store_be64(10, u64(header.delay))
 }
 
+pub fn has_magic(bytes: [u8]) -> Bool { bytes.starts_with(magic) }
+
+// Returns the version of a first packet, if it isn't the one that this program reads.
+pub fn other_version(packet: [u8]) -> u8? {
+  require packet.size == packets.size
+
+  if packet[4] == version { none } else { packet[4] }
+}
+
+pub fn stream_header(packet: [u8]) -> StreamHeader? {
+  require packet.size == packets.size
+
+  StreamHeader {
+    track_count: packet[5],
+    rate: try Rate.of(packet.load_be32(6)),
+    delay: try Size.of(packet.load_be64(10)),
+  }
+}
+
 pub fn put_track_header(edit packet: [u8], header: TrackHeader) {
   require packet.size == packets.size
 
@@ -49,12 +68,30 @@ pub fn put_track_header(edit packet: [u8], header: TrackHeader) {
   packet[13..13 + header.name.size].copy_from(header.name)
 }
 
+pub fn track_header(packet: [u8]) -> TrackHeader? {
+  require packet.size == packets.size
+
+  name = try (try packet.slice(13, 13 + Int(packet[12]))).utf8()
+  TrackHeader {
+    name: try Name.of(name),
+    buffer: packet.load_be32(0),
+    frame_count: try Size.of(packet.load_be64(4)),
+  }
+}
+
 pub fn put_label(edit packet: [u8], frame: Frame) {
   require packet.size == packets.size
 
   packet.store_be32(1, frame.size)
   packet.store_be16(5, u16(frame.due / (1 << 32)))
   packet.store_be32(7, u32(frame.due % (1 << 32)))
+}
+
+pub fn label(packet: [u8]) -> Frame {
+  require packet.size == packets.size
+
+  due = Int(packet.load_be16(5)) * (1 << 32) + packet.load_be32(7)
+  Frame { size: packet.load_be32(1), due }
 }
 
 // Returns where a frame's bytes begin in one of its packets.
@@ -69,4 +106,12 @@ pub fn seal(edit packet: [u8], previous: u32) -> u32 {
   checksum = crc.crc32c(previous, packet[..checksum_at])
   packet.store_be32(checksum_at, checksum)
   checksum
+}
+
+// Returns a packet's checksum, or none if that's wrong.
+pub fn verify(packet: [u8], previous: u32) -> u32? {
+  require packet.size == packets.size
+
+  checksum = crc.crc32c(previous, packet[..checksum_at])
+  if packet.load_be32(checksum_at) == checksum { checksum } else { none }
 }

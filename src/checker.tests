@@ -1,0 +1,132 @@
+import ./plans { Plan }
+import ./samples { Sample, SmallRate, data_of, slot_each_ms, stream_of, track, tracks_of }
+import ./tracks { Track }
+
+fn check(stream: [u8]) -> Summary fails Fault {
+  var checker = Checker.new()
+  checker.feed(stream, _ => {})
+  checker.finish()
+}
+
+fn fault_in(stream: [u8]) -> Fault? {
+  _ = check(stream) catch fault { return fault }
+  none
+}
+
+fn fault(packet: Size, problem: Problem) -> Fault? { Fault { packet, problem } }
+fn frame(name: Str, index: Size) -> FrameName { FrameName { track: name, index } }
+
+// Its packets are three of header, a, a, a, b, padding, a and a. The clock starts at packet 5.
+fn example() -> List<u8> {
+  all = [track("a", 300, [(300, 0), (150, 3), (300, 5)]), track("b", 9, [(0, 9)])]
+  stream_of(all, plans.plan(all, slot_each_ms, none))
+}
+
+// Replaces some bytes, and mends the checksums, as a faulty or hostile writer would.
+fn forged(take stream: List<u8>, packet: Size, offset: Size, bytes: [u8]) -> List<u8> {
+  at = packet * packets.size + offset
+  stream[at..at + bytes.size].copy_from(bytes)
+  var checksum = u32(0)
+  for start in 0..stream.size by packets.size {
+    checksum = container.seal(edit stream[start..start + packets.size], checksum)
+  }
+
+  stream
+}
+
+test "a summary says how close the stream came to its limits" {
+  summary = check(example())
+  expect summary.header == StreamHeader { track_count: 2, rate: slot_each_ms, delay: 5 }
+  expect summary.packets == 10 and summary.padding == 1
+  expect summary.receivers.map(each => (each.bytes, each.fullest)) == [(750, 300), (0, 0)]
+  expect summary.receivers.map(each => each.least_margin) == [0, 7 * timing.slot_scale]
+}
+
+test "every written stream passes, and gives back its frames" (
+  samples: List<Sample>,
+  rate: SmallRate,
+) {
+  all = tracks_of(samples)
+  plan = plans.plan(all, rate, none) catch _ { return }
+  var checker = Checker.new()
+  var contents = List.filled(all.size, List<u8>()), frames = List.filled(all.size, List<Frame>())
+  checker.feed(stream_of(all, plan), piece => {
+    contents[piece.track].extend(piece.bytes)
+    if piece.is_last { frames[piece.track].push(piece.frame) }
+  })
+
+  summary = checker.finish()
+  for number, original in all {
+    header = summary.receivers[number].header
+    expect Track { name: header.name, buffer: header.buffer, frames: frames[number] } == original
+    expect contents[number] == data_of(all, number)
+  }
+}
+
+test "a frame that's late by a microsecond is named" {
+  expect fault_in(forged(example(), 8, 9, [0x13, 0x87])) == fault(9, :late(frame("a", 2), 4999))
+}
+
+test "a delay that's a packet too short makes a frame late" {
+  expect fault_in(forged(example(), 0, 17, [4])) == fault(4, :late(frame("a", 0), 0))
+}
+
+test "a buffer that's a byte too small overflows" {
+  expect fault_in(forged(example(), 1, 3, [43])) == fault(4, :overflow(frame("a", 0), 1))
+}
+
+test "a frame that stays a microsecond longer causes an overflow" {
+  expect fault_in(forged(example(), 5, 9, [0x0b, 0xb9])) == fault(8, :overflow(frame("a", 2), 23))
+}
+
+test "impossible contents are refused" {
+  expect fault_in("RIFF") == fault(0, :not_a_stream)
+  expect fault_in(forged(example(), 0, 4, [2])) == fault(0, :unknown_version(2))
+  expect fault_in(forged(example(), 0, 6, [0, 0, 0, 0])) == fault(0, :bad_header)  // the rate
+  expect fault_in(forged(example(), 0, 10, [255])) == fault(0, :bad_header)  // the delay
+  expect fault_in(forged(example(), 2, 4, [255])) == fault(2, :bad_header)  // the frame count
+  expect fault_in(forged(example(), 2, 12, [each(0, 255)])) == fault(2, :bad_header)
+  expect fault_in(forged(example(), 2, 13, [each('a', '/', 0xff)])) == fault(2, :bad_header)
+  expect fault_in(forged(example(), 7, 0, [2])) == fault(7, :unknown_track(2))
+  expect fault_in(forged(example(), 7, 0, [1])) == fault(7, :unlisted(frame("b", 1)))
+  expect fault_in(forged(example(), 8, 9, [0, 0])) == fault(8, :out_of_order(frame("a", 2)))
+}
+
+test "damage to any byte is found in its packet" {
+  stream = example()
+  for at in 5..stream.size {
+    var damaged = copy stream
+    damaged[at] ^= u8(1) << (at % 8)
+    expect fault_in(damaged) == fault(at / packets.size, :damaged)
+  }
+}
+
+test "a packet that's lost or repeated is found" {
+  stream = example()
+  (start, end) = (7 * packets.size, 8 * packets.size)
+  expect fault_in(stream[..start] + stream[end..]) == fault(7, :damaged)
+  expect fault_in(stream[..end] + stream[start..]) == fault(8, :damaged)
+}
+
+test "a stream that's cut short anywhere, or goes on, is refused" {
+  stream = example()
+  for size in 0..stream.size {
+    expected: Problem = if size < 4 {
+      :not_a_stream
+    } else if size < 3 * packets.size {
+      :header_cut_short
+    } else {
+      :cut_short(
+        frame(
+          "a",
+          if size < 5 * packets.size { 0 } else if size < 6 * packets.size { 1 } else { 2 },
+        )
+      )
+    }
+
+    expect fault_in(stream[..size]) == fault(size / packets.size, expected)
+  }
+
+  expect fault_in(stream + [0]) == fault(10, :trailing_bytes)
+  expect fault_in(stream + stream) == fault(10, :trailing_bytes)
+}
