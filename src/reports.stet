@@ -1,0 +1,54 @@
+// Words the results for a person. Frames are numbered from 1 here.
+
+import unicode
+import ./checker { Fault, FrameName, Summary }
+import ./decimals
+import ./packets
+import ./timing { Rate }
+
+pub fn summary(stream: Summary) -> Text {
+  rate = stream.header.rate
+  var rows: List<List<Text>> = [["track", "frames", "bytes", "buffer", "fullest", "least margin"]]
+  for receiver in stream.receivers {
+    header = receiver.header
+    rows.push([
+      header.name,
+      "{header.frame_count}",
+      "{receiver.bytes}",
+      "{header.buffer}",
+      "{receiver.fullest}",
+      receiver.least_margin.map(ticks => "{decimals.seconds(ticks / rate)} s") else "-",
+    ])
+  }
+
+  share = (100.0 * F64(stream.padding) / F64(stream.packets)).to_fixed(1)
+  "startup delay: {span(stream.header.delay, rate)}\n"
+    + "stream: {span(stream.packets, rate)} at {rate} bit/s, {share}% padding\n"
+    + unicode.format_table(rows, [:left, :right, :right, :right, :right, :right])
+}
+
+pub fn fault(found: Fault) -> Text {
+  problem = match found.problem {
+    :not_a_stream => return "this isn't a woven stream"
+    :unknown_version(version) => return "this is version {version} of the format, and not 1"
+    :damaged => "the packet's checksum is wrong"
+    :bad_header => "the header has an impossible value"
+    :unknown_track(number) => "there's no track with the number {number}"
+    :unlisted(frame) => "{frame_name(frame)} is more than the header lists"
+    :out_of_order(frame) => "{frame_name(frame)} is due earlier than the one before it"
+    :late(frame, due) => "{frame_name(frame)} is late: it's due at {decimals.seconds(due)} s"
+    :overflow(frame, excess) =>
+      "{frame_name(frame)} overflows its buffer by {excess.with_noun("byte", "bytes")}"
+    :header_cut_short => "the stream ends inside its header"
+    :cut_short(frame) => "the stream ends before {frame_name(frame)} is complete"
+    :trailing_bytes => "there's more after the last frame"
+  }
+
+  "at byte {found.packet * packets.size}: {problem}"
+}
+
+fn frame_name(frame: FrameName) -> Text { "frame {frame.index + 1} of {frame.track}" }
+
+fn span(slots: Size, rate: Rate) -> Text {
+  "{timing.seconds(slots, rate)} s ({slots.with_noun("packet", "packets")})"
+}
