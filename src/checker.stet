@@ -70,7 +70,8 @@ pub fn Checker.feed<E>(edit self, bytes: [u8], visit: fn(Piece) fails E) fails F
   }
 }
 
-pub fn Checker.finish(take self) -> Summary fails Fault {
+// Fails unless the stream is complete.
+pub fn Checker.finish(self) -> Summary fails Fault {
   header = @header else fail Fault { packet: 0, problem: :not_a_stream }
   if @what_is_missing(header) is some(problem) { fail Fault { packet: @position, problem } }
   Summary { header, receivers: @receivers, packets: @position, padding: @padding }

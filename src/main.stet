@@ -1,26 +1,57 @@
 import cli
 import io
 import system
-import ./checker
+import ./checker { Summary }
+import ./folders { Unusable }
+import ./plans
 import ./reports
 import ./stream_files
+import ./timing
+import ./tracks { Micros }
 
 // Weaves tracks into one steady stream that a player with small buffers can keep up with.
 type Command =
+  | join(folder: cli.File, Join)   // weave a folder's NAME.frames and NAME.data files into a stream
   | check(stream: cli.FileOrDash)  // play a stream through the buffers, and report on it
 
-Command is cli.Cli
+data Join {
+  rate: Text,            // bits a second, such as 64000, 64k or 1.5M
+  out: cli.File,         // where to write the stream
+  max_delay: Duration?,  // fail if the startup delay would be longer, as in 500ms
+}
 
-fn check(stream: Path?) -> Text {
-  reports.summary(stream_files.check(io.reader_or_stdin(stream), _ => {}))
+Command is cli.Cli
+Join is cli.Cli { rate as "-r --rate RATE", out as "-o --out FILE" }
+
+data Unschedulable { message: Text }
+
+fn join(folder: Path, out: Path, options: Join) -> Summary {
+  rate = timing.parse_rate(options.rate)
+    else fail Unusable { message: "--rate has to be from 1 to 4294967295, as in 64k or 1.5M" }
+  max_delay = options.max_delay.map(
+    delay => timing.slots_ended(
+      Micros.of(delay.micros())
+        else fail Unusable { message: "--max-delay has to be from 0s to 78187h" },
+      rate,
+    )
+  )
+
+  var (all, sources) = folders.open(folder)
+  if folders.is_input(out, folder, all) { fail Unusable { message: "--out is one of the inputs" } }
+  plan = plans.plan(all, rate, max_delay) catch refusal {
+    fail Unschedulable { message: reports.refusal(refusal, all, rate) }
+  }
+
+  stream_files.save(out, all, plan, edit sources)
 }
 
 fn run(command: Command) {
-  report = match command {
-    :check(stream) => check(stream.path())
+  summary = match command {
+    :join(folder, options) => join(folder.path(), options.out.path(), options)
+    :check(stream) => stream_files.check(io.reader_or_stdin(stream.path()), _ => {})
   }
 
-  io.write_stdout(report)
+  io.write_stdout(reports.summary(summary))
 }
 
 fn complain(exit_code: u8, message: Str) -> u8 {
@@ -32,6 +63,8 @@ fn main() -> u8 {
   run(command) catch failure {
     return match failure {
       checker.Fault(fault) => complain(1, reports.fault(fault))
+      Unschedulable(refusal) => complain(1, refusal.message)
+      Unusable(mistake) => complain(2, mistake.message)
       io.Error(error) => complain(2, error.unquoted())
     }
   }

@@ -1,11 +1,17 @@
 // These tests run the real main on a simulated machine.
-import server/scenarios { CommandResult, run_command, write_file }
+import server/scenarios {
+  CommandResult, check_all_or_nothing, check_concurrent, read_file_bytes, run_command, write_file,
+}
 import ./plans
-import ./samples { slot_each_ms, stream_of, track }
+import ./samples { data_of, slot_each_ms, stream_of, track }
+import ./tracks { Track }
+
+fn example_tracks() -> List<Track> {
+  [track("a", 300, [(300, 0), (150, 3), (300, 5)]), track("b", 9, [(0, 9)])]
+}
 
 fn example_stream() -> List<u8> {
-  all = [track("a", 300, [(300, 0), (150, 3), (300, 5)]), track("b", 9, [(0, 9)])]
-  stream_of(all, plans.plan(all, slot_each_ms, none))
+  stream_of(example_tracks(), plans.plan(example_tracks(), slot_each_ms, none))
 }
 
 const example_report = """
@@ -18,7 +24,18 @@ const example_report = """
   """
 
 fn with_tool(scene: fn()) {
-  scenarios.run(main, autostart: false, files: [("good", example_stream()[..])], scene)
+  stream = example_stream()
+  a_data = data_of(example_tracks(), 0)
+  files: [(Str, [u8])] = [
+    ("good", stream),
+    ("in/a.frames", "buffer 300\n300 0.000000\n150 0.003000\n300 0.005000\n"),
+    ("in/a.data", a_data),
+    ("in/b.frames", "buffer 9\n0 0.009000\n"),
+    ("in/b.data", ""),
+    ("in/notes.txt", "Other files are ignored."),
+  ]
+
+  scenarios.run(main, autostart: false, files: files, scene)
 }
 
 fn complaint(exit_code: Int, message: Str) -> CommandResult {
@@ -44,4 +61,73 @@ test "check says where a stream goes wrong" with scenarios {
     expect run_command("check -") == complaint(1, "this isn't a woven stream")
     expect run_command("check nothing") == complaint(2, "nothing: no such file or folder")
   })
+}
+
+test "join writes the stream, and reports the startup delay" with scenarios {
+  with_tool(() => {
+    options = each("--rate 1504k", "-r 1.504M --max-delay 5ms")
+    expect run_command("join in -o out {options}") == CommandResult { stdout: example_report }
+    expect read_file_bytes("out") == example_stream()
+  })
+}
+
+test "join names the frame that would be late, and leaves the output alone" with scenarios {
+  with_tool(() => {
+    expect run_command("join in -o good -r 1504k --max-delay 4999us") == complaint(
+      1,
+      "frame 1 of a would be late: it's due at 0.000000 s, with 1 of its 2 packets still to come. "
+        + "A startup delay of 0.005000 s would do.",
+    )
+    expect run_command("join in -o good -r 1503999") == complaint(
+      1,
+      "frame 3 of a would be late: it's due at 0.005000 s, with 1 of its 2 packets still to come. "
+        + "No startup delay would help: it takes a higher rate or larger buffers.",
+    )
+    write_file("in/a.frames", "buffer 749\n750 1")
+    expect run_command("join in -o good -r 1G") == complaint(
+      1,
+      "frame 1 of a would be late: it's due at 1.000000 s, with 1 of its 5 packets still to come. "
+        + "Its 750 bytes don't fit in a buffer of 749.",
+    )
+    expect read_file_bytes("good") == example_stream()
+  })
+}
+
+test "join refuses a folder whose files don't agree" with scenarios {
+  (file, contents, message) = each(
+    ("in/b.data", "x", "b.data has 1 bytes, but its frames add up to 0"),
+    ("in/b.frames", "buffer 9\n1 0", "b.data has 0 bytes, but its frames add up to 1"),
+    ("in/b.frames", "0 0", "b.frames, line 1: expected \"buffer BYTES\" before any frames"),
+    ("in/c.data", "", "c.data has no c.frames to list its frames"),
+    ("in/c.frames", "buffer 0", "in/c.data: no such file or folder"),
+    ("in/.frames", "", ".frames: {tracks.name_rule}"),
+  )
+
+  with_tool(() => {
+    write_file(file, contents)
+    expect run_command("join in -o out -r 2M") == complaint(2, message)
+    expect read_file_bytes("out") is none
+  })
+}
+
+test "join refuses wrong options" with scenarios {
+  with_tool(() => {
+    expect run_command("join in -r 2M -o in/a.{each("data", "frames")}")
+      == complaint(2, "--out is one of the inputs")
+    expect run_command("join in -o out -r 0")
+      == complaint(2, "--rate has to be from 1 to 4294967295, as in 64k or 1.5M")
+    expect run_command("join in -o out -r 2M --max-delay 78188h")
+      == complaint(2, "--max-delay has to be from 0s to 78187h")
+    expect run_command("join . -o out -r 2M")
+      == complaint(2, "expected from 1 to 255 .frames files, but found 0")
+  })
+}
+
+test "whatever fails, join leaves the old stream or the new one" with scenarios {
+  with_tool(() => check_all_or_nothing("join in -r 2M -o good", reads: ["check good"]))
+}
+
+test "join beside another command acts as if one ran after the other" with scenarios {
+  other = each("check good", "join in -r 3M -o good")
+  with_tool(() => check_concurrent("join in -r 2M -o good", other))
 }

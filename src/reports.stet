@@ -4,7 +4,9 @@ import unicode
 import ./checker { Fault, FrameName, Summary }
 import ./decimals
 import ./packets
+import ./plans { Refusal }
 import ./timing { Rate }
+import ./tracks { Track }
 
 pub fn summary(stream: Summary) -> Text {
   rate = stream.header.rate
@@ -25,6 +27,21 @@ pub fn summary(stream: Summary) -> Text {
   "startup delay: {span(stream.header.delay, rate)}\n"
     + "stream: {span(stream.packets, rate)} at {rate} bit/s, {share}% padding\n"
     + unicode.format_table(rows, [:left, :right, :right, :right, :right, :right])
+}
+
+pub fn refusal(refused: Refusal, all: [Track], rate: Rate) -> Text {
+  late = refused.late
+  track = all[late.track]
+  frame = track.frames[late.frame]
+  reason = match refused.cause {
+    :larger_than_buffer => "Its {frame.size} bytes don't fit in a buffer of {track.buffer}."
+    :rate_too_low => "No startup delay would help: it takes a higher rate or larger buffers."
+    :delay_too_short(needed) => "A startup delay of {timing.seconds(needed, rate)} s would do."
+  }
+
+  "{frame_name(FrameName { track: track.name, index: late.frame })} would be late: it's due at "
+    + "{decimals.seconds(frame.due)} s, with {late.missing} of its "
+    + "{packets.in_frame(frame.size).with_noun("packet", "packets")} still to come. {reason}"
 }
 
 pub fn fault(found: Fault) -> Text {

@@ -12,6 +12,18 @@ pub type Rate = u32 where it > 0  // in bits a second
 // A slot lasts this many microseconds, divided by the rate.
 pub const slot_scale = packets.size * 8 * 1_000_000
 
+// Reads a rate such as 64000, 64k or 1.5M.
+pub fn parse_rate(text: Str) -> Rate? {
+  bits = match text.bytes {
+    [.., 'k'] => decimals.parse(text.bytes[..text.size - 1], 3)
+    [.., 'M'] => decimals.parse(text.bytes[..text.size - 1], 6)
+    [.., 'G'] => decimals.parse(text.bytes[..text.size - 1], 9)
+    else => decimals.parse(text, 0)
+  }
+
+  Rate.of(try bits)
+}
+
 // Returns how many slots have ended by a time. A frame that's due then has to be sent in those.
 pub fn slots_ended(time: Micros, rate: Rate) -> Size {
   claim result * slot_scale <= time * rate < (result + 1) * slot_scale

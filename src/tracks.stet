@@ -18,6 +18,8 @@ pub data Frame { size: u32, due: Micros }
 pub data Track { name: Name, buffer: u32, frames: List<Frame> }
   where every i in 1..frames.size { frames[i - 1].due <= frames[i].due }
 
+pub const name_rule = "a track's name has to be 1 to 160 bytes, with no slash or control character"
+
 // A name is printed and becomes part of a file's name, even if it came from a stranger's stream.
 pub fn is_name(text: Str) -> Bool {
   if not (1 <= text.size <= max_name_bytes) { return false }

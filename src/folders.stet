@@ -1,0 +1,91 @@
+// Tracks on disk. In a folder, each has NAME.frames, which lists its frames, and NAME.data, which
+// has their bytes end to end.
+
+import io
+import ./tracks { Name, Track }
+
+pub const list_suffix = ".frames"
+pub const data_suffix = ".data"
+
+// A message about something that the user has to put right.
+pub data Unusable { message: Text }
+
+// A track's data file, and how it looked when it was opened.
+type Source { path: Path, stat: io.Stat, reader: io.Reader }
+
+pub type Sources { by_track: List<Source> }
+
+// Returns a folder's tracks, in order of their lists' names, and opens their data.
+pub fn open(folder: Path) -> (List<Track>, Sources) {
+  var all = List<Track>(), by_track = List<Source>()
+  for name in track_names(folder) {
+    list: Path = "{folder}/{name}{list_suffix}"
+    track = tracks.parse(name, io.read(list)) catch tracks.BadList(bad) {
+      fail Unusable { message: "{name}{list_suffix}, line {bad.line}: {bad.mistake.message}" }
+    }
+
+    by_track.push(open_data(folder, track))
+    all.push(track)
+  }
+
+  (all, Sources { by_track })
+}
+
+fn track_names(folder: Path) -> List<Name> {
+  files = io.list_names(folder)
+  var names = List<Name>()
+  for file in files {
+    if file.strip_suffix(list_suffix) is some(stem) {
+      names.push(Name.of(stem) else fail Unusable { message: "{file}: {tracks.name_rule}" })
+    }
+
+    // Otherwise a track would be left out of the stream without a word.
+    if file.strip_suffix(data_suffix) is some(stem) and not files.has("{stem}{list_suffix}") {
+      fail Unusable { message: "{file} has no {stem}{list_suffix} to list its frames" }
+    }
+  }
+
+  if not (1 <= names.size <= tracks.max_tracks) {
+    fail Unusable {
+      message: "expected from 1 to {tracks.max_tracks} {list_suffix} files, but found {names.size}",
+    }
+  }
+
+  names
+}
+
+fn open_data(folder: Path, track: Track) -> Source {
+  path: Path = "{folder}/{track.name}{data_suffix}"
+  stat = io.stat(path) else fail io.error(path, :missing)
+  if stat.kind is not :file { fail io.error(path, :not_file) }
+  listed = track.frames.sum(frame => Int(frame.size))
+  if stat.size != listed {
+    fail Unusable {
+      message: "{track.name}{data_suffix} has {stat.size} bytes, but its frames add up to {listed}",
+    }
+  }
+
+  Source { path, stat, reader: io.reader(path) }
+}
+
+// Fills `into` with a track's next bytes.
+pub inline fn Sources.read_next(edit self, track: Size, edit into: [u8]) {
+  edit source = @by_track[track]
+  if source.reader.fill(into.size) < into.size { fail io.error(source.path, :changed) }
+  into.copy_from(source.reader.buffered()[..into.size])
+  source.reader.skip(into.size)
+}
+
+pub fn Sources.fail_if_changed(self) {
+  for source in @by_track {
+    if io.stat(source.path) != source.stat { fail io.error(source.path, :changed) }
+  }
+}
+
+// Returns whether a path leads to one of the files that the tracks came from.
+pub fn is_input(path: Path, folder: Path, all: [Track]) -> Bool {
+  all.any(
+    track => io.is_same_file(path, "{folder}/{track.name}{list_suffix}")
+      or io.is_same_file(path, "{folder}/{track.name}{data_suffix}")
+  )
+}
