@@ -30,6 +30,8 @@ pub data Fault { packet: Size, problem: Problem }
 // The part of a frame that one packet carries.
 pub data Piece { track: Size, frame: Frame, bytes: [u8], is_last: Bool }
 
+pub type Event = track(TrackHeader) | piece(Piece)
+
 pub type Receiver {
   pub readonly header: TrackHeader,
   pub readonly bytes: i128 = 0,
@@ -46,7 +48,7 @@ pub data Summary { header: StreamHeader, receivers: List<Receiver>, packets: Siz
 
 pub type Checker {
   header: StreamHeader? = none,
-  pub readonly receivers: List<Receiver> = [],
+  receivers: List<Receiver> = [],
   position: Size = 0,
   padding: Size = 0,
   checksum: u32 = 0,
@@ -57,14 +59,14 @@ pub fn Checker.new() -> Checker { Checker {} }
 
 // Checks the stream's next packets, and passes `visit` what they carry. Only the last call may end
 // in part of a packet, which is always a fault.
-pub fn Checker.feed<E>(edit self, bytes: [u8], visit: fn(Piece) fails E) fails Fault | E {
+pub fn Checker.feed<E>(edit self, bytes: [u8], visit: fn(Event) fails E) fails Fault | E {
   var rest = bytes
   while not rest.is_empty() {
-    piece = @accept(rest.first_items(packets.size)) catch problem {
+    event = @accept(rest.first_items(packets.size)) catch problem {
       fail Fault { packet: @position, problem }
     }
 
-    if piece is some(carried) { visit(carried) }
+    if event is some(carried) { visit(carried) }
     @position += 1
     rest = rest[min(rest.size, packets.size)..]
   }
@@ -83,7 +85,7 @@ fn Checker.what_is_missing(self, header: StreamHeader) -> Problem? {
   :cut_short(receiver.frame_name())
 }
 
-fn Checker.accept(edit self, packet: [u8]) -> Piece? fails Problem {
+fn Checker.accept(edit self, packet: [u8]) -> Event? fails Problem {
   header = @header else {
     @accept_first(packet)
     return none
@@ -94,10 +96,7 @@ fn Checker.accept(edit self, packet: [u8]) -> Piece? fails Problem {
   }
 
   @checksum = container.verify(packet, @checksum) else fail :damaged
-  if @receivers.size < header.track_count {
-    @add_track(packet)
-    return none
-  }
+  if @receivers.size < header.track_count { return :track(@add_track(packet)) }
 
   if packet[0] == container.padding {
     @padding += 1
@@ -108,7 +107,7 @@ fn Checker.accept(edit self, packet: [u8]) -> Piece? fails Problem {
   start = i128(@position - header.delay) * timing.slot_scale
   bytes = receiver.receive(packet, header.rate, start, start + timing.slot_scale)
   if receiver.is_finished() { @unfinished_tracks -= 1 }
-  Piece { track: packet[0], frame: receiver.frame, bytes, is_last: receiver.remaining == 0 }
+  :piece(Piece { track: packet[0], frame: receiver.frame, bytes, is_last: receiver.remaining == 0 })
 }
 
 fn Checker.accept_first(edit self, packet: [u8]) fails Problem {
@@ -121,13 +120,14 @@ fn Checker.accept_first(edit self, packet: [u8]) fails Problem {
   @unfinished_tracks = header.track_count
 }
 
-fn Checker.add_track(edit self, packet: [u8]) fails Problem {
+fn Checker.add_track(edit self, packet: [u8]) -> TrackHeader fails Problem {
   require packet.size == packets.size, @unfinished_tracks > 0
 
   header = container.track_header(packet) else fail :bad_header
   if @receivers.any(other => other.header.name == header.name) { fail :bad_header }
   if header.frame_count == 0 { @unfinished_tracks -= 1 }
   @receivers.push(Receiver { buffer: Buffer.new(header.buffer), header })
+  header
 }
 
 fn Receiver.is_finished(self) -> Bool { @completed >= @header.frame_count }

@@ -50,7 +50,8 @@ test "every written stream passes, and gives back its frames" (
   plan = plans.plan(all, rate, none) catch _ { return }
   var checker = Checker.new()
   var contents = List.filled(all.size, List<u8>()), frames = List.filled(all.size, List<Frame>())
-  checker.feed(stream_of(all, plan), piece => {
+  checker.feed(stream_of(all, plan), event => {
+    :piece(piece) = event else return
     contents[piece.track].extend(piece.bytes)
     if piece.is_last { frames[piece.track].push(piece.frame) }
   })

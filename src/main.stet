@@ -5,14 +5,16 @@ import ./checker { Summary }
 import ./folders { Unusable }
 import ./plans
 import ./reports
+import ./splitter
 import ./stream_files
 import ./timing
 import ./tracks { Micros }
 
 // Weaves tracks into one steady stream that a player with small buffers can keep up with.
 type Command =
-  | join(folder: cli.File, Join)   // weave a folder's NAME.frames and NAME.data files into a stream
+  | join(folder: cli.File, Join)  // weave a folder's NAME.frames and NAME.data files into a stream
   | check(stream: cli.FileOrDash)  // play a stream through the buffers, and report on it
+  | split(stream: cli.FileOrDash, Split)  // separate a stream into the files that it was made from
 
 data Join {
   rate: Text,            // bits a second, such as 64000, 64k or 1.5M
@@ -20,8 +22,13 @@ data Join {
   max_delay: Duration?,  // fail if the startup delay would be longer, as in 500ms
 }
 
+data Split {
+  out: cli.File,  // a new or empty folder
+}
+
 Command is cli.Cli
 Join is cli.Cli { rate as "-r --rate RATE", out as "-o --out FILE" }
+Split is cli.Cli { out as "-o --out FOLDER" }
 
 data Unschedulable { message: Text }
 
@@ -49,6 +56,7 @@ fn run(command: Command) {
   summary = match command {
     :join(folder, options) => join(folder.path(), options.out.path(), options)
     :check(stream) => stream_files.check(io.reader_or_stdin(stream.path()), _ => {})
+    :split(stream, options) => splitter.split(io.reader_or_stdin(stream.path()), options.out.path())
   }
 
   io.write_stdout(reports.summary(summary))

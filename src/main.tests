@@ -131,3 +131,53 @@ test "join beside another command acts as if one ran after the other" with scena
   other = each("check good", "join in -r 3M -o good")
   with_tool(() => check_concurrent("join in -r 2M -o good", other))
 }
+
+const example_files: List<Text> = ["a.data", "a.frames", "b.data", "b.frames"]
+
+test "split gives back the files that were joined" with scenarios {
+  with_tool(() => {
+    write_file("back/.partial/a.data", "left by a run that was killed")
+    expect run_command("split good -o back") == CommandResult { stdout: example_report }
+    for name in example_files {
+      expect read_file_bytes("back/{name}") is some(bytes) and read_file_bytes("in/{name}") == bytes
+    }
+
+    expect read_file_bytes("back/.partial/a.data") is none
+  })
+}
+
+test "split leaves no files from a stream that's faulty at its very end" with scenarios {
+  with_tool(() => {
+    expect run_command("split - -o back", input: example_stream() + [0])
+      == complaint(1, "at byte 1880: there's more after the last frame")
+    for name in example_files {
+      expect read_file_bytes("back/{name}") is none
+      expect read_file_bytes("back/.partial/{name}") is none
+    }
+  })
+}
+
+test "split doesn't overwrite tracks" with scenarios {
+  with_tool(() => {
+    expect run_command("split good -o in") == complaint(2, "--out has to be a new or empty folder")
+  })
+}
+
+test "two splits into one folder act as if one ran after the other" with scenarios {
+  with_tool(() => check_concurrent("split good -o back", "split good -o back"))
+}
+
+test "whatever fails, split leaves no wrong file, and no folder that passes for complete"
+    with scenarios {
+  with_tool(() => {
+    exit_code = simulate(() => run_command("split good -o back").exit_code)
+    present = example_files.filter(name => read_file_bytes("back/{name}") is not none)
+    for name in present {
+      expect read_file_bytes("back/{name}") == read_file_bytes("in/{name}")
+    }
+
+    is_complete = present.size == example_files.size
+    expect is_complete or exit_code != 0
+    expect run_command("join back -r 2M -o again").exit_code == if is_complete { 0 } else { 2 }
+  })
+}

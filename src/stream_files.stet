@@ -1,7 +1,7 @@
 // Streams on disk. They're written and read a block at a time, so they needn't fit in memory.
 
 import io
-import ./checker { Checker, Piece, Summary }
+import ./checker { Checker, Event, Summary }
 import ./folders { Sources }
 import ./packets
 import ./plans { Plan }
@@ -9,8 +9,9 @@ import ./reports
 import ./tracks { Track }
 import ./writer
 
-// Passes `visit` each piece of a frame as it's read, so it may be called before a fault is found.
-pub fn check<E>(take input: io.Reader, visit: fn(Piece) fails E) -> Summary {
+// Passes `visit` what each packet carries as it's read, so it may be called before a fault is
+// found.
+pub fn check<E>(take input: io.Reader, visit: fn(Event) fails E) -> Summary {
   var player = Checker.new()
   while input.fill(packets.size) >= packets.size {
     whole = input.buffered().size / packets.size * packets.size
