@@ -1,0 +1,34 @@
+#!/bin/sh
+# Runs the built program, $PROGRAM, at the limits of the format. It runs in an empty folder.
+set -eu
+
+# The most tracks, each with the longest name, and a buffer that's nearly always full.
+mkdir many
+for number in $(seq 255); do
+  name=$(printf '%0160d' "$number")
+  awk -v offset="$number" 'BEGIN {
+    print "buffer 700"
+    for (n = 0; n < 2000; n++) printf "300 %.6f\n", n / 25 + offset / 10000
+  }' > "many/$name.frames"
+  head -c 600000 /dev/urandom > "many/$name.data"
+done
+
+"$PROGRAM" join many --rate 25M --out many.weave > /dev/null
+"$PROGRAM" split many.weave --out back > /dev/null
+diff -r many back
+
+echo 'buffer 0' > many/extra.frames
+: > many/extra.data
+code=0
+"$PROGRAM" join many --rate 25M --out many.weave 2> err || code=$?
+test "$code" = 2
+grep -q 'but found 256' err
+
+# The largest frame and buffer, at the lowest rate and the highest. The data file is sparse.
+mkdir large
+printf 'buffer 4294967295\n4294967295 0\n0 281474976.710655\n' > large/a.frames
+truncate -s 4294967295 large/a.data
+"$PROGRAM" join large --rate 1 --out /dev/null > report
+grep -qF 'startup delay: 35298532576.000000 s (23,469,769 packets)' report
+"$PROGRAM" join large --rate 4294967295 --out /dev/null > report
+grep -q '^a  *2  *4294967295  *4294967295  *4294967295 ' report
