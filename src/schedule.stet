@@ -5,6 +5,7 @@
 // most urgent packet that can go (earliest deadline first) succeeds whenever any order would.
 
 import ./packets
+import ./rules
 import ./timing { Rate }
 import ./tracks { Frame, Track }
 
@@ -26,6 +27,7 @@ type Lane {
   frames: [Frame],
   buffer: u32,
   rate: Rate,
+  now: Int,          // the slot that's being filled
   next: Size = 0,    // the frame that's being sent
   sent: Size = 0,    // how many of its packets have gone
   played: Size = 0,  // how many frames have left the buffer
@@ -35,12 +37,19 @@ type Lane {
   room: Size,     // how many more packets of the frame that's being sent would fit
   vacancy: Size,  // the first slot that can use the room of the oldest frame in the buffer
 }
+  claim @played <= @next <= @frames.size
+  claim @held == @frames[@played..@next].sum(frame => Int(frame.size)), @held <= @buffer
+  claim if @next < @frames.size { @sent < rules.packets_of(@frames[@next]) } else { @sent == 0 }
+  claim @sent + @room == fitting(@frames, @next, @buffer - @held)
+  claim every frame in @frames[..@played] { frame.due * @rate <= @now * timing.slot_scale }
+  claim @vacancy == exit_slot(@frames, @played, @rate)
 
-fn Lane.new(frames: [Frame], buffer: u32, rate: Rate) -> Lane {
+fn Lane.new(frames: [Frame], buffer: u32, rate: Rate, now: Int) -> Lane {
   Lane {
     frames,
     buffer,
     rate,
+    now,
     room: fitting(frames, 0, buffer),
     vacancy: exit_slot(frames, 0, rate),
   }
@@ -57,13 +66,34 @@ fn exit_slot(frames: [Frame], index: Size, rate: Rate) -> Size {
 }
 
 fn Lane.is_finished(self) -> Bool { @next == @frames.size }
+fn Lane.is_waiting(self) -> Bool { @room == 0 and @played < @next < @frames.size }
 fn Lane.due(self) -> Int { @frames[@next].due }
 fn Lane.unsent(self) -> Int { packets.in_frame(@frames[@next].size) - @sent }
 
 // Returns the first slot that's too late for the frame that's being sent.
 fn Lane.deadline(self) -> Int { timing.slots_ended(@frames[@next].due, @rate) }
 
+spec fn Lane.is_for(self, track: Track, rate: Rate) -> Bool {
+  @frames == track.frames and @buffer == track.buffer and @rate == rate
+}
+
+spec fn Lane.is_at(self, slot: Int) -> Bool {
+  @now == slot and (@played == @next or @vacancy > slot)
+}
+
+spec fn Lane.is_unchanged(self, before: Lane) -> Bool {
+  @frames == before.frames
+    and @buffer == before.buffer
+    and @rate == before.rate
+    and @next == before.next
+    and @sent == before.sent
+}
+
 fn Lane.play_until(edit self, slot: Int) {
+  proved require @now <= slot
+  claim @is_at(slot) and @is_unchanged(old self)
+
+  @now = slot
   while @vacancy <= slot and @played < @next {
     @held -= @frames[@played].size
     @played += 1
@@ -73,6 +103,8 @@ fn Lane.play_until(edit self, slot: Int) {
 }
 
 fn Lane.send(edit self, count: Size) {
+  proved require 0 < count <= @room
+
   if count < @unsent() {
     @sent += count
     @room -= count
@@ -84,13 +116,36 @@ fn Lane.send(edit self, count: Size) {
   }
 }
 
+proof fn room_is_real(lane: Lane, burst: Burst, delay: Int) {
+  require burst.slot - delay == lane.now
+  require burst.frame == lane.next, burst.first == lane.sent, 0 < burst.count <= lane.room
+  claim rules.is_part_of(burst, lane.frames)
+  claim rules.fits(burst, lane.frames, lane.buffer, lane.rate, delay)
+
+  now = burst.slot - delay
+  gone = lane.frames[..lane.played]
+  kept = lane.frames[lane.played..lane.next]
+  prove lane.frames[..lane.next] == gone + kept
+  prove rules.bytes_waiting(gone, lane.rate, now) == 0
+  prove rules.bytes_waiting(kept, lane.rate, now) <= lane.held
+}
+
 // Returns the bursts in order, for a player whose clock starts `delay` slots into the stream. The
 // slots between bursts are padding.
 pub fn bursts(all: [Track], rate: Rate, delay: Size) -> List<Burst> fails Late {
-  var lanes = all.map(track => Lane(track.frames, track.buffer, rate))
+  // No buffer overflows, and no packet is late.
+  claim if succeeds {
+    every burst in result { rules.is_safe(burst, all, rate, delay) }
+  }
+
   var planned = List<Burst>(), now = packets.in_header(all.size) - delay
+  var lanes = all.map(track => Lane(track.frames, track.buffer, rate, now))
   loop {
-    for edit lane in lanes { lane.play_until(now) }
+    invariant lanes.size == all.size
+    invariant every t, lane in lanes { lane.is_for(all[t], rate) and lane.now <= now }
+    invariant every burst in planned { rules.is_safe(burst, all, rate, delay) }
+
+    play_all_until(edit lanes, now)
     urgent = most_urgent(lanes, _ => true) else return planned
     if lanes[urgent].deadline() <= now {
       fail Late { track: urgent, frame: lanes[urgent].next, missing: lanes[urgent].unsent() }
@@ -98,15 +153,13 @@ pub fn bursts(all: [Track], rate: Rate, delay: Size) -> List<Burst> fails Late {
 
     // The choice stands until a frame is due or a full buffer gets room, so it's made once for all
     // of the slots before then.
-    var until = lanes[urgent].deadline()
-    for lane in lanes {
-      if not lane.is_finished() and lane.room == 0 { until = min(until, lane.vacancy) }
-    }
-
+    until = first_vacancy(lanes, now, lanes[urgent].deadline())
     if most_urgent(lanes, lane => lane.room > 0) is some(track) {
       edit lane = lanes[track]
       count = min(lane.room, until - now)
-      planned.push(Burst { slot: delay + now, track, frame: lane.next, first: lane.sent, count })
+      burst = Burst { slot: delay + now, track, frame: lane.next, first: lane.sent, count }
+      proof room_is_real(lane, burst, delay)
+      planned.push(burst)
       lane.send(count)
       now += count
     } else {
@@ -115,8 +168,38 @@ pub fn bursts(all: [Track], rate: Rate, delay: Size) -> List<Burst> fails Late {
   }
 }
 
+fn play_all_until(edit lanes: [Lane], now: Int) {
+  proved require every lane in lanes { lane.now <= now }
+  claim every t, lane in lanes { lane.is_unchanged((old lanes)[t]) and lane.is_at(now) }
+
+  for edit lane in lanes { lane.play_until(now) }
+}
+
+// Returns the first slot in which a full buffer gets room, or `limit` if that's sooner.
+fn first_vacancy(lanes: [Lane], now: Int, limit: Int) -> Int {
+  proved require now < limit, every lane in lanes { lane.is_at(now) }
+  claim now < result <= limit
+
+  var first = limit
+  for lane in lanes {
+    if lane.is_waiting() { first = min(first, lane.vacancy) }
+  }
+
+  first
+}
+
 // Returns the lane whose next frame is due first, of those that qualify. The first wins a tie.
-fn most_urgent(lanes: [Lane], qualifies: fn(Lane) -> Bool) -> Size? {
+fn most_urgent(lanes: [Lane], qualifies: pure fn(Lane) -> Bool) -> Size? {
+  claim match result {
+    some(chosen) => chosen < lanes.size
+      and not lanes[chosen].is_finished()
+      and qualifies(lanes[chosen])
+      and every lane in lanes {
+        lane.is_finished() or not qualifies(lane) or lanes[chosen].due() <= lane.due()
+      }
+    none => every lane in lanes { lane.is_finished() or not qualifies(lane) }
+  }
+
   var best: Size? = none
   for index, lane in lanes {
     if lane.is_finished() or not qualifies(lane) { continue }

@@ -1,0 +1,46 @@
+// What a player needs of a schedule, for the scheduler's claims. These use exact times, in
+// microseconds multiplied by the rate, and none of the scheduler's functions.
+
+import ./packets { body_size, label_size }
+import ./schedule { Burst }
+import ./timing { slot_scale }
+import ./tracks { Frame, Track }
+
+pub spec fn packets_of(frame: Frame) -> Int {
+  (frame.size + label_size + body_size - 1) / body_size
+}
+
+// A frame is in the buffer during each slot that begins before it's due. Slots count from when the
+// player's clock starts.
+pub spec fn bytes_waiting(frames: [Frame], rate: Int, slot: Int) -> Int {
+  frames.sum(frame => if frame.due * rate > slot * slot_scale { Int(frame.size) } else { 0 })
+}
+
+// Whether a burst is made of packets that its frame has.
+pub spec fn is_part_of(burst: Burst, frames: [Frame]) -> Bool {
+  burst.frame < frames.size
+    and burst.count > 0
+    and burst.first + burst.count <= packets_of(frames[burst.frame])
+}
+
+// Whether a burst ends by its frame's due time.
+pub spec fn is_on_time(burst: Burst, frames: [Frame], rate: Int, delay: Int) -> Bool {
+  burst.frame < frames.size
+    and (burst.slot + burst.count - delay) * slot_scale <= frames[burst.frame].due * rate
+}
+
+// Whether, as a burst begins, the buffer has room for all of its frame's bytes up to the burst's
+// end, beside the earlier frames that aren't due yet.
+pub spec fn fits(burst: Burst, frames: [Frame], buffer: Int, rate: Int, delay: Int) -> Bool {
+  if burst.frame >= frames.size { return false }
+  arrived = min((burst.first + burst.count) * body_size - label_size, Int(frames[burst.frame].size))
+  bytes_waiting(frames[..burst.frame], rate, burst.slot - delay) + arrived <= buffer
+}
+
+pub spec fn is_safe(burst: Burst, all: [Track], rate: Int, delay: Int) -> Bool {
+  if burst.track >= all.size { return false }
+  track = all[burst.track]
+  is_part_of(burst, track.frames)
+    and is_on_time(burst, track.frames, rate, delay)
+    and fits(burst, track.frames, track.buffer, rate, delay)
+}
