@@ -1,6 +1,7 @@
 // Chooses the startup delay, and says why if the tracks can't be scheduled.
 
 import ./packets
+import ./rules
 import ./schedule { Burst, Late }
 import ./timing { Rate }
 import ./tracks { Track }
@@ -17,6 +18,12 @@ pub data Refusal { late: Late, cause: Cause }
 
 // Schedules the tracks with the shortest delay that works. `max_delay` is in slots.
 pub fn plan(all: [Track], rate: Rate, max_delay: Size?) -> Plan fails Refusal {
+  claim if succeeds {
+    result.rate == rate and rules.is_playable(result.bursts, all, rate, result.delay)
+  }
+
+  claim if succeeds and max_delay is some(allowed) { result.delay <= allowed }
+
   delay = least_delay(all, rate)
   bursts = schedule.bursts(all, rate, delay) catch late {
     track = all[late.track]

@@ -44,3 +44,36 @@ pub spec fn is_safe(burst: Burst, all: [Track], rate: Int, delay: Int) -> Bool {
     and is_on_time(burst, track.frames, rate, delay)
     and fits(burst, track.frames, track.buffer, rate, delay)
 }
+
+// Whether the bursts come after the header, and no two have the same slot.
+pub spec fn take_turns(bursts: [Burst], header_size: Int) -> Bool {
+  every i, burst in bursts {
+    burst.slot >= if i == 0 { header_size } else { bursts[i - 1].slot + bursts[i - 1].count }
+  }
+}
+
+pub spec fn packets_in(frames: [Frame]) -> Int { frames.sum(frame => packets_of(frame)) }
+
+pub spec fn packets_sent(bursts: [Burst], track: Int) -> Int {
+  bursts.sum(burst => if burst.track == track { burst.count } else { 0 })
+}
+
+// Whether a burst begins with the packet of its track that comes after the `earlier` bursts' ones.
+pub spec fn carries_on(burst: Burst, earlier: [Burst], all: [Track]) -> Bool {
+  burst.track < all.size
+    and burst.frame <= all[burst.track].frames.size
+    and packets_sent(earlier, burst.track)
+      == packets_in(all[burst.track].frames[..burst.frame]) + burst.first
+}
+
+pub spec fn are_in_order(bursts: [Burst], all: [Track]) -> Bool {
+  every i, burst in bursts { carries_on(burst, bursts[..i], all) }
+}
+
+// Whether every packet of every track goes once, in order, in time and into a buffer that has room.
+pub spec fn is_playable(bursts: [Burst], all: [Track], rate: Int, delay: Int) -> Bool {
+  take_turns(bursts, 1 + all.size)
+    and are_in_order(bursts, all)
+    and (every t, track in all { packets_sent(bursts, t) == packets_in(track.frames) })
+    and every burst in bursts { is_safe(burst, all, rate, delay) }
+}

@@ -89,6 +89,8 @@ spec fn Lane.is_unchanged(self, before: Lane) -> Bool {
     and @sent == before.sent
 }
 
+spec fn Lane.progress(self) -> Int { rules.packets_in(@frames[..@next]) + @sent }
+
 fn Lane.play_until(edit self, slot: Int) {
   proved require @now <= slot
   claim @is_at(slot) and @is_unchanged(old self)
@@ -104,6 +106,7 @@ fn Lane.play_until(edit self, slot: Int) {
 
 fn Lane.send(edit self, count: Size) {
   proved require 0 < count <= @room
+  claim @progress() == (old self).progress() + count
 
   if count < @unsent() {
     @sent += count
@@ -133,10 +136,7 @@ proof fn room_is_real(lane: Lane, burst: Burst, delay: Int) {
 // Returns the bursts in order, for a player whose clock starts `delay` slots into the stream. The
 // slots between bursts are padding.
 pub fn bursts(all: [Track], rate: Rate, delay: Size) -> List<Burst> fails Late {
-  // No buffer overflows, and no packet is late.
-  claim if succeeds {
-    every burst in result { rules.is_safe(burst, all, rate, delay) }
-  }
+  claim if succeeds { rules.is_playable(result, all, rate, delay) }
 
   var planned = List<Burst>(), now = packets.in_header(all.size) - delay
   var lanes = all.map(track => Lane(track.frames, track.buffer, rate, now))
@@ -144,6 +144,10 @@ pub fn bursts(all: [Track], rate: Rate, delay: Size) -> List<Burst> fails Late {
     invariant lanes.size == all.size
     invariant every t, lane in lanes { lane.is_for(all[t], rate) and lane.now <= now }
     invariant every burst in planned { rules.is_safe(burst, all, rate, delay) }
+    invariant rules.take_turns(planned, 1 + all.size) and rules.are_in_order(planned, all)
+    invariant delay + now
+      >= if planned.last() is some(last) { last.slot + last.count } else { 1 + all.size }
+    invariant every t, lane in lanes { rules.packets_sent(planned, t) == lane.progress() }
 
     play_all_until(edit lanes, now)
     urgent = most_urgent(lanes, _ => true) else return planned
