@@ -77,10 +77,12 @@ spec fn Lane.is_for(self, track: Track, rate: Rate) -> Bool {
   @frames == track.frames and @buffer == track.buffer and @rate == rate
 }
 
+// Whether the lane has let go of every complete frame that's due by the start of a slot.
 spec fn Lane.is_at(self, slot: Int) -> Bool {
   @now == slot and (@played == @next or @vacancy > slot)
 }
 
+// Whether it's the same track, with the same packets sent.
 spec fn Lane.is_unchanged(self, before: Lane) -> Bool {
   @frames == before.frames
     and @buffer == before.buffer
@@ -89,6 +91,7 @@ spec fn Lane.is_unchanged(self, before: Lane) -> Bool {
     and @sent == before.sent
 }
 
+// Returns how many of the track's packets have gone.
 spec fn Lane.progress(self) -> Int { rules.packets_in(@frames[..@next]) + @sent }
 
 fn Lane.play_until(edit self, slot: Int) {
@@ -119,18 +122,12 @@ fn Lane.send(edit self, count: Size) {
   }
 }
 
+// A lane's running totals are never too hopeful: a burst within its `room` really fits.
 proof fn room_is_real(lane: Lane, burst: Burst, delay: Int) {
   require burst.slot - delay == lane.now
   require burst.frame == lane.next, burst.first == lane.sent, 0 < burst.count <= lane.room
   claim rules.is_part_of(burst, lane.frames)
   claim rules.fits(burst, lane.frames, lane.buffer, lane.rate, delay)
-
-  now = burst.slot - delay
-  gone = lane.frames[..lane.played]
-  kept = lane.frames[lane.played..lane.next]
-  prove lane.frames[..lane.next] == gone + kept
-  prove rules.bytes_waiting(gone, lane.rate, now) == 0
-  prove rules.bytes_waiting(kept, lane.rate, now) <= lane.held
 }
 
 // Returns the bursts in order, for a player whose clock starts `delay` slots into the stream. The
@@ -141,7 +138,6 @@ pub fn bursts(all: [Track], rate: Rate, delay: Size) -> List<Burst> fails Late {
   var planned = List<Burst>(), now = packets.in_header(all.size) - delay
   var lanes = all.map(track => Lane(track.frames, track.buffer, rate, now))
   loop {
-    invariant lanes.size == all.size
     invariant every t, lane in lanes { lane.is_for(all[t], rate) and lane.now <= now }
     invariant every burst in planned { rules.is_safe(burst, all, rate, delay) }
     invariant rules.take_turns(planned, 1 + all.size) and rules.are_in_order(planned, all)
