@@ -1,5 +1,5 @@
 import ./plans { Plan }
-import ./samples { Sample, SmallRate, data_of, slot_each_ms, stream_of, track, tracks_of }
+import ./samples { Sample, SmallRate, data_of, forged, slot_each_ms, stream_of, track, tracks_of }
 import ./tracks { Track }
 
 fn check(stream: [u8]) -> Summary fails Fault {
@@ -20,18 +20,6 @@ fn frame(name: Str, index: Size) -> FrameName { FrameName { track: name, index }
 fn example() -> List<u8> {
   all = [track("a", 300, [(300, 0), (150, 3), (300, 5)]), track("b", 9, [(0, 9)])]
   stream_of(all, plans.plan(all, slot_each_ms, none))
-}
-
-// Replaces some bytes, and mends the checksums, as a faulty or hostile writer would.
-fn forged(take stream: List<u8>, packet: Size, offset: Size, bytes: [u8]) -> List<u8> {
-  at = packet * packets.size + offset
-  stream[at..at + bytes.size].copy_from(bytes)
-  var checksum = u32(0)
-  for start in 0..stream.size by packets.size {
-    checksum = container.seal(edit stream[start..start + packets.size], checksum)
-  }
-
-  stream
 }
 
 test "a summary says how close the stream came to its limits" {

@@ -71,15 +71,22 @@ fn open_data(folder: Path, track: Track) -> Source {
 // Fills `into` with a track's next bytes.
 pub inline fn Sources.read_next(edit self, track: Size, edit into: [u8]) {
   edit source = @by_track[track]
-  if source.reader.fill(into.size) < into.size { fail io.error(source.path, :changed) }
+  buffered = source.reader.fill(into.size) catch error {
+    source.fail_if_changed()  // A reader only says that a file which has shrunk is busy.
+    fail error
+  }
+
+  if buffered < into.size { fail io.error(source.path, :changed) }
   into.copy_from(source.reader.buffered()[..into.size])
   source.reader.skip(into.size)
 }
 
 pub fn Sources.fail_if_changed(self) {
-  for source in @by_track {
-    if io.stat(source.path) != source.stat { fail io.error(source.path, :changed) }
-  }
+  for source in @by_track { source.fail_if_changed() }
+}
+
+fn Source.fail_if_changed(self) {
+  if io.stat(@path) != @stat { fail io.error(@path, :changed) }
 }
 
 // Returns whether a path leads to one of the files that the tracks came from.

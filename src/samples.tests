@@ -2,6 +2,8 @@
 // a few slots apart, so that ties, full buffers, padding and late frames are all common.
 
 import ./timing { Rate }
+import ./container
+import ./packets
 import ./plans { Plan }
 import ./tracks { Frame, Track }
 import ./writer
@@ -54,6 +56,18 @@ pub fn stream_of(all: [Track], plan: Plan) -> List<u8> {
     },
     bytes => stream.extend(bytes),
   )
+
+  stream
+}
+
+// Replaces some bytes, and mends the checksums, as a faulty or hostile writer would.
+pub fn forged(take stream: List<u8>, packet: Size, offset: Size, bytes: [u8]) -> List<u8> {
+  at = packet * packets.size + offset
+  stream[at..at + bytes.size].copy_from(bytes)
+  var checksum = u32(0)
+  for start in 0..stream.size by packets.size {
+    checksum = container.seal(edit stream[start..start + packets.size], checksum)
+  }
 
   stream
 }
