@@ -75,18 +75,18 @@ test "join names the frame that would be late, and leaves the output alone" with
   with_tool(() => {
     expect run_command("join in -o good -r 1504k --max-delay 4999us") == complaint(
       1,
-      "frame 1 of a would be late: it's due at 0.000000 s, with 1 of its 2 packets still to come. "
+      "frame 1 of a would be late: it's due at 0.000000 s, with 1 packet still to come. "
         + "A startup delay of 0.005000 s would do.",
     )
     expect run_command("join in -o good -r 1503999") == complaint(
       1,
-      "frame 3 of a would be late: it's due at 0.005000 s, with 1 of its 2 packets still to come. "
+      "frame 3 of a would be late: it's due at 0.005000 s, with 1 packet still to come. "
         + "No startup delay would help: it takes a higher rate or larger buffers.",
     )
     write_file("in/a.frames", "buffer 749\n750 1")
     expect run_command("join in -o good -r 1G") == complaint(
       1,
-      "frame 1 of a would be late: it's due at 1.000000 s, with 1 of its 5 packets still to come. "
+      "frame 1 of a would be late: it's due at 1.000000 s, with 1 packet still to come. "
         + "Its 750 bytes don't fit in a buffer of 749.",
     )
     expect read_file_bytes("good") == example_stream()

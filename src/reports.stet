@@ -40,8 +40,8 @@ pub fn refusal(refused: Refusal, all: [Track], rate: Rate) -> Text {
   }
 
   "{frame_name(FrameName { track: track.name, index: late.frame })} would be late: it's due at "
-    + "{decimals.seconds(frame.due)} s, with {late.missing} of its "
-    + "{packets.in_frame(frame.size).with_noun("packet", "packets")} still to come. {reason}"
+    + "{decimals.seconds(frame.due)} s, "
+    + "with {late.missing.with_noun("packet", "packets")} still to come. {reason}"
 }
 
 pub fn fault(found: Fault) -> Text {
