@@ -21,3 +21,22 @@ The spec is a brief, and leaves these open. Each says what the program does toda
 5. The startup delay is no longer than it has to be.
 6. The checker passes a file only if it's whole, undamaged and keeps rules 1 and 2, and no file can
    crash it.
+
+## Other rules
+- The startup delay is a whole number of packets, counted from the stream's first byte, so it
+  includes the header. It's printed rounded up to a microsecond.
+- Tracks are numbered in the order of their .frames files' names, and the first wins a tie.
+- A frame may be empty, frames may share a due time, and a track may have no frames. Due times can't
+  be negative or go backward, and have at most six decimal places.
+- The format allows 255 tracks, names of 160 bytes with no slash or control character, frames and
+  buffers of 4,294,967,295 bytes, that many bits a second, and due times of almost nine years.
+- Messages number frames from 1. Only the first late frame, or a stream's first fault, is reported.
+- If no delay would work, the report says so, whatever `--max-delay` is.
+- `join` refuses a .data file that has no list or isn't as long as its frames, one that changes while
+  it's read, and a link that leads out of the folder. It ignores other files.
+- `join` replaces an existing output, unless that's one of its inputs. `--out /dev/null` just reports.
+- A stream ends with its last frame's last packet, and the checker refuses anything after that. A long
+  wait for room is all padding, so it costs as much disk as any other part of the stream.
+- `split` needs a new or empty folder, and leaves no files there if the stream fails the check. If
+  it's stopped as it moves its finished files into place, the folder has to be emptied for a new try.
+- `split` writes the lists afresh, with six decimal places and without the originals' comments.

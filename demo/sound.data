@@ -1,0 +1,4 @@
+boing
+whoosh
+boing
+whoosh

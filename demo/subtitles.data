@@ -1,0 +1,2 @@
+A ball bounces.
+It bounces again.
