@@ -50,6 +50,9 @@ pub fn Buffer.receive(edit self, size: u8, due: Ticks, start: Ticks, end: Ticks)
 
 // Makes a frame of the bytes that have arrived since the last one.
 pub fn Buffer.complete_frame(edit self, due: Ticks) {
+  claim @complete.items() == old @complete.items() + [Stored { size: old @arriving, due }]
+  claim @arriving == 0
+
   @complete.push_back(Stored { size: @arriving, due })
   @arriving = 0
 }
