@@ -32,6 +32,8 @@ pub data TrackHeader { name: Name, buffer: u32, frame_count: Size }
 
 pub fn put_stream_header(edit packet: [u8], header: StreamHeader) {
   require packet.size == packets.size
+  claim has_magic(packet) and other_version(packet) is none
+  claim stream_header(packet) == header
 
   packet[..4].copy_from(magic)
   packet[4] = version
@@ -61,6 +63,7 @@ pub fn stream_header(packet: [u8]) -> StreamHeader? {
 
 pub fn put_track_header(edit packet: [u8], header: TrackHeader) {
   require packet.size == packets.size
+  claim track_header(packet) == header
 
   packet.store_be32(0, header.buffer)
   packet.store_be64(4, u64(header.frame_count))
@@ -81,6 +84,8 @@ pub fn track_header(packet: [u8]) -> TrackHeader? {
 
 pub fn put_label(edit packet: [u8], frame: Frame) {
   require packet.size == packets.size
+  claim label(packet) == frame
+  claim packet[0] == (old packet)[0]
 
   packet.store_be32(1, frame.size)
   packet.store_be16(5, u16(frame.due / (1 << 32)))
@@ -102,6 +107,8 @@ pub fn data_offset(is_first: Bool) -> Size {
 // Stores a packet's checksum and returns it. `previous` is the one before, or 0 for the first.
 pub fn seal(edit packet: [u8], previous: u32) -> u32 {
   require packet.size == packets.size
+  claim verify(packet, previous) == result
+  claim packet[..checksum_at] == (old packet)[..checksum_at]
 
   checksum = crc.crc32c(previous, packet[..checksum_at])
   packet.store_be32(checksum_at, checksum)
