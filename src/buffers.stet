@@ -13,16 +13,23 @@ pub type Buffer {
   pub readonly capacity: u32,
   pub readonly level: u32 = 0,
   complete: Deque<Stored> = Deque(),  // oldest first
-  arriving: u32 = 0,                  // the bytes so far of a frame that isn't complete
+  pub readonly arriving: u32 = 0,     // the bytes so far of a frame that isn't complete
 }
   claim @level <= @capacity
   claim @level == @complete.items().sum(frame => Int(frame.size)) + @arriving
+  claim every later, frame in @complete.items() {
+    every earlier in 0..later { @complete.items()[earlier].due <= frame.due }
+  }
 
 pub type Violation = late | overflow(excess: Int)
 
 pub fn Buffer.new(capacity: u32) -> Buffer { Buffer { capacity } }
 
-spec fn Buffer.not_due_by(self, time: Int) -> Int {
+pub spec fn Buffer.has_none_due_after(self, time: Int) -> Bool {
+  every frame in @complete.items() { frame.due <= time }
+}
+
+pub spec fn Buffer.not_due_by(self, time: Int) -> Int {
   @complete.items().sum(frame => if frame.due > time { Int(frame.size) } else { 0 }) + @arriving
 }
 
@@ -30,13 +37,30 @@ spec fn Buffer.not_due_by(self, time: Int) -> Int {
 pub fn Buffer.receive(edit self, size: u8, due: Ticks, start: Ticks, end: Ticks) fails Violation {
   claim (fails :late) == (end > due)
 
-  // The bytes are only accepted if they fit beside all of those that aren't due yet.
+  // The bytes are accepted exactly if they fit beside all of those that aren't due yet.
+  claim if fails :overflow(excess) {
+    excess > 0 and excess == (old self).not_due_by(start) + size - @capacity
+  }
+
   claim if succeeds { (old self).not_due_by(start) + size <= @capacity }
-  claim if succeeds { @not_due_by(start) == (old self).not_due_by(start) + size }
+
+  // Nothing is forgotten before it's due, and bytes that are refused aren't kept.
+  claim @arriving == old @arriving + if succeeds { size } else { 0 }
+  claim every time: Ticks {
+    if time >= start {
+      @not_due_by(time) - @arriving == (old self).not_due_by(time) - old @arriving
+    }
+  }
+
+  claim every time: Ticks {
+    if (old self).has_none_due_after(time) { @has_none_due_after(time) }
+  }
 
   if end > due { fail :late }
   while @complete.first() is some(oldest) and oldest.due <= start {
-    invariant @not_due_by(start) == (old self).not_due_by(start)
+    invariant every time: Ticks {
+      if time >= start { @not_due_by(time) == (old self).not_due_by(time) }
+    }
 
     @level -= oldest.size
     @complete.pop_front()
@@ -50,8 +74,12 @@ pub fn Buffer.receive(edit self, size: u8, due: Ticks, start: Ticks, end: Ticks)
 
 // Makes a frame of the bytes that have arrived since the last one.
 pub fn Buffer.complete_frame(edit self, due: Ticks) {
+  proved require @has_none_due_after(due)
   claim @complete.items() == old @complete.items() + [Stored { size: old @arriving, due }]
-  claim @arriving == 0
+  claim @arriving == 0 and @has_none_due_after(due)
+  claim every time: Ticks {
+    @not_due_by(time) == (old self).not_due_by(time) - if due > time { 0 } else { old @arriving }
+  }
 
   @complete.push_back(Stored { size: @arriving, due })
   @arriving = 0

@@ -3,10 +3,12 @@
 
 must only panic explicitly
 
-import ./buffers { Buffer, Ticks }
+import ./buffers { Buffer }
 import ./container { StreamHeader, TrackHeader }
 import ./packets
-import ./timing
+import ./rules
+import ./streams { Received }
+import ./timing { Rate }
 import ./tracks { Frame, Micros }
 
 pub data FrameName { track: Text, index: Size }
@@ -37,11 +39,27 @@ pub type Receiver {
   pub readonly bytes: i128 = 0,
   pub readonly fullest: u32 = 0,
   pub readonly least_margin: i128? = none,  // in ticks, from a frame's completion to its due time
+  rate: Rate,
   buffer: Buffer,
   completed: Size = 0,
   frame: Frame = Frame { size: 0, due: 0 },  // the latest to have begun
   remaining: u32 = 0,                        // its bytes that are still to come
+  received: ProofOnly<Received> = proof_only(Received {}),
+  now: ProofOnly<Int> = proof_only(Int.min_value()),  // the slot of the latest packet
 }
+  claim @completed == @received.frames.size <= @header.frame_count
+  claim @received.partial == if @remaining > 0 { @frame } else { none }
+  claim @received.arrived == if @remaining > 0 { @frame.size - @remaining } else { 0 }
+  claim (@received.frames.last()?.due else 0) <= @frame.due
+  claim if @remaining == 0 { (@received.frames.last()?.due else 0) == @frame.due }
+  claim @buffer.capacity == @header.buffer and @buffer.arriving == @received.arrived
+  claim @buffer.has_none_due_after(@frame.due * @rate)
+  claim every slot: Int {
+    if slot >= @now {
+      @buffer.not_due_by(slot * timing.slot_scale)
+        == rules.bytes_waiting(@received.frames, @rate, slot) + @received.arrived
+    }
+  }
 
 // What a sound stream held.
 pub data Summary { header: StreamHeader, receivers: List<Receiver>, packets: Size, padding: Size }
@@ -54,6 +72,9 @@ pub type Checker {
   checksum: u32 = 0,
   unfinished_tracks: Int = 0,
 }
+  claim every receiver in @receivers {
+    @header is some(header) and receiver.now <= @position - header.delay
+  }
 
 pub fn Checker.new() -> Checker { Checker {} }
 
@@ -96,7 +117,7 @@ fn Checker.accept(edit self, packet: [u8]) -> Event? fails Problem {
   }
 
   @checksum = container.verify(packet, @checksum) else fail :damaged
-  if @receivers.size < header.track_count { return :track(@add_track(packet)) }
+  if @receivers.size < header.track_count { return :track(@add_track(packet, header.rate)) }
 
   if packet[0] == container.padding {
     @padding += 1
@@ -104,13 +125,14 @@ fn Checker.accept(edit self, packet: [u8]) -> Event? fails Problem {
   }
 
   edit receiver = @receivers.get(packet[0]) else fail :unknown_track(packet[0])
-  start = i128(@position - header.delay) * timing.slot_scale
-  bytes = receiver.receive(packet, header.rate, start, start + timing.slot_scale)
+  bytes = receiver.receive(packet, @position - header.delay)
   if receiver.is_finished() { @unfinished_tracks -= 1 }
   :piece(Piece { track: packet[0], frame: receiver.frame, bytes, is_last: receiver.remaining == 0 })
 }
 
 fn Checker.accept_first(edit self, packet: [u8]) fails Problem {
+  proved require @header is none
+
   if not container.has_magic(packet) { fail :not_a_stream }
   if packet.size != packets.size { fail :header_cut_short }
   if container.other_version(packet) is some(version) { fail :unknown_version(version) }
@@ -120,45 +142,77 @@ fn Checker.accept_first(edit self, packet: [u8]) fails Problem {
   @unfinished_tracks = header.track_count
 }
 
-fn Checker.add_track(edit self, packet: [u8]) -> TrackHeader fails Problem {
+fn Checker.add_track(edit self, packet: [u8], rate: Rate) -> TrackHeader fails Problem {
   require packet.size == packets.size, @unfinished_tracks > 0
+  proved require @header is not none
 
   header = container.track_header(packet) else fail :bad_header
   if @receivers.any(other => other.header.name == header.name) { fail :bad_header }
   if header.frame_count == 0 { @unfinished_tracks -= 1 }
-  @receivers.push(Receiver { buffer: Buffer.new(header.buffer), header })
+  @receivers.push(Receiver(header, rate))
   header
+}
+
+fn Receiver.new(header: TrackHeader, rate: Rate) -> Receiver {
+  Receiver { header, rate, buffer: Buffer.new(header.buffer) }
 }
 
 fn Receiver.is_finished(self) -> Bool { @completed >= @header.frame_count }
 
 fn Receiver.frame_name(self) -> FrameName { FrameName { track: @header.name, index: @completed } }
 
-// Takes in a packet that's sent from `start` to `end`, and returns its part of a frame.
-fn Receiver.receive(edit self, packet: [u8], rate: u32, start: Ticks, end: Ticks) -> [u8]
-    fails Problem {
+spec fn Receiver.is_next(self, name: FrameName) -> Bool {
+  name.track == @header.name and name.index == @received.frames.size
+}
+
+// Takes in a packet, and returns its part of a frame. Slots count from when the clock starts.
+fn Receiver.receive(edit self, packet: [u8], slot: Int) -> [u8] fails Problem {
   from packet
   require packet.size == packets.size
+  proved require @now <= slot
 
-  if @is_finished() { fail :unlisted(@frame_name()) }
-  is_first = @remaining == 0
-  if is_first {
-    frame = container.label(packet)
-    if frame.due < @frame.due { fail :out_of_order(@frame_name()) }
-    @frame = frame
-    @remaining = frame.size
+  // A packet is refused if it breaks a rule, and only then. The problem says which rule and frame.
+  spec before = old @received
+  spec is_listed = before.frames.size < old @header.frame_count
+  spec is_on_time = before.is_on_time(packet, old @rate, slot)
+  spec too_many = before.level_with(packet, old @rate, slot) - old @header.buffer
+  claim succeeds == (is_listed and before.is_in_order(packet) and is_on_time and too_many <= 0)
+  claim if fails problem {
+    match problem {
+      :unlisted(name) => @is_next(name) and not is_listed
+      :out_of_order(name) => @is_next(name) and not before.is_in_order(packet)
+      :late(name, at) => @is_next(name) and not is_on_time and at == before.frame_of(packet).due
+      :overflow(name, excess) => @is_next(name) and excess == too_many and excess > 0
+      else => false
+    }
   }
 
-  bytes = packet[container.data_offset(is_first)..container.checksum_at].first_items(@remaining)
-  due = i128(@frame.due) * rate
+  claim @now == slot and @received == if succeeds { before.after(packet) } else { before }
+  claim if succeeds {
+    result == before.piece_in(packet) and @frame == before.frame_of(packet)
+  }
+
+  @now = proof_only(slot)
+  if @is_finished() { fail :unlisted(@frame_name()) }
+  is_first = @remaining == 0
+  frame = if is_first { container.label(packet) } else { @frame }
+  if frame.due < @frame.due { fail :out_of_order(@frame_name()) }
+
+  remaining = if is_first { frame.size } else { @remaining }
+  bytes = packet[container.data_offset(is_first)..container.checksum_at].first_items(remaining)
+  start = i128(slot) * timing.slot_scale
+  end = start + timing.slot_scale
+  due = i128(frame.due) * @rate
   @buffer.receive(u8(bytes.size), due, start, end) catch violation {
     fail match violation {
-      :late => Problem.late(@frame_name(), @frame.due)
+      :late => Problem.late(@frame_name(), frame.due)
       :overflow(excess) => Problem.overflow(@frame_name(), excess)
     }
   }
 
-  @remaining -= u32(bytes.size)
+  @received = proof_only(@received.after(packet))
+  @frame = frame
+  @remaining = remaining - u32(bytes.size)
   @bytes += bytes.size
   @fullest = max(@fullest, @buffer.level)
   if @remaining == 0 {
