@@ -7,7 +7,7 @@ import ./buffers { Buffer }
 import ./container { StreamHeader, TrackHeader }
 import ./packets
 import ./rules
-import ./streams { Received }
+import ./streams { Packet, Received }
 import ./timing { Rate }
 import ./tracks { Frame, Micros }
 
@@ -64,16 +64,41 @@ pub type Receiver {
 // What a sound stream held.
 pub data Summary { header: StreamHeader, receivers: List<Receiver>, packets: Size, padding: Size }
 
+// The packets that have passed.
+pub type Passed {
+  count: Size = 0,
+  checksum: u32 = 0,
+  pub readonly stream: ProofOnly<List<Packet>> = proof_only([]),
+}
+  claim @count == @stream.size and @checksum == streams.last_checksum(@stream)
+  claim streams.has_no_fault(@stream)
+
+fn Passed.add(edit self, packet: [u8]) {
+  require packet.size == packets.size
+  proved require streams.may_follow(@stream, packet)
+  claim @stream == old @stream + [packet]
+
+  @count += 1
+  @checksum = packet.load_be32(container.checksum_at)
+  @stream = proof_only(@stream + [packet])
+}
+
 pub type Checker {
   header: StreamHeader? = none,
   receivers: List<Receiver> = [],
-  position: Size = 0,
+  pub readonly passed: Passed = Passed {},
   padding: Size = 0,
-  checksum: u32 = 0,
   unfinished_tracks: Int = 0,
 }
+  claim @header == streams.header_of(@passed.stream) and (@header is none) == (@passed.count == 0)
+  claim @receivers.size == max(min(@passed.count, streams.header_size(@passed.stream)) - 1, 0)
+  claim @unfinished_tracks == @receivers.count(receiver => not receiver.is_finished())
+  claim every t, receiver in @receivers { streams.track_of(@passed.stream, t) == receiver.header }
+  claim every t, receiver in @receivers { receiver.received == streams.received(@passed.stream, t) }
   claim every receiver in @receivers {
-    @header is some(header) and receiver.now <= @position - header.delay
+    @header is some(header)
+      and receiver.rate == header.rate
+      and receiver.now <= @passed.count - header.delay
   }
 
 pub fn Checker.new() -> Checker { Checker {} }
@@ -84,20 +109,21 @@ pub fn Checker.feed<E>(edit self, bytes: [u8], visit: fn(Event) fails E) fails F
   var rest = bytes
   while not rest.is_empty() {
     event = @accept(rest.first_items(packets.size)) catch problem {
-      fail Fault { packet: @position, problem }
+      fail Fault { packet: @passed.count, problem }
     }
 
     if event is some(carried) { visit(carried) }
-    @position += 1
     rest = rest[min(rest.size, packets.size)..]
   }
 }
 
 // Fails unless the stream is complete.
 pub fn Checker.finish(self) -> Summary fails Fault {
+  claim succeeds == streams.is_sound(@passed.stream)
+
   header = @header else fail Fault { packet: 0, problem: :not_a_stream }
-  if @what_is_missing(header) is some(problem) { fail Fault { packet: @position, problem } }
-  Summary { header, receivers: @receivers, packets: @position, padding: @padding }
+  if @what_is_missing(header) is some(problem) { fail Fault { packet: @passed.count, problem } }
+  Summary { header, receivers: @receivers, packets: @passed.count, padding: @padding }
 }
 
 fn Checker.what_is_missing(self, header: StreamHeader) -> Problem? {
@@ -106,51 +132,85 @@ fn Checker.what_is_missing(self, header: StreamHeader) -> Problem? {
   :cut_short(receiver.frame_name())
 }
 
+fn Checker.is_whole(self) -> Bool {
+  claim result == streams.is_whole(@passed.stream)
+
+  @header is some(header) and @unfinished_tracks == 0 and @receivers.size == header.track_count
+}
+
 fn Checker.accept(edit self, packet: [u8]) -> Event? fails Problem {
+  spec earlier = old @passed.stream
+  claim succeeds == (packet.size == packets.size and streams.may_follow(earlier, packet))
+  claim if succeeds { @passed.stream == earlier + [packet] } else { @passed.stream == earlier }
+
   header = @header else {
     @accept_first(packet)
     return none
   }
 
-  if @unfinished_tracks <= 0 or packet.size != packets.size {
+  if @is_whole() or packet.size != packets.size {
     fail @what_is_missing(header) else :trailing_bytes
   }
 
-  @checksum = container.verify(packet, @checksum) else fail :damaged
+  if container.verify(packet, @passed.checksum) is none { fail :damaged }
   if @receivers.size < header.track_count { return :track(@add_track(packet, header.rate)) }
+  if packet[0] != container.padding { return :piece(@deliver(packet, header.delay)) }
 
-  if packet[0] == container.padding {
-    @padding += 1
-    return none
-  }
-
-  edit receiver = @receivers.get(packet[0]) else fail :unknown_track(packet[0])
-  bytes = receiver.receive(packet, @position - header.delay)
-  if receiver.is_finished() { @unfinished_tracks -= 1 }
-  :piece(Piece { track: packet[0], frame: receiver.frame, bytes, is_last: receiver.remaining == 0 })
+  proof streams.one_more(earlier, packet)
+  @padding += 1
+  @passed.add(packet)
+  none
 }
 
 fn Checker.accept_first(edit self, packet: [u8]) fails Problem {
   proved require @header is none
+  claim succeeds == (packet.size == packets.size and streams.may_follow([], packet))
+  claim if succeeds { @passed.stream == [packet] } else { @passed.stream.is_empty() }
 
   if not container.has_magic(packet) { fail :not_a_stream }
   if packet.size != packets.size { fail :header_cut_short }
   if container.other_version(packet) is some(version) { fail :unknown_version(version) }
-  @checksum = container.verify(packet, 0) else fail :damaged
-  header = container.stream_header(packet) else fail :bad_header
-  @header = header
-  @unfinished_tracks = header.track_count
+  if container.verify(packet, 0) is none { fail :damaged }
+  @header = container.stream_header(packet) else fail :bad_header
+  @passed.add(packet)
 }
 
 fn Checker.add_track(edit self, packet: [u8], rate: Rate) -> TrackHeader fails Problem {
-  require packet.size == packets.size, @unfinished_tracks > 0
-  proved require @header is not none
+  require packet.size == packets.size
+  proved require @header is some(header)
+    and header.rate == rate
+    and @receivers.size < header.track_count
+  proved require streams.carries_on(@passed.stream, packet)
+  spec earlier = old @passed.stream
+  claim succeeds == streams.is_new_track(earlier, packet)
+  claim if succeeds { @passed.stream == earlier + [packet] } else { @passed.stream == earlier }
 
   header = container.track_header(packet) else fail :bad_header
   if @receivers.any(other => other.header.name == header.name) { fail :bad_header }
-  if header.frame_count == 0 { @unfinished_tracks -= 1 }
+  proof streams.one_more(earlier, packet)
+  if header.frame_count > 0 { @unfinished_tracks += 1 }
   @receivers.push(Receiver(header, rate))
+  @passed.add(packet)
   header
+}
+
+fn Checker.deliver(edit self, packet: [u8], delay: Size) -> Piece fails Problem {
+  from packet
+  require packet.size == packets.size
+  proved require @header is some(header)
+    and header.delay == delay
+    and @receivers.size == header.track_count
+  proved require streams.carries_on(@passed.stream, packet)
+  spec earlier = old @passed.stream
+  claim succeeds == streams.can_be_played(earlier, packet)
+  claim if succeeds { @passed.stream == earlier + [packet] } else { @passed.stream == earlier }
+
+  edit receiver = @receivers.get(packet[0]) else fail :unknown_track(packet[0])
+  bytes = receiver.receive(packet, @passed.count - delay)
+  proof streams.one_more(earlier, packet)
+  if receiver.is_finished() { @unfinished_tracks -= 1 }
+  @passed.add(packet)
+  Piece { track: packet[0], frame: receiver.frame, bytes, is_last: receiver.remaining == 0 }
 }
 
 fn Receiver.new(header: TrackHeader, rate: Rate) -> Receiver {

@@ -1,7 +1,7 @@
 // What a stream's packets mean to a player, for the claims of the checker and the writer. This
 // follows the description in container.stet, and uses none of their functions.
 
-import ./container
+import ./container { StreamHeader, TrackHeader }
 import ./packets
 import ./rules
 import ./timing { slot_scale }
@@ -48,4 +48,108 @@ pub spec fn Received.is_on_time(self, packet: Packet, rate: Int, slot: Int) -> B
 // Returns how many bytes the buffer has to hold as a packet begins.
 pub spec fn Received.level_with(self, packet: Packet, rate: Int, slot: Int) -> Int {
   rules.bytes_waiting(@frames, rate, slot) + @arrived + @piece_in(packet).size
+}
+
+pub spec fn Received.can_take(
+  self,
+  packet: Packet,
+  track: TrackHeader,
+  rate: Int,
+  slot: Int,
+) -> Bool {
+  @frames.size < track.frame_count
+    and @is_in_order(packet)
+    and @is_on_time(packet, rate, slot)
+    and @level_with(packet, rate, slot) <= track.buffer
+}
+
+pub spec fn bytes_of(stream: [Packet]) -> [u8] { stream.flat_map(packet => packet) }
+
+pub spec fn header_of(stream: [Packet]) -> StreamHeader? {
+  if stream.is_empty() { none } else { container.stream_header(stream[0]) }
+}
+
+pub spec fn track_of(stream: [Packet], track: Int) -> TrackHeader? {
+  if 0 < 1 + track < stream.size { container.track_header(stream[1 + track]) } else { none }
+}
+
+pub spec fn header_size(stream: [Packet]) -> Int { 1 + Int(header_of(stream)?.track_count else 0) }
+
+// Returns what a stream, or the start of one, carries for a track.
+pub spec fn received(stream: [Packet], track: Int) -> Received {
+  if stream.size <= header_size(stream) { return Received {} }
+  (before, packet) = (received(stream[..stream.size - 1], track), stream[stream.size - 1])
+  if packet[0] == track { before.after(packet) } else { before }
+}
+
+pub spec fn last_checksum(stream: [Packet]) -> u32 {
+  if stream.last() is some(packet) { packet.load_be32(container.checksum_at) } else { 0 }
+}
+
+// Whether a stream has all of its header, and every frame that the header lists.
+pub spec fn is_whole(stream: [Packet]) -> Bool {
+  header = header_of(stream) else return false
+  every t in 0..Int(header.track_count) {
+    track_of(stream, t) is some(track) and received(stream, t).frames.size == track.frame_count
+  }
+}
+
+// Whether a packet's checksum follows from the `earlier` ones', and the stream hasn't ended.
+pub spec fn carries_on(earlier: [Packet], packet: Packet) -> Bool {
+  container.verify(packet, last_checksum(earlier)) is not none and not is_whole(earlier)
+}
+
+// Whether a packet keeps the rules if it comes straight after the `earlier` ones.
+pub spec fn may_follow(earlier: [Packet], packet: Packet) -> Bool {
+  if not carries_on(earlier, packet) { return false }
+  if earlier.is_empty() { return is_first_packet(packet) }
+  if earlier.size < header_size(earlier) { return is_new_track(earlier, packet) }
+  packet[0] == container.padding or can_be_played(earlier, packet)
+}
+
+pub spec fn is_first_packet(packet: Packet) -> Bool {
+  container.has_magic(packet)
+    and container.other_version(packet) is none
+    and container.stream_header(packet) is not none
+}
+
+pub spec fn is_new_track(earlier: [Packet], packet: Packet) -> Bool {
+  track = container.track_header(packet) else return false
+  every t in 0..earlier.size - 1 {
+    track_of(earlier, t) is some(other) and other.name != track.name
+  }
+}
+
+pub spec fn can_be_played(earlier: [Packet], packet: Packet) -> Bool {
+  header = header_of(earlier) else return false
+  track = track_of(earlier, packet[0]) else return false
+  packet[0] < header.track_count
+    and received(earlier, packet[0])
+      .can_take(packet, track, header.rate, earlier.size - header.delay)
+}
+
+pub spec fn has_no_fault(stream: [Packet]) -> Bool {
+  packet = stream.last() else return true
+  earlier = stream[..stream.size - 1]
+  has_no_fault(earlier) and may_follow(earlier, packet)
+}
+
+pub spec fn is_sound(stream: [Packet]) -> Bool { has_no_fault(stream) and is_whole(stream) }
+
+// Another packet leaves the headers as they were, and adds to at most one track.
+pub proof fn one_more(earlier: [Packet], packet: Packet) {
+  require not earlier.is_empty()
+
+  spec stream = earlier + [packet]
+  claim header_of(stream) == header_of(earlier)
+  claim every t in 0..earlier.size - 1 { track_of(stream, t) == track_of(earlier, t) }
+  claim track_of(stream, earlier.size - 1) == container.track_header(packet)
+  claim every t in 0..256 {
+    received(stream, t)
+      == if earlier.size >= header_size(earlier) and packet[0] == t {
+        received(earlier, t).after(packet)
+      } else {
+        received(earlier, t)
+      }
+  }
 }
