@@ -106,8 +106,35 @@ pub fn Checker.new() -> Checker { Checker {} }
 // Checks the stream's next packets, and passes `visit` what they carry. Only the last call may end
 // in part of a packet, which is always a fault.
 pub fn Checker.feed<E>(edit self, bytes: [u8], visit: fn(Event) fails E) fails Fault | E {
+  claim if succeeds {
+    streams.bytes_of(@passed.stream) == streams.bytes_of(old @passed.stream) + bytes
+  }
+
+  claim every contents: List<u8> {
+    if streams.is_sound_file(contents)
+        and bytes.size % packets.size == 0
+        and (streams.bytes_of(old @passed.stream) + bytes).is_prefix_of(contents) {
+      never fails Fault
+    }
+  }
+
+  // A fault is reported at the first packet that has one, and nowhere else.
+  claim if fails Fault(fault) {
+    at = (fault.packet - old @passed.stream.size) * packets.size
+    fault.packet == @passed.stream.size
+      and 0 <= at < bytes.size
+      and (at + packets.size > bytes.size
+        or not streams.may_follow(@passed.stream, bytes[at..at + packets.size]))
+  }
+
   var rest = bytes
   while not rest.is_empty() {
+    spec done = (@passed.count - old @passed.count) * packets.size
+
+    invariant 0 <= done <= bytes.size and rest == bytes[done..]
+    invariant streams.bytes_of(@passed.stream)
+      == streams.bytes_of(old @passed.stream) + bytes[..done]
+
     event = @accept(rest.first_items(packets.size)) catch problem {
       fail Fault { packet: @passed.count, problem }
     }
@@ -120,6 +147,7 @@ pub fn Checker.feed<E>(edit self, bytes: [u8], visit: fn(Event) fails E) fails F
 // Fails unless the stream is complete.
 pub fn Checker.finish(self) -> Summary fails Fault {
   claim succeeds == streams.is_sound(@passed.stream)
+  claim if succeeds { streams.header_of(@passed.stream) == result.header }
 
   header = @header else fail Fault { packet: 0, problem: :not_a_stream }
   if @what_is_missing(header) is some(problem) { fail Fault { packet: @passed.count, problem } }

@@ -1,19 +1,39 @@
 // Streams on disk. They're written and read a block at a time, so they needn't fit in memory.
 
 import io
+import system
 import ./checker { Checker, Event, Summary }
 import ./folders { Sources }
 import ./packets
 import ./plans { Plan }
 import ./reports
+import ./streams
 import ./tracks { Track }
 import ./writer
 
 // Passes `visit` what each packet carries as it's read, so it may be called before a fault is
 // found.
 pub fn check<E>(take input: io.Reader, visit: fn(Event) fails E) -> Summary {
+  // The input passes only if all of it is a sound stream, and no fault is found in one that is.
+  spec name = old input.name
+  spec is_unread = (old input).position() == 0 and old input.end == system.no_limit
+  claim never uses files except [files.read, visit]
+  claim every contents: List<u8> {
+    if is_unread and io.holds(name, contents) {
+      if streams.is_sound_file(contents) { never fails checker.Fault } else { fails }
+    }
+  } except [visit]
+
   var player = Checker.new()
   while input.fill(packets.size) >= packets.size {
+    invariant input.name == name and input.end == old input.end
+    invariant every contents: List<u8> {
+      if is_unread and io.holds(name, contents) {
+        input.position() <= contents.size
+          and streams.bytes_of(player.passed.stream) == contents[..input.position()]
+      }
+    }
+
     whole = input.buffered().size / packets.size * packets.size
     player.feed(input.buffered()[..whole], visit)
     input.skip(whole)

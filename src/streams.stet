@@ -136,6 +136,48 @@ pub spec fn has_no_fault(stream: [Packet]) -> Bool {
 
 pub spec fn is_sound(stream: [Packet]) -> Bool { has_no_fault(stream) and is_whole(stream) }
 
+pub spec fn packets_in(bytes: [u8]) -> List<Packet> {
+  last = bytes.size - packets.size
+  if last < 0 { [] } else { packets_in(bytes[..last]) + [bytes[last..]] }
+}
+
+pub spec fn is_sound_file(bytes: [u8]) -> Bool {
+  bytes.size % packets.size == 0 and is_sound(packets_in(bytes))
+}
+
+pub proof fn cuts_back(stream: [Packet]) {
+  about bytes_of(stream)
+  claim bytes_of(stream).size == stream.size * packets.size
+  claim packets_in(bytes_of(stream)) == stream
+}
+
+// Each packet of a sound file may follow those before it.
+pub proof fn next_packet(contents: [u8], earlier: [Packet]) {
+  about is_sound_file(contents), bytes_of(earlier)
+  spec at = earlier.size * packets.size
+  claim if is_sound_file(contents)
+      and bytes_of(earlier).is_prefix_of(contents)
+      and at < contents.size {
+    may_follow(earlier, contents[at..at + packets.size])
+  }
+
+  if is_sound_file(contents) and at < contents.size { packet_at(contents, earlier.size) }
+}
+
+proof fn packet_at(contents: [u8], index: Int) {
+  spec at = index * packets.size
+
+  require contents.size % packets.size == 0,
+    has_no_fault(packets_in(contents)),
+    0 <= at < contents.size
+
+  claim may_follow(packets_in(contents[..at]), contents[at..at + packets.size])
+
+  if at + packets.size < contents.size {
+    packet_at(contents[..contents.size - packets.size], index)
+  }
+}
+
 // Another packet leaves the headers as they were, and adds to at most one track.
 pub proof fn one_more(earlier: [Packet], packet: Packet) {
   require not earlier.is_empty()
