@@ -1,10 +1,13 @@
 // Chooses the startup delay, and says why if the tracks can't be scheduled.
 
+part proofs/plans
+
+import ./attempts { Attempt }
 import ./packets
 import ./rules
 import ./schedule { Burst, Late }
 import ./timing { Rate }
-import ./tracks { Track }
+import ./tracks { Frame, Track }
 
 // The player's clock starts `delay` slots into the stream.
 pub data Plan { rate: Rate, delay: Size, bursts: List<Burst> }
@@ -23,8 +26,21 @@ pub fn plan(all: [Track], rate: Rate, max_delay: Size?) -> Plan fails Refusal {
   }
 
   claim if succeeds and max_delay is some(allowed) { result.delay <= allowed }
+  claim if succeeds { attempts.no_shorter_delay_works(all, rate, result.delay) }
+  claim if fails refusal and refusal.cause is :delay_too_short(needed) {
+    max_delay is some(allowed)
+      and allowed < needed
+      and attempts.no_shorter_delay_works(all, rate, needed)
+      and any attempt: Attempt { attempt.delay == needed and attempt.works(all, rate) }
+  }
 
   delay = least_delay(all, rate)
+  prove every attempt: Attempt {
+    if attempt.works(all, rate) { attempt.delay >= delay }
+  } by {
+    attempts.what_works_leaves_time(attempt, all, rate)
+  }
+
   bursts = schedule.bursts(all, rate, delay) catch late {
     track = all[late.track]
     is_too_large = track.frames[late.frame].size > track.buffer
@@ -32,14 +48,25 @@ pub fn plan(all: [Track], rate: Rate, max_delay: Size?) -> Plan fails Refusal {
   }
 
   if max_delay is some(allowed) and allowed < delay {
-    _ = schedule.bursts(all, rate, allowed) catch late {
-      fail Refusal { late, cause: :delay_too_short(delay) }
-    }
-
-    panic("a delay below the least one can't work")
+    prove Attempt { delay, bursts }.works(all, rate)
+    fail Refusal { late: first_late(all, rate, allowed), cause: :delay_too_short(delay) }
   }
 
   Plan { rate, delay, bursts }
+}
+
+fn first_late(all: [Track], rate: Rate, delay: Size) -> Late {
+  proved require not attempts.leaves_time(all, rate, delay)
+
+  _bursts = schedule.bursts(all, rate, delay) catch late { return late }
+  proof attempts.what_works_leaves_time(Attempt { delay, bursts: _bursts }, all, rate)
+  unreachable()
+}
+
+fn unreachable() -> never {
+  proved require false
+
+  panic("this was proved not to happen")
 }
 
 // Returns the shortest delay that leaves, before each due time, a slot for every packet that's
@@ -50,14 +77,23 @@ pub fn plan(all: [Track], rate: Rate, max_delay: Size?) -> Plan fails Refusal {
 // at every delay, so only those that begin with the stream can be helped. If this delay fails, all
 // do.
 fn least_delay(all: [Track], rate: Rate) -> Size {
+  claim attempts.leaves_time(all, rate, result)
+  claim result == 0 or not attempts.leaves_time(all, rate, result - 1)
+
   var frames = all.flat_map(track => track.frames)
   frames.sort_by_int(frame => frame.due)
 
   var needed = packets.in_header(all.size), delay = 0
-  for frame in frames {
+  for at, frame in frames {
+    invariant needed == 1 + all.size + rules.packets_in(frames[..at])
+    invariant every i in 0..at { delay_up_to(frames, i, all.size, rate) <= delay }
+    invariant delay == 0 or any i in 0..at { delay_up_to(frames, i, all.size, rate) == delay }
+
     needed += packets.in_frame(frame.size)
     delay = max(delay, needed - timing.slots_ended(frame.due, rate))
   }
 
+  proof one_list_will_do(all, frames, rate, delay)
+  proof one_list_will_do(all, frames, rate, delay - 1)
   delay
 }

@@ -1,0 +1,73 @@
+// Why one pass over all of the frames, in the order that they're due, finds the least delay.
+
+part of plans
+
+spec fn is_merge_of(merged: [Frame], all: [Track]) -> Bool {
+  is_permutation(merged, all.flat_map(track => track.frames)) and every j in 0..merged.size {
+    every i in 0..j { merged[i].due <= merged[j].due }
+  }
+}
+
+// Returns the delay that it takes to send a frame after all of those before it.
+spec fn delay_up_to(merged: [Frame], at: Int, track_count: Int, rate: Rate) -> Int {
+  require 0 <= at < merged.size
+
+  1 + track_count + rules.packets_in(merged[..at + 1]) - attempts.deadline(merged[at].due, rate)
+}
+
+proof fn one_list_will_do(all: [Track], merged: [Frame], rate: Rate, delay: Int) {
+  require is_merge_of(merged, all)
+  claim attempts.leaves_time(all, rate, delay)
+    == every i in 0..merged.size { delay_up_to(merged, i, all.size, rate) <= delay }
+
+  joined = all.flat_map(track => track.frames)
+  if attempts.leaves_time(all, rate, delay) {
+    prove every frame in joined { attempts.delay_for(all, rate, frame.due) <= delay }
+    prove every frame in merged { attempts.delay_for(all, rate, frame.due) <= delay }
+    prove every i in 0..merged.size { delay_up_to(merged, i, all.size, rate) <= delay } by {
+      all_but_ties(all, merged, rate, i)
+    }
+  } else if every i in 0..merged.size { delay_up_to(merged, i, all.size, rate) <= delay } {
+    prove every i in 0..merged.size { attempts.delay_for(all, rate, merged[i].due) <= delay } by {
+      last_tie_decides(all, merged, rate, i, delay)
+    }
+
+    prove every frame in joined { attempts.delay_for(all, rate, frame.due) <= delay }
+  }
+}
+
+// Counting up to a frame only leaves out the later ones that are due at the same time.
+proof fn all_but_ties(all: [Track], merged: [Frame], rate: Rate, at: Int) {
+  require is_merge_of(merged, all), 0 <= at < merged.size
+
+  spec due = merged[at].due
+  claim delay_up_to(merged, at, all.size, rate) <= attempts.delay_for(all, rate, due)
+  claim if at + 1 == merged.size or merged[at + 1].due > due {
+    delay_up_to(merged, at, all.size, rate) == attempts.delay_for(all, rate, due)
+  }
+
+  joined = all.flat_map(track => track.frames)
+  joining_keeps_the_total(all, due)
+  prove attempts.packets_due_by(merged, due) == attempts.packets_due_by(joined, due)
+  prove attempts.packets_due_by(merged[..at + 1], due) == rules.packets_in(merged[..at + 1])
+  prove attempts.packets_due_by(merged, due)
+    == attempts.packets_due_by(merged[..at + 1], due)
+      + attempts.packets_due_by(merged[at + 1..], due)
+}
+
+proof fn last_tie_decides(all: [Track], merged: [Frame], rate: Rate, at: Int, delay: Int) {
+  require is_merge_of(merged, all), 0 <= at < merged.size
+  require every i in 0..merged.size { delay_up_to(merged, i, all.size, rate) <= delay }
+  decreases merged.size - at
+  claim attempts.delay_for(all, rate, merged[at].due) <= delay
+
+  all_but_ties(all, merged, rate, at)
+  if at + 1 < merged.size { last_tie_decides(all, merged, rate, at + 1, delay) }
+}
+
+proof fn joining_keeps_the_total(all: [Track], due: Int) {
+  claim attempts.packets_due_by(all.flat_map(track => track.frames), due)
+    == all.sum(track => attempts.packets_due_by(track.frames, due))
+
+  if not all.is_empty() { joining_keeps_the_total(all[..all.size - 1], due) }
+}
