@@ -4,7 +4,7 @@
 part proofs/attempts
 
 import ./rules
-import ./schedule { Burst }
+import ./schedule { Burst, Late }
 import ./timing { Rate, slot_scale }
 import ./tracks { Frame, Track }
 
@@ -48,3 +48,50 @@ pub spec fn sent_before(bursts: [Burst], track: Int, slot: Int) -> Int {
     0
   })
 }
+
+// The aim of sending one frame in time, along with all of the frames that come before it. They come
+// in the order that they're due, and the first track wins a tie.
+pub data Goal { track: Size, frame: Size }
+
+pub spec fn goal_of(late: Late) -> Goal { Goal { track: late.track, frame: late.frame } }
+
+pub spec fn Goal.is_in(self, all: [Track]) -> Bool {
+  @track < all.size and @frame < all[@track].frames.size
+}
+
+pub spec fn Goal.due(self, all: [Track]) -> Int {
+  require @is_in(all)
+
+  all[@track].frames[@frame].due
+}
+
+// Returns how many of a track's packets it takes.
+pub spec fn Goal.needs(self, all: [Track], track: Int) -> Int {
+  if not @is_in(all) or not (0 <= track < all.size) { return 0 }
+  frames = all[track].frames
+  if track == @track { return rules.packets_in(frames[..@frame + 1]) }
+  packets_due_by(frames, if track < @track { @due(all) } else { @due(all) - 1 })
+}
+
+// Whether it safely sends every frame before a late one, and all but that one's missing packets.
+pub spec fn Attempt.stops_at(self, late: Late, all: [Track], rate: Rate) -> Bool {
+  goal = goal_of(late)
+  goal.is_in(all)
+    and 0 < late.missing <= rules.packets_of(all[late.track].frames[late.frame])
+    and rules.take_turns(@bursts, 1 + all.size)
+    and rules.are_in_order(@bursts, all)
+    and (every burst in @bursts { rules.is_safe(burst, all, rate, @delay) })
+    and rules.packets_sent(@bursts, late.track) == goal.needs(all, late.track) - late.missing
+    and every t in 0..all.size {
+      t == late.track or rules.packets_sent(@bursts, t) >= goal.needs(all, t)
+    }
+}
+
+// Whether a report is no worse than it has to be: some order, within the delay, gets that far.
+pub spec fn can_be_reached(late: Late, all: [Track], rate: Rate, max_delay: Size?) -> Bool {
+  any attempt: Attempt {
+    attempt.is_within(max_delay) and attempt.stops_at(late, all, rate)
+  }
+}
+
+pub spec fn Attempt.is_within(self, max_delay: Size?) -> Bool { @delay <= (max_delay else @delay) }

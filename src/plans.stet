@@ -27,6 +27,16 @@ pub fn plan(all: [Track], rate: Rate, max_delay: Size?) -> Plan fails Refusal {
 
   claim if succeeds and max_delay is some(allowed) { result.delay <= allowed }
   claim if succeeds { attempts.no_shorter_delay_works(all, rate, result.delay) }
+  claim if fails refusal {
+    ceiling = if refusal.cause is :delay_too_short(_) { max_delay } else { none }
+    attempts.can_be_reached(refusal.late, all, rate, ceiling)
+  }
+
+  claim if fails refusal and refusal.cause is not :delay_too_short(_) {
+    track = all[refusal.late.track]
+    (refusal.cause is :larger_than_buffer) == (track.frames[refusal.late.frame].size > track.buffer)
+  }
+
   claim if fails refusal and refusal.cause is :delay_too_short(needed) {
     max_delay is some(allowed)
       and allowed < needed
@@ -57,6 +67,7 @@ pub fn plan(all: [Track], rate: Rate, max_delay: Size?) -> Plan fails Refusal {
 
 fn first_late(all: [Track], rate: Rate, delay: Size) -> Late {
   proved require not attempts.leaves_time(all, rate, delay)
+  claim attempts.can_be_reached(result, all, rate, delay)
 
   _bursts = schedule.bursts(all, rate, delay) catch late { return late }
   proof attempts.what_works_leaves_time(Attempt { delay, bursts: _bursts }, all, rate)

@@ -4,6 +4,9 @@
 // depends on the other tracks, and all packets take equally long. For such a problem, sending the
 // most urgent packet that can go (earliest deadline first) succeeds whenever any order would.
 
+part proofs/schedule
+
+import ./attempts { Attempt, Goal }
 import ./packets
 import ./rules
 import ./timing { Rate }
@@ -122,18 +125,11 @@ fn Lane.send(edit self, count: Size) {
   }
 }
 
-// A lane's running totals are never too hopeful: a burst within its `room` really fits.
-proof fn room_is_real(lane: Lane, burst: Burst, delay: Int) {
-  require burst.slot - delay == lane.now
-  require burst.frame == lane.next, burst.first == lane.sent, 0 < burst.count <= lane.room
-  claim rules.is_part_of(burst, lane.frames)
-  claim rules.fits(burst, lane.frames, lane.buffer, lane.rate, delay)
-}
-
 // Returns the bursts in order, for a player whose clock starts `delay` slots into the stream. The
 // slots between bursts are padding.
 pub fn bursts(all: [Track], rate: Rate, delay: Size) -> List<Burst> fails Late {
   claim if succeeds { rules.is_playable(result, all, rate, delay) }
+  claim if fails late { attempts.can_be_reached(late, all, rate, delay) }
 
   var planned = List<Burst>(), now = packets.in_header(all.size) - delay
   var lanes = all.map(track => Lane(track.frames, track.buffer, rate, now))
@@ -148,7 +144,10 @@ pub fn bursts(all: [Track], rate: Rate, delay: Size) -> List<Burst> fails Late {
     play_all_until(edit lanes, now)
     urgent = most_urgent(lanes, _ => true) else return planned
     if lanes[urgent].deadline() <= now {
-      fail Late { track: urgent, frame: lanes[urgent].next, missing: lanes[urgent].unsent() }
+      late = Late { track: urgent, frame: lanes[urgent].next, missing: lanes[urgent].unsent() }
+      proof earlier_frames_have_gone(lanes, all, rate, attempts.goal_of(late))
+      prove Attempt { delay, bursts: planned }.stops_at(late, all, rate)
+      fail late
     }
 
     // The choice stands until a frame is due or a full buffer gets room, so it's made once for all
@@ -188,14 +187,21 @@ fn first_vacancy(lanes: [Lane], now: Int, limit: Int) -> Int {
   first
 }
 
+spec fn is_as_urgent(lanes: [Lane], one: Size, other: Size) -> Bool {
+  require one < lanes.size, other < lanes.size
+  require not lanes[one].is_finished(), not lanes[other].is_finished()
+
+  lanes[one].due() < lanes[other].due() or (lanes[one].due() == lanes[other].due() and one <= other)
+}
+
 // Returns the lane whose next frame is due first, of those that qualify. The first wins a tie.
 fn most_urgent(lanes: [Lane], qualifies: pure fn(Lane) -> Bool) -> Size? {
   claim match result {
     some(chosen) => chosen < lanes.size
       and not lanes[chosen].is_finished()
       and qualifies(lanes[chosen])
-      and every lane in lanes {
-        lane.is_finished() or not qualifies(lane) or lanes[chosen].due() <= lane.due()
+      and every t, lane in lanes {
+        lane.is_finished() or not qualifies(lane) or is_as_urgent(lanes, chosen, t)
       }
     none => every lane in lanes { lane.is_finished() or not qualifies(lane) }
   }

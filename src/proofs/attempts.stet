@@ -136,3 +136,43 @@ pub proof fn what_works_leaves_time(attempt: Attempt, all: [Track], rate: Rate) 
     needs_the_delay_for(attempt, all, rate, t, i)
   }
 }
+
+pub spec fn Goal.includes(self, all: [Track], track: Size, frame: Size) -> Bool {
+  if not @is_in(all) or track >= all.size or frame >= all[track].frames.size { return false }
+  due = all[track].frames[frame].due
+  due < @due(all)
+    or (due == @due(all) and (track < @track or (track == @track and frame <= @frame)))
+}
+
+proof fn first_frames_have_fewer(frames: [Frame], fewer: Int, more: Int) {
+  require 0 <= fewer <= more <= frames.size
+  claim rules.packets_in(frames[..fewer]) <= rules.packets_in(frames[..more])
+}
+
+// A goal needs all of a frame's packets, or none of them and none that come later.
+pub proof fn needs_whole_frames(goal: Goal, all: [Track], track: Size, frame: Size) {
+  require goal.is_in(all), track < all.size, frame <= all[track].frames.size
+
+  spec frames = all[track].frames
+  claim if goal.includes(all, track, frame) {
+    goal.needs(all, track) >= rules.packets_in(frames[..frame]) + rules.packets_of(frames[frame])
+  } else {
+    goal.needs(all, track) <= rules.packets_in(frames[..frame])
+  }
+
+  if track != goal.track {
+    if frame < frames.size {
+      due_packets_come_first(
+        all[track],
+        frame,
+        goal.due(all) - if track < goal.track { 0 } else { 1 },
+      )
+    }
+  } else if frame <= goal.frame {
+    due_in_order(all[track], frame, goal.frame)
+    first_frames_have_fewer(frames, frame + 1, goal.frame + 1)
+  } else {
+    if frame < frames.size { due_in_order(all[track], goal.frame, frame) }
+    first_frames_have_fewer(frames, goal.frame + 1, frame)
+  }
+}
