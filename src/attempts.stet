@@ -3,6 +3,7 @@
 
 part proofs/attempts
 
+import ./packets { body_size, label_size }
 import ./rules
 import ./schedule { Burst, Late }
 import ./timing { Rate, slot_scale }
@@ -87,7 +88,7 @@ pub spec fn Attempt.stops_at(self, late: Late, all: [Track], rate: Rate) -> Bool
     }
 }
 
-// Whether a report is no worse than it has to be: some order, within the delay, gets that far.
+// Whether some order, within the delay, gets as far as a report says.
 pub spec fn can_be_reached(late: Late, all: [Track], rate: Rate, max_delay: Size?) -> Bool {
   any attempt: Attempt {
     attempt.is_within(max_delay) and attempt.stops_at(late, all, rate)
@@ -95,3 +96,44 @@ pub spec fn can_be_reached(late: Late, all: [Track], rate: Rate, max_delay: Size
 }
 
 pub spec fn Attempt.is_within(self, max_delay: Size?) -> Bool { @delay <= (max_delay else @delay) }
+
+// Whether its packets go in order, one at a time, into buffers that have room. It may be late, and
+// may stop early.
+pub spec fn Attempt.is_possible(self, all: [Track], rate: Rate) -> Bool {
+  rules.take_turns(@bursts, 1 + all.size)
+    and rules.are_in_order(@bursts, all)
+    and every burst in @bursts {
+      all.get(burst.track) is some(track)
+        and rules.is_part_of(burst, track.frames)
+        and rules.fits(burst, track.frames, track.buffer, rate, @delay)
+    }
+}
+
+// Returns how many of the packets that a goal needs haven't arrived when its frame is due.
+pub spec fn Attempt.shortfall(self, goal: Goal, all: [Track], rate: Rate) -> Int {
+  require goal.is_in(all)
+
+  end = @delay + deadline(goal.due(all), rate)
+  range_list(0, all.size).sum(t => max(goal.needs(all, t) - sent_before(@bursts, t, end), 0))
+}
+
+// Whether every order, within the delay, is at least as far behind as a report says.
+pub spec fn cannot_be_beaten(late: Late, all: [Track], rate: Rate, max_delay: Size?) -> Bool {
+  goal_of(late).is_in(all) and every attempt: Attempt {
+    if attempt.is_within(max_delay) and attempt.is_possible(all, rate) {
+      attempt.shortfall(goal_of(late), all, rate) >= late.missing
+    }
+  }
+}
+
+// Whether it's the first frame that can't be on time along with those before it, and lacks just as
+// many packets as it has to.
+pub spec fn is_first_late(late: Late, all: [Track], rate: Rate, max_delay: Size?) -> Bool {
+  can_be_reached(late, all, rate, max_delay) and cannot_be_beaten(late, all, rate, max_delay)
+}
+
+pub spec fn nothing_works(all: [Track], rate: Rate, max_delay: Size?) -> Bool {
+  every attempt: Attempt {
+    not (attempt.is_within(max_delay) and attempt.works(all, rate))
+  }
+}

@@ -27,9 +27,11 @@ pub fn plan(all: [Track], rate: Rate, max_delay: Size?) -> Plan fails Refusal {
 
   claim if succeeds and max_delay is some(allowed) { result.delay <= allowed }
   claim if succeeds { attempts.no_shorter_delay_works(all, rate, result.delay) }
+  claim terminates
+  claim fails == attempts.nothing_works(all, rate, max_delay)
   claim if fails refusal {
     ceiling = if refusal.cause is :delay_too_short(_) { max_delay } else { none }
-    attempts.can_be_reached(refusal.late, all, rate, ceiling)
+    attempts.is_first_late(refusal.late, all, rate, ceiling)
   }
 
   claim if fails refusal and refusal.cause is not :delay_too_short(_) {
@@ -57,8 +59,8 @@ pub fn plan(all: [Track], rate: Rate, max_delay: Size?) -> Plan fails Refusal {
     fail Refusal { late, cause: if is_too_large { :larger_than_buffer } else { :rate_too_low } }
   }
 
+  prove Attempt { delay, bursts }.works(all, rate)
   if max_delay is some(allowed) and allowed < delay {
-    prove Attempt { delay, bursts }.works(all, rate)
     fail Refusal { late: first_late(all, rate, allowed), cause: :delay_too_short(delay) }
   }
 
@@ -67,7 +69,7 @@ pub fn plan(all: [Track], rate: Rate, max_delay: Size?) -> Plan fails Refusal {
 
 fn first_late(all: [Track], rate: Rate, delay: Size) -> Late {
   proved require not attempts.leaves_time(all, rate, delay)
-  claim attempts.can_be_reached(result, all, rate, delay)
+  claim attempts.is_first_late(result, all, rate, delay)
 
   _bursts = schedule.bursts(all, rate, delay) catch late { return late }
   proof attempts.what_works_leaves_time(Attempt { delay, bursts: _bursts }, all, rate)

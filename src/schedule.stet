@@ -129,10 +129,13 @@ fn Lane.send(edit self, count: Size) {
 // slots between bursts are padding.
 pub fn bursts(all: [Track], rate: Rate, delay: Size) -> List<Burst> fails Late {
   claim if succeeds { rules.is_playable(result, all, rate, delay) }
-  claim if fails late { attempts.can_be_reached(late, all, rate, delay) }
+  spec longest = attempts.as_good_as(all, rate, delay)
+  claim if fails late { attempts.is_first_late(late, all, rate, longest) }
+  claim terminates
 
   var planned = List<Burst>(), now = packets.in_header(all.size) - delay
   var lanes = all.map(track => Lane(track.frames, track.buffer, rate, now))
+  proof attempts.nothing_is_lost_at_first(all, rate, delay)
   loop {
     invariant every t, lane in lanes { lane.is_for(all[t], rate) and lane.now <= now }
     invariant every burst in planned { rules.is_safe(burst, all, rate, delay) }
@@ -140,13 +143,21 @@ pub fn bursts(all: [Track], rate: Rate, delay: Size) -> List<Burst> fails Late {
     invariant delay + now
       >= if planned.last() is some(last) { last.slot + last.count } else { 1 + all.size }
     invariant every t, lane in lanes { rules.packets_sent(planned, t) == lane.progress() }
+    invariant attempts.has_lost_nothing(planned, now, all, rate, longest)
+    decreases Int.max_value() - now
 
     play_all_until(edit lanes, now)
     urgent = most_urgent(lanes, _ => true) else return planned
     if lanes[urgent].deadline() <= now {
       late = Late { track: urgent, frame: lanes[urgent].next, missing: lanes[urgent].unsent() }
       proof earlier_frames_have_gone(lanes, all, rate, attempts.goal_of(late))
-      prove Attempt { delay, bursts: planned }.stops_at(late, all, rate)
+      proof attempts.the_best_order_is_late(
+        Attempt { delay, bursts: planned },
+        now,
+        late,
+        all,
+        rate,
+      )
       fail late
     }
 
@@ -158,10 +169,12 @@ pub fn bursts(all: [Track], rate: Rate, delay: Size) -> List<Burst> fails Late {
       count = min(lane.room, until - now)
       burst = Burst { slot: delay + now, track, frame: lane.next, first: lane.sent, count }
       proof room_is_real(lane, burst, delay)
+      proof urgency_loses_nothing(lanes, planned, burst, now, all, rate, longest)
       planned.push(burst)
       lane.send(count)
       now += count
     } else {
+      proof padding_loses_nothing(lanes, planned, until, all, rate, longest)
       now = until
     }
   }
@@ -174,10 +187,14 @@ fn play_all_until(edit lanes: [Lane], now: Int) {
   for edit lane in lanes { lane.play_until(now) }
 }
 
+spec fn no_room_comes_before(lanes: [Lane], slot: Int) -> Bool {
+  every lane in lanes { not lane.is_waiting() or slot <= lane.vacancy }
+}
+
 // Returns the first slot in which a full buffer gets room, or `limit` if that's sooner.
 fn first_vacancy(lanes: [Lane], now: Int, limit: Int) -> Int {
   proved require now < limit, every lane in lanes { lane.is_at(now) }
-  claim now < result <= limit
+  claim now < result <= limit and no_room_comes_before(lanes, result)
 
   var first = limit
   for lane in lanes {

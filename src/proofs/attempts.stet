@@ -47,7 +47,7 @@ proof fn last_burst_adds(bursts: [Burst], track_count: Size, slot: Int) {
   if track_count > 0 { last_burst_adds(bursts, track_count - 1, slot) }
 }
 
-proof fn due_in_order(track: Track, earlier: Int, later: Int) {
+pub proof fn due_in_order(track: Track, earlier: Int, later: Int) {
   require 0 <= earlier <= later < track.frames.size
   claim track.frames[earlier].due <= track.frames[later].due
 
@@ -175,4 +175,231 @@ pub proof fn needs_whole_frames(goal: Goal, all: [Track], track: Size, frame: Si
     if frame < frames.size { due_in_order(all[track], goal.frame, frame) }
     first_frames_have_fewer(frames, goal.frame + 1, frame)
   }
+}
+
+proof fn needs_only_what_is_due(goal: Goal, all: [Track], track: Size) {
+  require goal.is_in(all), track < all.size
+  claim 0 <= goal.needs(all, track) <= packets_due_by(all[track].frames, goal.due(all))
+
+  due_packets_come_first(all[goal.track], goal.frame, goal.due(all))
+}
+
+pub proof fn what_works_beats_a_refusal(
+  attempt: Attempt,
+  late: Late,
+  all: [Track],
+  rate: Rate,
+  max_delay: Size?,
+) {
+  about is_first_late(late, all, rate, max_delay), attempt.works(all, rate)
+  claim if is_first_late(late, all, rate, max_delay) and attempt.works(all, rate) {
+    not attempt.is_within(max_delay)
+  }
+
+  goal = goal_of(late)
+  if not goal.is_in(all) or not attempt.works(all, rate) { return }
+  end = attempt.delay + deadline(goal.due(all), rate)
+  prove every t in 0..all.size { goal.needs(all, t) <= sent_before(attempt.bursts, t, end) } by {
+    needs_only_what_is_due(goal, all, t)
+    sent_in_time(attempt.bursts, all, rate, attempt.delay, t, goal.due(all))
+  }
+
+  prove attempt.is_possible(all, rate)
+  prove attempt.shortfall(goal, all, rate) == 0
+}
+
+// Whether a buffer has no room, before some slot, for more than a frame's first `sent` packets.
+pub spec fn is_full_until(track: Track, rate: Rate, frame: Size, sent: Size, slot: Int) -> Bool {
+  if frame >= track.frames.size or sent >= rules.packets_of(track.frames[frame]) { return false }
+  arrived = min((sent + 1) * body_size - label_size, Int(track.frames[frame].size))
+  rules.bytes_waiting(track.frames[..frame], rate, slot - 1) + arrived > track.buffer
+}
+
+pub proof fn a_full_buffer_stops_everyone(
+  rival: Attempt,
+  all: [Track],
+  rate: Rate,
+  track: Size,
+  frame: Size,
+  sent: Size,
+  slot: Int,
+) {
+  require rival.is_possible(all, rate),
+    track < all.size,
+    is_full_until(all[track], rate, frame, sent, slot)
+  decreases rival.bursts.size
+
+  spec frames = all[track].frames
+  claim sent_before(rival.bursts, track, rival.delay + slot)
+    <= rules.packets_in(frames[..frame]) + sent
+
+  last = rival.bursts.last() else return
+  earlier = rival.bursts[..rival.bursts.size - 1]
+  a_full_buffer_stops_everyone(
+    Attempt { delay: rival.delay, bursts: earlier },
+    all,
+    rate,
+    track,
+    frame,
+    sent,
+    slot,
+  )
+  if last.track != track or last.slot >= rival.delay + slot { return }
+
+  sent_at_the_ends(earlier, 1 + all.size, track, rival.delay + slot)
+  prove rules.carries_on(last, earlier, all)
+  if last.frame < frame {
+    first_frames_have_fewer(frames, last.frame + 1, frame)
+  } else if last.frame > frame {
+    first_frames_have_fewer(frames, frame + 1, last.frame)
+  } else {
+    prove rules.bytes_waiting(frames[..frame], rate, slot - 1)
+      <= rules.bytes_waiting(frames[..frame], rate, last.slot - rival.delay)
+  }
+}
+
+// Returns how many more packets a goal needs.
+pub spec fn backlog(planned: [Burst], goal: Goal, all: [Track]) -> Int {
+  range_list(0, all.size).sum(t => max(goal.needs(all, t) - rules.packets_sent(planned, t), 0))
+}
+
+// Whether giving a goal every slot from `now` on would do as well as a rival does.
+pub spec fn can_match(
+  planned: [Burst],
+  now: Int,
+  rival: Attempt,
+  goal: Goal,
+  all: [Track],
+  rate: Rate,
+) -> Bool {
+  require goal.is_in(all)
+
+  backlog(planned, goal, all) - max(deadline(goal.due(all), rate) - now, 0)
+    <= rival.shortfall(goal, all, rate)
+}
+
+// The scheduler's invariant: the choices so far have given up on nothing that any order achieves.
+pub spec fn has_lost_nothing(
+  planned: [Burst],
+  now: Int,
+  all: [Track],
+  rate: Rate,
+  max_delay: Size?,
+) -> Bool {
+  opaque
+
+  every rival: Attempt {
+    every goal: Goal {
+      if rival.is_within(max_delay) and rival.is_possible(all, rate) and goal.is_in(all) {
+        can_match(planned, now, rival, goal, all, rate)
+      }
+    }
+  }
+}
+
+// A rival that isn't ahead on any track can only gain a packet in each slot that's left.
+pub proof fn level_is_enough(
+  planned: [Burst],
+  now: Int,
+  rival: Attempt,
+  goal: Goal,
+  all: [Track],
+  rate: Rate,
+) {
+  require rival.is_possible(all, rate), goal.is_in(all)
+  require every t in 0..all.size {
+    rules.packets_sent(planned, t)
+      >= min(goal.needs(all, t), sent_before(rival.bursts, t, rival.delay + now))
+  }
+
+  claim can_match(planned, now, rival, goal, all, rate)
+
+  (bursts, end) = (rival.bursts, rival.delay + deadline(goal.due(all), rate))
+  start = min(rival.delay + now, end)
+  prove every t in 0..all.size {
+    sent_before(bursts, t, start) <= sent_before(bursts, t, rival.delay + now)
+  }
+
+  prove every t in 0..all.size { sent_before(bursts, t, start) <= sent_before(bursts, t, end) }
+  prove backlog(planned, goal, all)
+    <= rival.shortfall(goal, all, rate)
+      + all_sent_before(bursts, all.size, end)
+      - all_sent_before(bursts, all.size, start)
+  one_packet_a_slot(bursts, all.size, start, end)
+}
+
+// Returns the longest delay that's no better than this one. Once a delay leaves time for every
+// packet, only the buffers can make a frame late, and so no delay is better.
+pub spec fn as_good_as(all: [Track], rate: Rate, delay: Size) -> Size? {
+  if leaves_time(all, rate, delay) { none } else { delay }
+}
+
+pub proof fn nothing_is_lost_at_first(all: [Track], rate: Rate, delay: Size) {
+  spec now = 1 + all.size - delay
+  claim has_lost_nothing([], now, all, rate, as_good_as(all, rate, delay))
+
+  prove every rival: Attempt {
+    every goal: Goal {
+      if rival.is_within(as_good_as(all, rate, delay))
+          and rival.is_possible(all, rate)
+          and goal.is_in(all) {
+        can_match([], now, rival, goal, all, rate)
+      }
+    }
+  } by {
+    if goal.is_in(all) and leaves_time(all, rate, delay) {
+      all_of_a_goal_is_due(goal, all)
+      prove rival.shortfall(goal, all, rate) >= 0
+    } else if goal.is_in(all) and rival.is_possible(all, rate) and rival.delay <= delay {
+      prove every t in 0..all.size { sent_before(rival.bursts, t, rival.delay + now) == 0 } by {
+        sent_at_the_ends(rival.bursts, 1 + all.size, t, rival.delay + now)
+      }
+
+      level_is_enough([], now, rival, goal, all, rate)
+    }
+  }
+}
+
+proof fn all_of_a_goal_is_due(goal: Goal, all: [Track]) {
+  require goal.is_in(all)
+  claim backlog([], goal, all) <= all.sum(track => packets_due_by(track.frames, goal.due(all)))
+
+  prove every t in 0..all.size {
+    0 <= goal.needs(all, t) <= packets_due_by(all[t].frames, goal.due(all))
+  } by {
+    needs_only_what_is_due(goal, all, t)
+  }
+
+  prove backlog([], goal, all) == range_list(0, all.size).sum(t => goal.needs(all, t))
+  prove every n in 0..=all.size {
+    range_list(0, n).sum(t => goal.needs(all, t))
+      <= all[..n].sum(track => packets_due_by(track.frames, goal.due(all)))
+  }
+}
+
+pub proof fn a_burst_cuts_the_backlog(planned: [Burst], burst: Burst, goal: Goal, all: [Track]) {
+  require burst.track < all.size
+
+  spec wanted = max(goal.needs(all, burst.track) - rules.packets_sent(planned, burst.track), 0)
+  claim backlog(planned + [burst], goal, all)
+    == backlog(planned, goal, all) - min(wanted, burst.count)
+
+  sum_differs_at(
+    range_list(0, all.size),
+    burst.track,
+    t => max(goal.needs(all, t) - rules.packets_sent(planned + [burst], t), 0),
+    t => max(goal.needs(all, t) - rules.packets_sent(planned, t), 0),
+  )
+}
+
+pub proof fn the_best_order_is_late(best: Attempt, now: Int, late: Late, all: [Track], rate: Rate) {
+  spec longest = as_good_as(all, rate, best.delay)
+
+  require best.stops_at(late, all, rate), deadline(goal_of(late).due(all), rate) <= now
+  require has_lost_nothing(best.bursts, now, all, rate, longest)
+
+  claim is_first_late(late, all, rate, longest)
+
+  prove range_list(0, all.size)[late.track] == late.track
+  prove backlog(best.bursts, goal_of(late), all) >= late.missing
 }

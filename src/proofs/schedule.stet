@@ -22,3 +22,122 @@ proof fn earlier_frames_have_gone(lanes: [Lane], all: [Track], rate: Rate, goal:
     attempts.needs_whole_frames(goal, all, t, lane.next)
   }
 }
+
+spec fn have_sent(lanes: [Lane], planned: [Burst]) -> Bool {
+  every t, lane in lanes { rules.packets_sent(planned, t) == lane.progress() }
+}
+
+proof fn no_room_is_missed(lane: Lane, track: Track, until: Int) {
+  require lane.is_for(track, lane.rate), not lane.is_finished(), lane.room == 0
+  require not lane.is_waiting() or until <= lane.vacancy
+  claim attempts.is_full_until(track, lane.rate, lane.next, lane.sent, until)
+
+  frames = track.frames
+  prove every i in lane.played..lane.next {
+    frames[i].due * lane.rate > (until - 1) * timing.slot_scale
+  } by {
+    attempts.due_in_order(track, lane.played, i)
+  }
+
+  prove rules.bytes_waiting(frames[lane.played..lane.next], lane.rate, until - 1) == lane.held
+  prove rules.bytes_waiting(frames[..lane.next], lane.rate, until - 1) >= lane.held
+}
+
+// If nothing that a goal needs can go before some slot, then no rival is nearer to it by then.
+proof fn stuck_for_everyone(
+  lanes: [Lane],
+  planned: [Burst],
+  until: Int,
+  rival: Attempt,
+  goal: Goal,
+  all: [Track],
+  rate: Rate,
+) {
+  require are_for(lanes, all, rate), have_sent(lanes, planned), no_room_comes_before(lanes, until)
+  require rival.is_possible(all, rate), goal.is_in(all)
+  require every t, lane in lanes { lane.room == 0 or not goal.includes(all, t, lane.next) }
+  claim attempts.can_match(planned, until, rival, goal, all, rate)
+
+  prove every t in 0..all.size {
+    rules.packets_sent(planned, t)
+      >= min(goal.needs(all, t), attempts.sent_before(rival.bursts, t, rival.delay + until))
+  } by {
+    attempts.needs_whole_frames(goal, all, t, lanes[t].next)
+    if goal.includes(all, t, lanes[t].next) {
+      no_room_is_missed(lanes[t], all[t], until)
+      attempts.a_full_buffer_stops_everyone(
+        rival,
+        all,
+        rate,
+        t,
+        lanes[t].next,
+        lanes[t].sent,
+        until,
+      )
+    }
+  }
+
+  attempts.level_is_enough(planned, until, rival, goal, all, rate)
+}
+
+proof fn padding_loses_nothing(
+  lanes: [Lane],
+  planned: [Burst],
+  until: Int,
+  all: [Track],
+  rate: Rate,
+  max_delay: Size?,
+) {
+  require are_for(lanes, all, rate), have_sent(lanes, planned), no_room_comes_before(lanes, until)
+  require every lane in lanes { lane.room == 0 }
+  claim attempts.has_lost_nothing(planned, until, all, rate, max_delay)
+
+  prove every rival: Attempt {
+    every goal: Goal {
+      if rival.is_possible(all, rate) and goal.is_in(all) {
+        attempts.can_match(planned, until, rival, goal, all, rate)
+      }
+    }
+  } by {
+    if rival.is_possible(all, rate) and goal.is_in(all) {
+      stuck_for_everyone(lanes, planned, until, rival, goal, all, rate)
+    }
+  }
+}
+
+// The most urgent burst either gives a goal all of its slots, or goes while that goal is stuck.
+proof fn urgency_loses_nothing(
+  lanes: [Lane],
+  planned: [Burst],
+  burst: Burst,
+  now: Int,
+  all: [Track],
+  rate: Rate,
+  max_delay: Size?,
+) {
+  spec end = now + burst.count
+
+  require are_for(lanes, all, rate), have_sent(lanes, planned), no_room_comes_before(lanes, end)
+  require burst.track < lanes.size, 0 < burst.count <= lanes[burst.track].room
+  require end <= lanes[burst.track].deadline()
+  require every t, lane in lanes { lane.room == 0 or is_as_urgent(lanes, burst.track, t) }
+  require attempts.has_lost_nothing(planned, now, all, rate, max_delay)
+
+  claim attempts.has_lost_nothing(planned + [burst], end, all, rate, max_delay)
+
+  prove every rival: Attempt {
+    every goal: Goal {
+      if rival.is_within(max_delay) and rival.is_possible(all, rate) and goal.is_in(all) {
+        attempts.can_match(planned + [burst], end, rival, goal, all, rate)
+      }
+    }
+  } by {
+    attempts.a_burst_cuts_the_backlog(planned, burst, goal, all)
+    if goal.includes(all, burst.track, lanes[burst.track].next) {
+      attempts.needs_whole_frames(goal, all, burst.track, lanes[burst.track].next)
+      prove end <= attempts.deadline(goal.due(all), rate)
+    } else if rival.is_possible(all, rate) and goal.is_in(all) {
+      stuck_for_everyone(lanes, planned, end, rival, goal, all, rate)
+    }
+  }
+}
