@@ -19,7 +19,7 @@ must not panic
 import crc
 import ./packets
 import ./timing { Rate }
-import ./tracks { Frame, Name }
+import ./tracks { Frame, Name, Track }
 
 const magic = "WEAV"
 const version = 1
@@ -29,6 +29,10 @@ pub const padding = 255
 
 pub data StreamHeader { track_count: u8, rate: Rate, delay: Size }
 pub data TrackHeader { name: Name, buffer: u32, frame_count: Size }
+
+pub fn header_for(track: Track) -> TrackHeader {
+  TrackHeader { name: track.name, buffer: track.buffer, frame_count: track.frames.size }
+}
 
 pub fn put_stream_header(edit packet: [u8], header: StreamHeader) {
   require packet.size == packets.size

@@ -7,6 +7,7 @@ import ./folders { Sources }
 import ./packets
 import ./plans { Plan }
 import ./reports
+import ./rules
 import ./streams
 import ./tracks { Track }
 import ./writer
@@ -46,6 +47,8 @@ pub fn check<E>(take input: io.Reader, visit: fn(Event) fails E) -> Summary {
 // Saves a stream, all or nothing. Its bytes go through the checker on their way to the disk, so not
 // even a bug in the scheduler or the writer could leave a file that a player would fail on.
 pub fn save(out: Path, all: [Track], plan: Plan, edit sources: Sources) -> Summary {
+  proved require rules.is_playable(plan.bursts, all, plan.rate, plan.delay)
+
   var player = Checker.new()
   {
     io.save_with(out, add => {
