@@ -47,7 +47,7 @@ pub fn data_of(all: [Track], track_number: Size) -> List<u8> {
 pub fn stream_of(all: [Track], plan: Plan) -> List<u8> {
   contents = List.filled_by(all.size, number => data_of(all, number))
   var stream = List<u8>(), positions = List.filled(all.size, 0)
-  writer.write(
+  _ = writer.write(
     all,
     plan,
     (number, edit into) => {

@@ -52,7 +52,7 @@ pub fn save(out: Path, all: [Track], plan: Plan, edit sources: Sources) -> Summa
   var player = Checker.new()
   {
     io.save_with(out, add => {
-      writer.write(
+      _ = writer.write(
         all,
         plan,
         (track, edit into) => sources.read_next(track, edit into),

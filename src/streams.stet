@@ -5,7 +5,7 @@ import ./container { StreamHeader, TrackHeader }
 import ./packets
 import ./rules
 import ./timing { slot_scale }
-import ./tracks { Frame }
+import ./tracks { Frame, Track }
 
 pub type Packet = List<u8> where it.size == packets.size
 
@@ -135,6 +135,17 @@ pub spec fn has_no_fault(stream: [Packet]) -> Bool {
 }
 
 pub spec fn is_sound(stream: [Packet]) -> Bool { has_no_fault(stream) and is_whole(stream) }
+
+// Whether a stream has just these tracks, with the same names, buffers, frames and bytes.
+pub spec fn holds(stream: [Packet], all: [Track], contents: [List<u8>]) -> Bool {
+  header_size(stream) == 1 + all.size and contents.size == all.size and every t, track in all {
+    track_of(stream, t) is some(header)
+      and header.name == track.name
+      and header.buffer == track.buffer
+      and received(stream, t).frames == track.frames
+      and received(stream, t).bytes == contents[t]
+  }
+}
 
 pub spec fn packets_in(bytes: [u8]) -> List<Packet> {
   last = bytes.size - packets.size

@@ -1,10 +1,14 @@
 // Turns a plan into the bytes of a stream.
 
+part proofs/writer
+
+import ./attempts
 import ./container { StreamHeader, TrackHeader }
 import ./packets
 import ./plans { Plan }
 import ./rules
-import ./streams { Packet }
+import ./schedule { Burst }
+import ./streams { Packet, Received }
 import ./tracks { Frame, Track }
 
 const block_size = 1024 * packets.size
@@ -119,6 +123,9 @@ spec fn is_piece(packet: Packet, track: Int, frame: Frame, index: Size, bytes: [
     and appears_at(packet, bytes, container.data_offset(index == 0))
 }
 
+// For claims: all that was passed to `add`, and all that `read_next` gave for each track.
+pub spec data Written { bytes: List<u8>, given: List<List<u8>> }
+
 // Passes the stream to `add`, some whole packets at a time. `read_next` is given a track's number,
 // and has to fill the slice with that track's next bytes.
 pub fn write<E>(
@@ -126,28 +133,94 @@ pub fn write<E>(
   plan: Plan,
   read_next: fn(Size, edit [u8]) fails E,
   add: fn([u8]) fails E,
-) fails E {
+) -> ProofOnly<Written> fails E {
   require all.size <= tracks.max_tracks
   proved require rules.is_playable(plan.bursts, all, plan.rate, plan.delay)
 
-  var block = Block { bytes: List.filled(block_size, u8(0)) }
-  block.put_stream_header(
-    StreamHeader { track_count: u8(all.size), rate: plan.rate, delay: plan.delay },
-    add,
-  )
-  for track in all { block.put_track_header(container.header_for(track), add) }
+  // The stream reads back as the very tracks and bytes that went into it, and the checker passes
+  // it.
+  claim if succeeds {
+    streams.holds(streams.packets_in(result.bytes), all, result.given)
+  }
 
+  claim if succeeds {
+    streams.header_of(streams.packets_in(result.bytes)) == header_for(all, plan)
+  }
+
+  claim if succeeds and have_different_names(all) { streams.is_sound_file(result.bytes) }
+
+  var block = Block { bytes: List.filled(block_size, u8(0)) }
+  header = header_for(all, plan)
+  block.put_stream_header(header, add)
+  proof after_first_packet(block.stream[0], all, header)
+  for number, track in all {
+    invariant block.stream.size == 1 + number and is_start(block.stream, all, header)
+
+    spec earlier = block.stream
+    block.put_track_header(container.header_for(track), add)
+    proof after_track_header(earlier, block.stream[earlier.size], all, header)
+  }
+
+  spec var given: List<List<u8>> = all.map(_ => List<u8>())
   var slot = packets.in_header(all.size)
-  for burst in plan.bursts {
-    for _ in slot..burst.slot { block.put_padding(add) }
+  proof nothing_is_carried_yet(block.stream, all, given)
+  for done, burst in plan.bursts {
+    invariant block.stream.size == slot
+      and slot == attempts.end_of(plan.bursts[..done], 1 + all.size)
+    invariant is_start(block.stream, all, header)
+    invariant carries(block.stream, plan.bursts[..done], all, given)
+
+    spec bursts = plan.bursts[..done]
+    prove rules.carries_on(burst, bursts, all)
+      and rules.is_safe(burst, all, plan.rate, plan.delay)
+      and slot <= burst.slot
+    for empty in slot..burst.slot {
+      invariant block.stream.size == empty and is_start(block.stream, all, header)
+      invariant carries(block.stream, bursts, all, given)
+
+      spec earlier = block.stream
+      block.put_padding(add)
+      proof after_padding(earlier, block.stream[empty], all, header, bursts, burst, given)
+    }
 
     frame = all[burst.track].frames[burst.frame]
     for index in burst.first..burst.first + burst.count {
-      _ = block.put_piece(u8(burst.track), frame, index, read_next, add)
+      invariant block.stream.size == burst.slot + index - burst.first
+        and is_start(block.stream, all, header)
+      invariant carries_more(block.stream, bursts, all, given, burst.track, index - burst.first)
+
+      spec earlier = block.stream
+      _piece = block.put_piece(u8(burst.track), frame, index, read_next, add)
+      proof after_piece(
+        earlier,
+        block.stream[earlier.size],
+        all,
+        header,
+        bursts,
+        burst,
+        given,
+        index,
+        _piece,
+      )
+      spec given = given.with_item_at(burst.track, given[burst.track] + _piece)
     }
 
     slot = burst.slot + burst.count
   }
 
   block.flush(add)
+  proof after_last_burst(block.stream, all, header, plan.bursts, given)
+  proof_only(Written { bytes: block.passed_on, given })
+}
+
+pub fn header_for(all: [Track], plan: Plan) -> StreamHeader {
+  require all.size <= tracks.max_tracks
+
+  StreamHeader { track_count: u8(all.size), rate: plan.rate, delay: plan.delay }
+}
+
+spec fn have_different_names(all: [Track]) -> Bool {
+  every t, track in all {
+    every other in 0..t { all[other].name != track.name }
+  }
 }

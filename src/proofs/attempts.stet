@@ -144,7 +144,7 @@ pub spec fn Goal.includes(self, all: [Track], track: Size, frame: Size) -> Bool 
     or (due == @due(all) and (track < @track or (track == @track and frame <= @frame)))
 }
 
-proof fn first_frames_have_fewer(frames: [Frame], fewer: Int, more: Int) {
+pub proof fn first_frames_have_fewer(frames: [Frame], fewer: Int, more: Int) {
   require 0 <= fewer <= more <= frames.size
   claim rules.packets_in(frames[..fewer]) <= rules.packets_in(frames[..more])
 }
