@@ -166,10 +166,31 @@ fn Checker.is_whole(self) -> Bool {
   @header is some(header) and @unfinished_tracks == 0 and @receivers.size == header.track_count
 }
 
+// Whether a piece is just what a packet adds to its track.
+spec fn Piece.is_in(self, packet: Packet, earlier: [Packet]) -> Bool {
+  before = streams.received(earlier, @track)
+  after = streams.received(earlier + [packet], @track)
+  @track == packet[0]
+    and after.bytes == before.bytes + @bytes
+    and after.frames == if @is_last { before.frames + [@frame] } else { before.frames }
+}
+
+spec fn is_carried_by(event: Event?, packet: Packet, earlier: [Packet]) -> Bool {
+  is_in_header = earlier.size < streams.header_size(earlier)
+  match event {
+    some(:track(header)) =>
+      is_in_header and header == streams.track_of(earlier + [packet], earlier.size - 1)
+    some(:piece(piece)) =>
+      not is_in_header and piece.track != container.padding and piece.is_in(packet, earlier)
+    none => earlier.is_empty() or (not is_in_header and packet[0] == container.padding)
+  }
+}
+
 fn Checker.accept(edit self, packet: [u8]) -> Event? fails Problem {
   spec earlier = old @passed.stream
   claim succeeds == (packet.size == packets.size and streams.may_follow(earlier, packet))
   claim if succeeds { @passed.stream == earlier + [packet] } else { @passed.stream == earlier }
+  claim if succeeds { is_carried_by(result, packet, earlier) }
 
   header = @header else {
     @accept_first(packet)
@@ -212,6 +233,7 @@ fn Checker.add_track(edit self, packet: [u8], rate: Rate) -> TrackHeader fails P
   spec earlier = old @passed.stream
   claim succeeds == streams.is_new_track(earlier, packet)
   claim if succeeds { @passed.stream == earlier + [packet] } else { @passed.stream == earlier }
+  claim if succeeds { result == container.track_header(packet) }
 
   header = container.track_header(packet) else fail :bad_header
   if @receivers.any(other => other.header.name == header.name) { fail :bad_header }
@@ -232,6 +254,7 @@ fn Checker.deliver(edit self, packet: [u8], delay: Size) -> Piece fails Problem 
   spec earlier = old @passed.stream
   claim succeeds == streams.can_be_played(earlier, packet)
   claim if succeeds { @passed.stream == earlier + [packet] } else { @passed.stream == earlier }
+  claim if succeeds { result.is_in(packet, earlier) }
 
   edit receiver = @receivers.get(packet[0]) else fail :unknown_track(packet[0])
   bytes = receiver.receive(packet, @passed.count - delay)
