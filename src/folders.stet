@@ -1,6 +1,7 @@
 // Tracks on disk. In a folder, each has NAME.frames, which lists its frames, and NAME.data, which
 // has their bytes end to end.
 
+import crc
 import io
 import ./tracks { Name, Track }
 
@@ -10,8 +11,8 @@ pub const data_suffix = ".data"
 // A message about something that the user has to put right.
 pub data Unusable { message: Text }
 
-// A track's data file, and how it looked when it was opened.
-type Source { path: Path, stat: io.Stat, reader: io.Reader }
+// A track's data file, how it looked when it was opened, and the CRC-32C of all that's been read.
+type Source { path: Path, stat: io.Stat, reader: io.Reader, checksum: u32 = 0 }
 
 pub type Sources { by_track: List<Source> }
 
@@ -71,15 +72,25 @@ fn open_data(folder: Path, track: Track) -> Source {
 // Fills `into` with a track's next bytes.
 pub inline fn Sources.read_next(edit self, track: Size, edit into: [u8]) {
   edit source = @by_track[track]
-  buffered = source.reader.fill(into.size) catch error {
-    source.fail_if_changed()  // A reader only says that a file which has shrunk is busy.
-    fail error
-  }
-
-  if buffered < into.size { fail io.error(source.path, :changed) }
+  if source.reader.buffered().size < into.size { source.refill(into.size) }
   into.copy_from(source.reader.buffered()[..into.size])
   source.reader.skip(into.size)
 }
+
+// Bytes go into the checksum as they come from the file, and not as they're handed out, so that it
+// shows any that are skipped or repeated.
+fn Source.refill(edit self, wanted: Size) {
+  left_over = @reader.buffered().size
+  buffered = @reader.fill(wanted) catch error {
+    @fail_if_changed()  // A reader only says that a file which has shrunk is busy.
+    fail error
+  }
+
+  if buffered < wanted { fail io.error(@path, :changed) }
+  @checksum = crc.crc32c(@checksum, @reader.buffered()[left_over..])
+}
+
+pub fn Sources.checksums(self) -> List<u32> { @by_track.map(source => source.checksum) }
 
 pub fn Sources.fail_if_changed(self) {
   for source in @by_track { source.fail_if_changed() }

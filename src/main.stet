@@ -33,6 +33,10 @@ Split is cli.Cli { out as "-o --out FOLDER" }
 data Unschedulable { message: Text }
 
 fn join(folder: Path, out: Path, options: Join) -> Summary {
+  // Nothing is written for tracks that are refused.
+  claim before stream_files.save(_, _, _, _) { plans.plan returned _ }
+  claim never uses files except [files.read, stream_files.save]
+
   rate = timing.parse_rate(options.rate)
     else fail Unusable { message: "--rate has to be from 1 to 4294967295, as in 64k or 1.5M" }
   max_delay = options.max_delay.map(

@@ -1,9 +1,10 @@
 // These tests run the real main on a simulated machine.
 import server/scenarios {
-  CommandResult, check_all_or_nothing, check_concurrent, read_file_bytes, run_command, write_file,
+  CommandResult, check_all_or_nothing, check_concurrent, read_file, read_file_bytes, run_command,
+  write_file,
 }
 import ./plans
-import ./samples { data_of, slot_each_ms, stream_of, track }
+import ./samples { Sample, SmallRate, data_of, slot_each_ms, stream_of, track, tracks_of }
 import ./tracks { Track }
 
 fn example_tracks() -> List<Track> {
@@ -144,6 +145,38 @@ test "split gives back the files that were joined" with scenarios {
 
     expect read_file_bytes("back/.partial/a.data") is none
   })
+}
+
+// Runs join and then split, and expects the same files back.
+fn expect_round_trip(all: [Track], rate: u32) {
+  lists =
+    all.map(each => tracks.buffer_line(each.buffer) + each.frames.map(tracks.frame_line).join(""))
+  scenarios.run(main, autostart: false, () => {
+    for number, original in all {
+      write_file("in/{original.name}.frames", lists[number])
+      write_file("in/{original.name}.data", data_of(all, number))
+    }
+
+    expect run_command("join in -r {rate} -o out").exit_code == 0
+    expect run_command("split out -o back").exit_code == 0
+    for number, original in all {
+      expect read_file("back/{original.name}.frames") == lists[number]
+      expect read_file_bytes("back/{original.name}.data") == data_of(all, number)
+    }
+  })
+}
+
+test "any tracks that can be joined come back from split" (samples: List<Sample>, rate: SmallRate)
+    with scenarios {
+  all = tracks_of(samples) + [track("without frames", 0, [])]
+  _ = plans.plan(all, rate, none) catch _ { return }
+  expect_round_trip(all, rate)
+}
+
+test "a frame comes back if it ends at the edge of a packet, a block or a flush" with scenarios {
+  fills_a_block = 1022 * 183 - 10
+  size = u32(each(173, 356, fills_a_block, 1 << 18) + each(-1, 0, 1))
+  expect_round_trip([track("a", size, [(size, 0)])], slot_each_ms)
 }
 
 test "split leaves no files from a stream that's faulty at its very end" with scenarios {

@@ -31,6 +31,9 @@ type TrackDrafts { data: Draft, list: Draft }
 
 // The folder has to be new or empty, so that the original tracks can't be overwritten.
 pub fn split(take input: io.Reader, out: Path) -> Summary {
+  // No file is moved into place unless the whole stream has passed.
+  claim before io.Folder.rename { stream_files.check returned _ }
+
   folder = io.Folder.open_or_create(out)
   _lock = folder.lock()
   if folder.list_names().any(name => name != drafts_name) {

@@ -4,6 +4,7 @@ import io
 import system
 import ./checker { Checker, Event, Summary }
 import ./folders { Sources }
+import ./originals { Mismatch, Originals }
 import ./packets
 import ./plans { Plan }
 import ./reports
@@ -44,30 +45,49 @@ pub fn check<E>(take input: io.Reader, visit: fn(Event) fails E) -> Summary {
   player.finish()
 }
 
-// Saves a stream, all or nothing. Its bytes go through the checker on their way to the disk, so not
-// even a bug in the scheduler or the writer could leave a file that a player would fail on.
+// Saves a stream, all or nothing. Its bytes go through the checker on their way to the disk, and
+// what that reads is compared with the tracks. So not even a bug in the scheduler or the writer
+// could leave a file that a player would fail on, or that separates into something else.
 pub fn save(out: Path, all: [Track], plan: Plan, edit sources: Sources) -> Summary {
   proved require rules.is_playable(plan.bursts, all, plan.rate, plan.delay)
 
   var player = Checker.new()
   {
-    io.save_with(out, add => {
-      _ = writer.write(
-        all,
-        plan,
-        (track, edit into) => sources.read_next(track, edit into),
-        block => {
-          player.feed(block, _ => {})
-          add(block)
-        },
-      )
-
-      sources.fail_if_changed()
-      _ = player.finish()  // This has to pass before the file gets its name.
-    })
-
+    io.save_with(out, add => write_checked(all, plan, edit sources, edit player, add))
     player.finish()
-  } catch checker.Fault(fault) {
-    panic("a bad stream was nearly saved: {reports.fault(fault)}")
+  } catch failure {
+    match failure {
+      checker.Fault(fault) => panic("a bad stream was nearly saved: {reports.fault(fault)}")
+      Mismatch(mismatch) =>
+        panic("a stream that differs from its tracks was nearly saved: {mismatch}")
+      io.Error(error) => fail error
+    }
   }
+}
+
+// The file only gets its name if this succeeds.
+fn write_checked(
+  all: [Track],
+  plan: Plan,
+  edit sources: Sources,
+  edit player: Checker,
+  add: fn([u8]) fails io.Error,
+) {
+  proved require rules.is_playable(plan.bursts, all, plan.rate, plan.delay)
+  claim if succeeds { Checker.finish returned _ and Originals.finish returned _ }
+
+  var expected = Originals(all)
+  _ = writer.write(
+    all,
+    plan,
+    (track, edit into) => sources.read_next(track, edit into),
+    block => {
+      player.feed(block, event => expected.compare(event))
+      add(block)
+    },
+  )
+
+  sources.fail_if_changed()
+  _ = player.finish()
+  expected.finish(sources.checksums())
 }

@@ -1,4 +1,8 @@
+import runtime
+import sim
 import system { FakeDisk }
+import tasks
+import ./samples { slot_each_ms }
 
 with Fs, Disk, FileInfo, FileControl = FakeDisk.new()
 
@@ -6,4 +10,20 @@ test "a file that has just been opened meets the condition of the claim on check
   io.save("stream", "WEAV")
   input = io.reader_or_stdin("stream")
   expect input.position() == 0 and input.end == system.no_limit
+}
+
+fn save_two_bytes() {
+  var (_, sources) = folders.open("in")
+  shorter = [samples.track("a", 9, [(2, 0)])]
+  _ = save("out", shorter, plans.plan(shorter, slot_each_ms, none), edit sources)
+}
+
+test "a sound stream that has lost a byte of its track isn't saved" {
+  sim.allow_panics(1)
+  io.make_folders("in")
+  io.save("in/a.frames", "buffer 9\n3 0")
+  io.save("in/a.data", "abc")
+  expect tasks.isolated(() => save_two_bytes()) fails tasks.StopReport { .. }
+  expect runtime.last_stop() is some(stop) and stop.message.contains("differs from its tracks")
+  expect not io.exists("out")
 }
