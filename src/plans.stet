@@ -1,5 +1,7 @@
 // Chooses the startup delay, and says why if the tracks can't be scheduled.
 
+must only panic explicitly
+
 part proofs/plans
 
 import ./attempts { Attempt }
@@ -28,6 +30,8 @@ pub fn plan(all: [Track], rate: Rate, max_delay: Size?) -> Plan fails Refusal {
   claim if succeeds and max_delay is some(allowed) { result.delay <= allowed }
   claim if succeeds { attempts.no_shorter_delay_works(all, rate, result.delay) }
   claim terminates
+
+  // Tracks are refused only if no order of packets works, and all that a refusal says is true.
   claim fails == attempts.nothing_works(all, rate, max_delay)
   claim if fails refusal {
     ceiling = if refusal.cause is :delay_too_short(_) { max_delay } else { none }
@@ -102,7 +106,7 @@ fn least_delay(all: [Track], rate: Rate) -> Size {
     invariant every i in 0..at { delay_up_to(frames, i, all.size, rate) <= delay }
     invariant delay == 0 or any i in 0..at { delay_up_to(frames, i, all.size, rate) == delay }
 
-    needed += packets.in_frame(frame.size)
+    needed = Size.of(needed + packets.in_frame(frame.size)) else schedule.too_many_packets()
     delay = max(delay, needed - timing.slots_ended(frame.due, rate))
   }
 

@@ -4,6 +4,8 @@
 // depends on the other tracks, and all packets take equally long. For such a problem, sending the
 // most urgent packet that can go (earliest deadline first) succeeds whenever any order would.
 
+must only panic explicitly
+
 part proofs/schedule
 
 import ./attempts { Attempt, Goal }
@@ -70,11 +72,25 @@ fn exit_slot(frames: [Frame], index: Size, rate: Rate) -> Size {
 
 fn Lane.is_finished(self) -> Bool { @next == @frames.size }
 fn Lane.is_waiting(self) -> Bool { @room == 0 and @played < @next < @frames.size }
-fn Lane.due(self) -> Int { @frames[@next].due }
-fn Lane.unsent(self) -> Int { packets.in_frame(@frames[@next].size) - @sent }
+
+fn Lane.due(self) -> Int {
+  require not @is_finished()
+
+  @frames[@next].due
+}
+
+fn Lane.unsent(self) -> Int {
+  require not @is_finished()
+
+  packets.in_frame(@frames[@next].size) - @sent
+}
 
 // Returns the first slot that's too late for the frame that's being sent.
-fn Lane.deadline(self) -> Int { timing.slots_ended(@frames[@next].due, @rate) }
+fn Lane.deadline(self) -> Int {
+  require not @is_finished()
+
+  timing.slots_ended(@frames[@next].due, @rate)
+}
 
 spec fn Lane.is_for(self, track: Track, rate: Rate) -> Bool {
   @frames == track.frames and @buffer == track.buffer and @rate == rate
@@ -167,7 +183,8 @@ pub fn bursts(all: [Track], rate: Rate, delay: Size) -> List<Burst> fails Late {
     if most_urgent(lanes, lane => lane.room > 0) is some(track) {
       edit lane = lanes[track]
       count = min(lane.room, until - now)
-      burst = Burst { slot: delay + now, track, frame: lane.next, first: lane.sent, count }
+      slot = Size.of(delay + now) else too_many_packets()
+      burst = Burst { slot, track, frame: lane.next, first: lane.sent, count }
       proof room_is_real(lane, burst, delay)
       proof urgency_loses_nothing(lanes, planned, burst, now, all, rate, longest)
       planned.push(burst)
@@ -179,6 +196,9 @@ pub fn bursts(all: [Track], rate: Rate, delay: Size) -> List<Burst> fails Late {
     }
   }
 }
+
+// It would take more than 2^63 bytes of stream.
+pub fn too_many_packets() -> never { panic("a stream can't have more than 2^56 packets") }
 
 fn play_all_until(edit lanes: [Lane], now: Int) {
   proved require every lane in lanes { lane.now <= now }
