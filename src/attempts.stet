@@ -100,6 +100,8 @@ pub spec fn Attempt.is_within(self, max_delay: Size?) -> Bool { @delay <= (max_d
 // Whether its packets go in order, one at a time, into buffers that have room. It may be late, and
 // may stop early.
 pub spec fn Attempt.is_possible(self, all: [Track], rate: Rate) -> Bool {
+  opaque
+
   rules.take_turns(@bursts, 1 + all.size)
     and rules.are_in_order(@bursts, all)
     and every burst in @bursts {
