@@ -139,3 +139,9 @@ pub spec fn nothing_works(all: [Track], rate: Rate, max_delay: Size?) -> Bool {
     not (attempt.is_within(max_delay) and attempt.works(all, rate))
   }
 }
+
+// Returns the longest delay that's no better than this one. Once a delay leaves time for every
+// packet, only the buffers can make a frame late, and so no delay is better.
+pub spec fn as_good_as(all: [Track], rate: Rate, delay: Size) -> Size? {
+  if leaves_time(all, rate, delay) { none } else { delay }
+}

@@ -47,11 +47,13 @@ pub type Receiver {
   received: ProofOnly<Received> = proof_only(Received {}),
   now: ProofOnly<Int> = proof_only(Int.min_value()),  // the slot of the latest packet
 }
+  // The running totals agree with all that has been received.
   claim @completed == @received.frames.size <= @header.frame_count
   claim @received.partial == if @remaining > 0 { @frame } else { none }
   claim @received.arrived == if @remaining > 0 { @frame.size - @remaining } else { 0 }
   claim (@received.frames.last()?.due else 0) <= @frame.due
   claim if @remaining == 0 { (@received.frames.last()?.due else 0) == @frame.due }
+  // From now on, the buffer holds just the bytes that aren't due yet.
   claim @buffer.capacity == @header.buffer and @buffer.arriving == @received.arrived
   claim @buffer.has_none_due_after(@frame.due * @rate)
   claim every slot: Int {
@@ -88,7 +90,7 @@ pub type Checker {
   receivers: List<Receiver> = [],
   pub readonly passed: Passed = Passed {},
   padding: Size = 0,
-  unfinished_tracks: Int = 0,
+  unfinished_tracks: Int = 0,  // of those whose headers have been read
 }
   claim @header == streams.header_of(@passed.stream) and (@header is none) == (@passed.count == 0)
   claim @receivers.size == max(min(@passed.count, streams.header_size(@passed.stream)) - 1, 0)
@@ -205,7 +207,6 @@ fn Checker.accept(edit self, packet: [u8]) -> Event? fails Problem {
   if @receivers.size < header.track_count { return :track(@add_track(packet, header.rate)) }
   if packet[0] != container.padding { return :piece(@deliver(packet, header.delay)) }
 
-  proof streams.one_more(earlier, packet)
   @padding += 1
   @passed.add(packet)
   none

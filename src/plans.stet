@@ -63,7 +63,6 @@ pub fn plan(all: [Track], rate: Rate, max_delay: Size?) -> Plan fails Refusal {
     fail Refusal { late, cause: if is_too_large { :larger_than_buffer } else { :rate_too_low } }
   }
 
-  prove Attempt { delay, bursts }.works(all, rate)
   if max_delay is some(allowed) and allowed < delay {
     fail Refusal { late: first_late(all, rate, allowed), cause: :delay_too_short(delay) }
   }
@@ -71,6 +70,7 @@ pub fn plan(all: [Track], rate: Rate, max_delay: Size?) -> Plan fails Refusal {
   Plan { rate, delay, bursts }
 }
 
+// Returns the frame that would be late with a delay that's too short.
 fn first_late(all: [Track], rate: Rate, delay: Size) -> Late {
   proved require not attempts.leaves_time(all, rate, delay)
   claim attempts.is_first_late(result, all, rate, delay)
@@ -110,7 +110,7 @@ fn least_delay(all: [Track], rate: Rate) -> Size {
     delay = max(delay, needed - timing.slots_ended(frame.due, rate))
   }
 
-  proof one_list_will_do(all, frames, rate, delay)
-  proof one_list_will_do(all, frames, rate, delay - 1)
+  proof one_list_will_do(all, frames, rate, delay)      // This delay is enough,
+  proof one_list_will_do(all, frames, rate, delay - 1)  // and one slot less isn't.
   delay
 }

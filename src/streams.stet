@@ -1,5 +1,6 @@
 // What a stream's packets mean to a player, for the claims of the checker and the writer. This
-// follows the description in container.stet, and uses none of their functions.
+// follows the description in container.stet. It shares only that file's readers of single fields
+// with the checker, and their own claims say that they undo the writers.
 
 import ./container { StreamHeader, TrackHeader }
 import ./packets
@@ -134,6 +135,7 @@ pub spec fn has_no_fault(stream: [Packet]) -> Bool {
   has_no_fault(earlier) and may_follow(earlier, packet)
 }
 
+// Whether a stream is whole, undamaged, and never overflows a buffer or brings a frame late.
 pub spec fn is_sound(stream: [Packet]) -> Bool { has_no_fault(stream) and is_whole(stream) }
 
 // Whether a stream has just these tracks, with the same names, buffers, frames and bytes.
@@ -147,6 +149,7 @@ pub spec fn holds(stream: [Packet], all: [Track], contents: [List<u8>]) -> Bool 
   }
 }
 
+// Cuts a file into packets.
 pub spec fn packets_in(bytes: [u8]) -> List<Packet> {
   last = bytes.size - packets.size
   if last < 0 { [] } else { packets_in(bytes[..last]) + [bytes[last..]] }

@@ -19,7 +19,7 @@ type Block {
   used: Size = 0,
   checksum: u32 = 0,
   stream: ProofOnly<List<Packet>> = proof_only([]),  // every packet so far
-  passed_on: ProofOnly<List<u8>> = proof_only([]),
+  passed_on: ProofOnly<List<u8>> = proof_only([]),   // all that `add` has been given
 }
   claim @bytes.size == block_size and @used <= block_size
   claim @checksum == streams.last_checksum(@stream)
@@ -105,6 +105,7 @@ inline fn Block.put_piece<E>(
   given
 }
 
+// Calls `read_next`, and returns what it gave, for claims.
 inline fn read_into<E>(
   edit into: [u8],
   track: u8,
@@ -114,6 +115,7 @@ inline fn read_into<E>(
   proof_only(into)
 }
 
+// Whether a packet is the one at `index` in a frame, and has these bytes of it.
 spec fn is_piece(packet: Packet, track: Int, frame: Frame, index: Size, bytes: [u8]) -> Bool {
   index < packets.in_frame(frame.size)
     and packet[0] == track
@@ -163,11 +165,10 @@ pub fn write<E>(
 
   spec var given: List<List<u8>> = all.map(_ => List<u8>())
   var slot = packets.in_header(all.size)
-  proof nothing_is_carried_yet(block.stream, all, given)
   for done, burst in plan.bursts {
     invariant block.stream.size == slot
       and slot == attempts.end_of(plan.bursts[..done], 1 + all.size)
-    invariant is_start(block.stream, all, header)
+    invariant is_start(block.stream, all, header)  // The stream so far is sound.
     invariant carries(block.stream, plan.bursts[..done], all, given)
 
     spec bursts = plan.bursts[..done]
@@ -176,7 +177,7 @@ pub fn write<E>(
       and slot <= burst.slot
     for empty in slot..burst.slot {
       invariant block.stream.size == empty and is_start(block.stream, all, header)
-      invariant carries(block.stream, bursts, all, given)
+      invariant carries(block.stream, bursts, all, given)  // Padding adds to no track.
 
       spec earlier = block.stream
       block.put_padding(add)
@@ -213,7 +214,7 @@ pub fn write<E>(
   proof_only(Written { bytes: block.passed_on, given })
 }
 
-pub fn header_for(all: [Track], plan: Plan) -> StreamHeader {
+fn header_for(all: [Track], plan: Plan) -> StreamHeader {
   require all.size <= tracks.max_tracks
 
   StreamHeader { track_count: u8(all.size), rate: plan.rate, delay: plan.delay }

@@ -32,6 +32,8 @@ proof fn one_packet_a_slot(bursts: [Burst], track_count: Size, start: Int, end: 
 
   if bursts.is_empty() { return }
   one_packet_a_slot(bursts[..bursts.size - 1], track_count, start, end)
+
+  // The last burst adds its own packets to both counts.
   last_burst_adds(bursts, track_count, start)
   last_burst_adds(bursts, track_count, end)
 }
@@ -45,13 +47,6 @@ proof fn last_burst_adds(bursts: [Burst], track_count: Size, slot: Int) {
       + if last.track < track_count { max(min(slot - last.slot, last.count), 0) } else { 0 }
 
   if track_count > 0 { last_burst_adds(bursts, track_count - 1, slot) }
-}
-
-pub proof fn due_in_order(track: Track, earlier: Int, later: Int) {
-  require 0 <= earlier <= later < track.frames.size
-  claim track.frames[earlier].due <= track.frames[later].due
-
-  if earlier < later { due_in_order(track, earlier, later - 1) }
 }
 
 // The packets that are due by some time are a track's first ones.
@@ -68,13 +63,6 @@ proof fn due_packets_come_first(track: Track, frame: Size, due: Int) {
 
   prove packets_due_by(frames, due)
     == packets_due_by(frames[..frame], due) + packets_due_by(frames[frame..], due)
-  if frames[frame].due <= due {
-    prove every i in 0..frame { frames[i].due <= due } by { due_in_order(track, i, frame) }
-    prove packets_due_by(frames[..frame], due) == rules.packets_in(frames[..frame])
-  } else {
-    prove every i in frame..frames.size { frames[i].due > due } by { due_in_order(track, frame, i) }
-    prove packets_due_by(frames[frame..], due) == 0
-  }
 }
 
 // If bursts are on time, those of their packets that are due by some time have gone by then.
@@ -144,7 +132,7 @@ pub spec fn Goal.includes(self, all: [Track], track: Size, frame: Size) -> Bool 
     or (due == @due(all) and (track < @track or (track == @track and frame <= @frame)))
 }
 
-pub proof fn first_frames_have_fewer(frames: [Frame], fewer: Int, more: Int) {
+proof fn first_frames_have_fewer(frames: [Frame], fewer: Int, more: Int) {
   require 0 <= fewer <= more <= frames.size
   claim rules.packets_in(frames[..fewer]) <= rules.packets_in(frames[..more])
 }
@@ -160,20 +148,9 @@ pub proof fn needs_whole_frames(goal: Goal, all: [Track], track: Size, frame: Si
     goal.needs(all, track) <= rules.packets_in(frames[..frame])
   }
 
-  if track != goal.track {
-    if frame < frames.size {
-      due_packets_come_first(
-        all[track],
-        frame,
-        goal.due(all) - if track < goal.track { 0 } else { 1 },
-      )
-    }
-  } else if frame <= goal.frame {
-    due_in_order(all[track], frame, goal.frame)
-    first_frames_have_fewer(frames, frame + 1, goal.frame + 1)
-  } else {
-    if frame < frames.size { due_in_order(all[track], goal.frame, frame) }
-    first_frames_have_fewer(frames, goal.frame + 1, frame)
+  if track != goal.track and frame < frames.size {
+    latest = if track < goal.track { goal.due(all) } else { goal.due(all) - 1 }
+    due_packets_come_first(all[track], frame, latest)
   }
 }
 
@@ -205,7 +182,6 @@ pub proof fn what_works_beats_a_refusal(
   }
 
   prove attempt.is_possible(all, rate)
-  prove attempt.shortfall(goal, all, rate) == 0
 }
 
 // Whether a buffer has no room, before some slot, for more than a frame's first `sent` packets.
@@ -215,6 +191,7 @@ pub spec fn is_full_until(track: Track, rate: Rate, frame: Size, sent: Size, slo
   rules.bytes_waiting(track.frames[..frame], rate, slot - 1) + arrived > track.buffer
 }
 
+// When a buffer has room depends only on due times, so no other order gets further with that track.
 pub proof fn a_full_buffer_stops_everyone(
   rival: Attempt,
   all: [Track],
@@ -252,9 +229,6 @@ pub proof fn a_full_buffer_stops_everyone(
     first_frames_have_fewer(frames, last.frame + 1, frame)
   } else if last.frame > frame {
     first_frames_have_fewer(frames, frame + 1, last.frame)
-  } else {
-    prove rules.bytes_waiting(frames[..frame], rate, slot - 1)
-      <= rules.bytes_waiting(frames[..frame], rate, last.slot - rival.delay)
   }
 }
 
@@ -328,12 +302,6 @@ pub proof fn level_is_enough(
   one_packet_a_slot(bursts, all.size, start, end)
 }
 
-// Returns the longest delay that's no better than this one. Once a delay leaves time for every
-// packet, only the buffers can make a frame late, and so no delay is better.
-pub spec fn as_good_as(all: [Track], rate: Rate, delay: Size) -> Size? {
-  if leaves_time(all, rate, delay) { none } else { delay }
-}
-
 pub proof fn nothing_is_lost_at_first(all: [Track], rate: Rate, delay: Size) {
   spec now = 1 + all.size - delay
   claim has_lost_nothing([], now, all, rate, as_good_as(all, rate, delay))
@@ -349,7 +317,6 @@ pub proof fn nothing_is_lost_at_first(all: [Track], rate: Rate, delay: Size) {
   } by {
     if goal.is_in(all) and leaves_time(all, rate, delay) {
       all_of_a_goal_is_due(goal, all)
-      prove rival.shortfall(goal, all, rate) >= 0
     } else if goal.is_in(all) and rival.is_possible(all, rate) and rival.delay <= delay {
       prove every t in 0..all.size { sent_before(rival.bursts, t, rival.delay + now) == 0 } by {
         sent_at_the_ends(rival.bursts, 1 + all.size, t, rival.delay + now)
@@ -369,12 +336,6 @@ proof fn all_of_a_goal_is_due(goal: Goal, all: [Track]) {
   } by {
     needs_only_what_is_due(goal, all, t)
   }
-
-  prove backlog([], goal, all) == range_list(0, all.size).sum(t => goal.needs(all, t))
-  prove every n in 0..=all.size {
-    range_list(0, n).sum(t => goal.needs(all, t))
-      <= all[..n].sum(track => packets_due_by(track.frames, goal.due(all)))
-  }
 }
 
 pub proof fn a_burst_cuts_the_backlog(planned: [Burst], burst: Burst, goal: Goal, all: [Track]) {
@@ -392,6 +353,7 @@ pub proof fn a_burst_cuts_the_backlog(planned: [Burst], burst: Burst, goal: Goal
   )
 }
 
+// If choices that lost nothing still leave a frame late, then so would any others.
 pub proof fn the_best_order_is_late(best: Attempt, now: Int, late: Late, all: [Track], rate: Rate) {
   spec longest = as_good_as(all, rate, best.delay)
 

@@ -23,7 +23,6 @@ proof fn one_list_will_do(all: [Track], merged: [Frame], rate: Rate, delay: Int)
   joined = all.flat_map(track => track.frames)
   if attempts.leaves_time(all, rate, delay) {
     prove every frame in joined { attempts.delay_for(all, rate, frame.due) <= delay }
-    prove every frame in merged { attempts.delay_for(all, rate, frame.due) <= delay }
     prove every i in 0..merged.size { delay_up_to(merged, i, all.size, rate) <= delay } by {
       all_but_ties(all, merged, rate, i)
     }
@@ -31,8 +30,6 @@ proof fn one_list_will_do(all: [Track], merged: [Frame], rate: Rate, delay: Int)
     prove every i in 0..merged.size { attempts.delay_for(all, rate, merged[i].due) <= delay } by {
       last_tie_decides(all, merged, rate, i, delay)
     }
-
-    prove every frame in joined { attempts.delay_for(all, rate, frame.due) <= delay }
   }
 }
 
@@ -46,13 +43,8 @@ proof fn all_but_ties(all: [Track], merged: [Frame], rate: Rate, at: Int) {
     delay_up_to(merged, at, all.size, rate) == attempts.delay_for(all, rate, due)
   }
 
-  joined = all.flat_map(track => track.frames)
   joining_keeps_the_total(all, due)
-  prove attempts.packets_due_by(merged, due) == attempts.packets_due_by(joined, due)
   prove attempts.packets_due_by(merged[..at + 1], due) == rules.packets_in(merged[..at + 1])
-  prove attempts.packets_due_by(merged, due)
-    == attempts.packets_due_by(merged[..at + 1], due)
-      + attempts.packets_due_by(merged[at + 1..], due)
 }
 
 proof fn last_tie_decides(all: [Track], merged: [Frame], rate: Rate, at: Int, delay: Int) {

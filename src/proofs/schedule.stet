@@ -33,14 +33,8 @@ proof fn no_room_is_missed(lane: Lane, track: Track, until: Int) {
   claim attempts.is_full_until(track, lane.rate, lane.next, lane.sent, until)
 
   frames = track.frames
-  prove every i in lane.played..lane.next {
-    frames[i].due * lane.rate > (until - 1) * timing.slot_scale
-  } by {
-    attempts.due_in_order(track, lane.played, i)
-  }
 
   prove rules.bytes_waiting(frames[lane.played..lane.next], lane.rate, until - 1) == lane.held
-  prove rules.bytes_waiting(frames[..lane.next], lane.rate, until - 1) >= lane.held
 }
 
 // If nothing that a goal needs can go before some slot, then no rival is nearer to it by then.
@@ -135,7 +129,6 @@ proof fn urgency_loses_nothing(
     attempts.a_burst_cuts_the_backlog(planned, burst, goal, all)
     if goal.includes(all, burst.track, lanes[burst.track].next) {
       attempts.needs_whole_frames(goal, all, burst.track, lanes[burst.track].next)
-      prove end <= attempts.deadline(goal.due(all), rate)
     } else if rival.is_possible(all, rate) and goal.is_in(all) {
       stuck_for_everyone(lanes, planned, end, rival, goal, all, rate)
     }

@@ -66,12 +66,6 @@ proof fn after_track_header(earlier: [Packet], packet: Packet, all: [Track], hea
   prove if have_different_names(all) { streams.may_follow(earlier, packet) }
 }
 
-proof fn nothing_is_carried_yet(stream: [Packet], all: [Track], given: [List<u8>]) {
-  require stream.size == 1 + all.size, streams.header_size(stream) == stream.size
-  require given.size == all.size, every bytes in given { bytes.is_empty() }
-  claim carries(stream, [], all, given)
-}
-
 // The number of packets that have come says which frame the next one is in, and where.
 proof fn position_in(got: Received, frames: [Frame], frame: Size, index: Size) {
   require is_start_of(got, frames), frame < frames.size, index < rules.packets_of(frames[frame])
@@ -79,16 +73,6 @@ proof fn position_in(got: Received, frames: [Frame], frame: Size, index: Size) {
   claim got.frames == frames[..frame]
   claim got.partial == if index == 0 { none } else { frames[frame] }
   claim got.arrived == packets.bytes_in_first(index, frames[frame].size)
-
-  prove got.frames == frames[..got.frames.size]
-
-  if got.frames.size < frame {
-    attempts.first_frames_have_fewer(frames, got.frames.size + 1, frame)
-  }
-
-  if got.frames.size > frame {
-    attempts.first_frames_have_fewer(frames, frame + 1, got.frames.size)
-  }
 }
 
 proof fn after_padding(
@@ -186,11 +170,5 @@ proof fn after_last_burst(
   claim streams.holds(stream, all, given) and streams.header_of(stream) == header
   claim streams.is_sound(stream) or not have_different_names(all)
 
-  prove every t, track in all { streams.received(stream, t).frames == track.frames } by {
-    complete = streams.received(stream, t).frames
-    prove complete == track.frames[..complete.size]
-    if complete.size < track.frames.size {
-      attempts.first_frames_have_fewer(track.frames, complete.size + 1, track.frames.size)
-    }
-  }
+  prove every t, track in all { streams.received(stream, t).frames == track.frames }
 }
