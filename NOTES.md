@@ -31,6 +31,9 @@ The spec is a brief, and leaves these open. Each says what the program does toda
 - The format allows 255 tracks, names of 160 bytes with no slash or control character, frames and
   buffers of 4,294,967,295 bytes, that many bits a second, and due times of almost nine years.
 - Messages number frames from 1. Only the first late frame, or a stream's first fault, is reported.
+- The first late frame is the earliest that can't be on time along with all that are due before it.
+  Frames that share a due time count in the order of their tracks, and then of their list.
+- The checker doesn't require a packet's unused bytes to be zero, as long as its checksum is right.
 - If no delay would work, the report says so, whatever `--max-delay` is.
 - `join` refuses a .data file that has no list or isn't as long as its frames, one that changes while
   it's read, and a link that leads out of the folder. It ignores other files.

@@ -51,21 +51,46 @@ of memory.
 
 ## How sure it is
 
-**Proved,** for every input (src/rules.stet has the exact terms):
-- In any schedule that's accepted, no buffer overflows, and every frame is complete by its due time.
-- It has every packet of every track once, in order, and never two at the same time.
-- The checker's model of a buffer never accepts bytes that come after their due time or don't fit.
-  Reading the sizes and times that it's given from a file is only tested.
-- No file can make the checker index out of range or overflow, short of being so long that a counter
-  runs out. Printing its report is only tested.
+**Proved,** for every input. The exact terms are in src/rules.stet (a playable schedule),
+src/attempts.stet (the best one) and src/streams.stet (a sound stream).
 
-**Checked on every run:** the bytes that `join` writes go through the checker, which shares none of
-the scheduler's logic, before the file gets its name.
+*Planning,* from the parsed tracks and options to a schedule or a refusal:
+- In any schedule that's accepted, no buffer overflows, and every frame is complete by its due time.
+  It has every packet of every track once, in order, and never two at the same time.
+- Tracks are refused only if no order of their packets would work within the ceiling on the delay.
+  No order works with a shorter delay than the one that's chosen, or suggested, and that one does.
+- The frame that's named as late is the first that can't be on time along with those before it. Some
+  order leaves just the reported number of its packets missing, and none leaves those frames with
+  fewer. The cause that's given is true.
+- Planning always ends, and can't crash short of running out of memory or past 2^56 packets.
+
+*Writing,* from the bytes that the writer is handed to the ones that it hands on:
+- The stream reads back as the same names, buffer sizes, frame sizes, due times and bytes, with the
+  plan's rate and delay.
+- It's sound, as long as no two tracks have the same name.
+
+*Checking,* of a file that's read from its start and doesn't change meanwhile:
+- A file passes only if it's sound, and no fault is found in one that is. Sound means that its
+  headers are valid and its checksums match, it has every frame that its header lists and nothing
+  after them, no frame is late or out of order, and no buffer overflows.
+- From each packet, the checker takes just the bytes, size and due time that it carries.
+- No file can make the checker index out of range or overflow, short of being so long that a counter
+  runs out.
+
+*The commands:* `join` writes no file for tracks that are refused, and `split` moves no file into
+place until the whole stream has passed.
+
+**Checked on every run:** before `join`'s file gets its name, its bytes go through the checker, which
+shares none of the scheduler's logic. What that reads is compared with the tracks: names, buffer
+sizes, frame sizes and due times exactly, and the bytes by a CRC-32C of each data file.
 
 **Only tested:**
-- `split` gives back the exact bytes, sizes and due times.
-- Tracks are refused only if no order of packets would work, and no shorter delay would do. Small
-  cases are compared with a search of every order.
-- The choice of each packet, and the frame that's named as late, match a plain scheduler's.
-- The checker passes sound streams, and finds damage, lost packets and a file that's cut short.
+- The two ends of the round trip: reading the tracks' files, and passing what the checker takes from
+  each packet on to `split`'s files. Generated tracks and a film go through both commands.
+- Reading the options, including turning `--max-delay` into packets.
+- The wording of the reports, and their times, totals, `fullest` and `least margin`.
+- Where each field is in a packet. The proofs only show that the reader undoes the writer.
+- That damage, or a lost or repeated packet, makes a checksum wrong.
+- That each packet is the most urgent one that fits, by comparing with a plain scheduler.
+- That the writer doesn't crash.
 - A crash or a failing disk leaves `join`'s output old or new, and never half written.
