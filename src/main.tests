@@ -196,6 +196,16 @@ test "split doesn't overwrite tracks" with scenarios {
   })
 }
 
+test "split doesn't delete a download that's in a folder named .partial" with scenarios {
+  with_tool(() => {
+    download = example_stream()[..1800]
+    write_file("back/.partial/film.weave", download)
+    outcome = run_command("split back/.partial/film.weave -o back")
+    expect read_file_bytes("back/.partial/film.weave") == download
+    expect outcome == complaint(2, "--out has to be a new or empty folder")
+  })
+}
+
 test "two splits into one folder act as if one ran after the other" with scenarios {
   with_tool(() => check_concurrent("split good -o back", "split good -o back"))
 }
