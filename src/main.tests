@@ -206,6 +206,29 @@ test "split doesn't delete a download that's in a folder named .partial" with sc
   })
 }
 
+test "split refuses a folder that has anyone else's file, and leaves that alone" with scenarios {
+  drafts = splitter.drafts_name
+  path = each(
+    "notes",
+    ".hidden",
+    "a.data",
+    "old/a.data",
+    ".partial",
+    ".partial/a.data",
+    "{drafts}",
+    "{drafts}/notes",
+    "{drafts}/old/a.data",
+    "{drafts}/a.data/notes",
+  )
+
+  with_tool(() => {
+    write_file("back/{path}", "mine")
+    outcome = run_command("split {each("good", "in/notes.txt")} -o back")
+    expect read_file("back/{path}") == "mine"
+    expect outcome == complaint(2, "--out has to be a new or empty folder")
+  })
+}
+
 test "two splits into one folder act as if one ran after the other" with scenarios {
   with_tool(() => check_concurrent("split good -o back", "split good -o back"))
 }

@@ -7,7 +7,7 @@ import ./stream_files
 import ./tracks
 
 // Files are written in this subfolder, and only moved out once the whole stream has passed.
-const drafts_name = ".partial"
+pub const drafts_name = ".partial"
 const flush_size = 1 << 18
 
 // A file that's written in large pieces.
