@@ -137,13 +137,13 @@ const example_files: List<Text> = ["a.data", "a.frames", "b.data", "b.frames"]
 
 test "split gives back the files that were joined" with scenarios {
   with_tool(() => {
-    write_file("back/.partial/a.data", "left by a run that was killed")
+    write_file("back/{splitter.drafts_name}/a.data", "left by a run that was killed")
     expect run_command("split good -o back") == CommandResult { stdout: example_report }
     for name in example_files {
       expect read_file_bytes("back/{name}") is some(bytes) and read_file_bytes("in/{name}") == bytes
     }
 
-    expect read_file_bytes("back/.partial/a.data") is none
+    expect read_file_bytes("back/{splitter.drafts_name}/a.data") is none
   })
 }
 
@@ -185,7 +185,7 @@ test "split leaves no files from a stream that's faulty at its very end" with sc
       == complaint(1, "at byte 1880: there's more after the last frame")
     for name in example_files {
       expect read_file_bytes("back/{name}") is none
-      expect read_file_bytes("back/.partial/{name}") is none
+      expect read_file_bytes("back/{splitter.drafts_name}/{name}") is none
     }
   })
 }

@@ -7,7 +7,7 @@ import ./stream_files
 import ./tracks
 
 // Files are written in this subfolder, and only moved out once the whole stream has passed.
-pub const drafts_name = ".partial"
+pub const drafts_name = ".weave-drafts"
 const flush_size = 1 << 18
 
 // A file that's written in large pieces.
@@ -34,9 +34,12 @@ pub fn split(take input: io.Reader, out: Path) -> Summary {
   // No file is moved into place unless the whole stream has passed.
   claim before io.Folder.rename { stream_files.check returned _ }
 
+  // Only the drafts are cleared away, and never from a folder that has anything else.
+  claim before io.Folder.remove_tree(_, name, _) { name == drafts_name and is_unused returned true }
+
   folder = io.Folder.open_or_create(out)
   _lock = folder.lock()
-  if folder.list_names().any(name => name != drafts_name) {
+  if not is_unused(folder) {
     fail Unusable { message: "--out has to be a new or empty folder" }
   }
 
@@ -49,6 +52,20 @@ pub fn split(take input: io.Reader, out: Path) -> Summary {
 
   folder.remove(drafts_name)
   summary
+}
+
+// Returns whether a folder has nothing in it, apart from the drafts of a run that was killed.
+fn is_unused(folder: io.Folder) -> Bool {
+  folder.list().all(
+    entry => entry.name == drafts_name
+      and entry.stat.kind is :folder
+      and folder.list(drafts_name).all(is_draft)
+  )
+}
+
+fn is_draft(entry: io.Entry) -> Bool {
+  entry.stat.kind is :file
+    and (entry.name.ends_with(data_suffix) or entry.name.ends_with(list_suffix))
 }
 
 fn fill(folder: io.Folder, take input: io.Reader) -> Summary {
