@@ -3,6 +3,7 @@ import server/scenarios {
   CommandResult, check_all_or_nothing, check_concurrent, read_file, read_file_bytes, run_command,
   write_file,
 }
+import sim
 import ./plans
 import ./samples { Sample, SmallRate, data_of, slot_each_ms, stream_of, track, tracks_of }
 import ./tracks { Track }
@@ -226,6 +227,21 @@ test "split refuses a folder that has anyone else's file, and leaves that alone"
     outcome = run_command("split {each("good", "in/notes.txt")} -o back")
     expect read_file("back/{path}") == "mine"
     expect outcome == complaint(2, "--out has to be a new or empty folder")
+  })
+}
+
+test "split doesn't replace a file that's saved in its folder while it runs" with scenarios {
+  with_tool(() => {
+    path = "back/{each("a.data", "b.frames")}"
+    operation = each(1..=120)
+    (_, saved) = sim.pause_at_file_operation(
+      operation,
+      1m,
+      () => run_command("split good -o back"),
+      _ => write_file(path, "mine"),
+    )
+    if saved is not none { expect read_file_bytes(path) == "mine".bytes }
+    if operation == 120 { expect saved is none }  // So no operation was left out.
   })
 }
 
