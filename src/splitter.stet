@@ -37,6 +37,20 @@ pub fn split(take input: io.Reader, out: Path) -> Summary {
   // Only the drafts are cleared away, and never from a folder that has anything else.
   claim before io.Folder.remove_tree(_, name, _) { name == drafts_name and is_unused returned true }
 
+  // None of these can replace a file.
+  claim never uses files except [
+    files.read,
+    io.Folder.open_or_create,
+    io.Folder.subfolder,
+    io.Folder.lock,
+    io.Folder.make_folders,
+    io.Folder.create_new,
+    io.File.add,
+    io.Folder.rename_new,
+    io.Folder.remove,
+    io.Folder.remove_tree,
+  ]
+
   folder = io.Folder.open_or_create(out)
   _lock = folder.lock()
   if not is_unused(folder) {
