@@ -42,6 +42,7 @@ The spec is a brief, and leaves these open. Each says what the program does toda
   wait for room is all padding, so it costs as much disk as any other part of the stream.
 - `split` needs a new or empty folder, and leaves no files there if the stream fails the check. If
   it's stopped as it moves its finished files into place, the folder has to be emptied for a new try.
+- If a file takes one of the tracks' names while `split` runs, it's kept, and `split` stops with 2.
 - `split` works in the subfolder .weave-drafts. If a stopped run left that behind, the next one clears
   it away, unless it has anything but .data and .frames files.
 - `split` writes the lists afresh, with six decimal places and without the originals' comments.

@@ -32,7 +32,7 @@ type TrackDrafts { data: Draft, list: Draft }
 // The folder has to be new or empty, so that the original tracks can't be overwritten.
 pub fn split(take input: io.Reader, out: Path) -> Summary {
   // No file is moved into place unless the whole stream has passed.
-  claim before io.Folder.rename { stream_files.check returned _ }
+  claim before io.Folder.rename_new { stream_files.check returned _ }
 
   // Only the drafts are cleared away, and never from a folder that has anything else.
   claim before io.Folder.remove_tree(_, name, _) { name == drafts_name and is_unused returned true }
@@ -106,11 +106,11 @@ fn fill(folder: io.Folder, take input: io.Reader) -> Summary {
   // The lists go last. If this stops partway, some data has no list, and so join refuses the folder
   // and doesn't take it for a complete one with fewer tracks.
   for output in outputs {
-    drafts.rename(output.data.name, output.data.name, into: folder)
+    drafts.rename_new(output.data.name, output.data.name, into: folder)
   }
 
   for output in outputs {
-    drafts.rename(output.list.name, output.list.name, into: folder)
+    drafts.rename_new(output.list.name, output.list.name, into: folder)
   }
 
   summary
