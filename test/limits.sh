@@ -32,3 +32,10 @@ truncate -s 4294967295 large/a.data
 grep -qF 'startup delay: 35298532576.000000 s (23,469,769 packets)' report
 "$PROGRAM" join large --rate 4294967295 --out /dev/null > report
 grep -q '^a  *2  *4294967295  *4294967295  *4294967295 ' report
+
+# The delay that's suggested can be given as the ceiling, even if it's a thousand years.
+code=0
+"$PROGRAM" join large --rate 1 --max-delay 1s --out /dev/null 2> err || code=$?
+test "$code" = 1
+grep -qF 'A startup delay of 35298532576.000000 s would do' err
+"$PROGRAM" join large --rate 1 --max-delay 35298532576.000000s --out /dev/null > report
