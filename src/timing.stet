@@ -38,6 +38,15 @@ pub fn slots_begun(time: Micros, rate: Rate) -> Size {
   Int((i128(time) * rate + (slot_scale - 1)) / slot_scale)
 }
 
+// Returns the most slots that a ceiling on the delay allows, or none if it's negative.
+pub fn slots_within(ceiling: Duration, rate: Rate) -> Size? {
+  claim every slots: Size {
+    (result is some(most) and slots <= most) == (slots * slot_scale <= ceiling.micros() * rate)
+  }
+
+  slots_ended(try Micros.of(ceiling.micros()), rate)
+}
+
 // Returns how long some slots last, in seconds. It rounds up, so that waiting that long is enough.
 pub fn seconds(slots: Size, rate: Rate) -> Text {
   decimals.seconds((i128(slots) * slot_scale + (rate - 1)) / rate)
