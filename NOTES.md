@@ -34,7 +34,7 @@ The spec is a brief, and leaves these open. Each says what the program does toda
 - The first late frame is the earliest that can't be on time along with all that are due before it.
   Frames that share a due time count in the order of their tracks, and then of their list.
 - The checker doesn't require a packet's unused bytes to be zero, as long as its checksum is right.
-- If no delay would work, the report says so, whatever `--max-delay` is.
+- `--max-delay` can be up to 36,000 years. If no delay would work, the report says so, whatever it is.
 - `join` refuses a .data file that has no list or isn't as long as its frames, one that changes while
   it's read, and a link that leads out of the folder. It ignores other files.
 - `join` replaces an existing output, unless that's one of its inputs. `--out /dev/null` just reports.

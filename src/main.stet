@@ -38,8 +38,7 @@ fn join(folder: Path, out: Path, options: Join) -> Summary {
 
   rate = timing.parse_rate(options.rate)
     else fail Unusable { message: "--rate has to be from 1 to 4294967295, as in 64k or 1.5M" }
-  max_delay = options.max_delay.map(delay => timing.slots_within(delay, rate)
-    else fail Unusable { message: "--max-delay has to be from 0s to 78187h" })
+  max_delay = options.max_delay.map(delay => timing.slots_within(delay, rate))
 
   var (all, sources) = folders.open(folder)
   if folders.is_input(out, folder, all) { fail Unusable { message: "--out is one of the inputs" } }

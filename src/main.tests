@@ -67,7 +67,7 @@ test "check says where a stream goes wrong" with scenarios {
 
 test "join writes the stream, and reports the startup delay" with scenarios {
   with_tool(() => {
-    options = each("--rate 1504k", "-r 1.504M --max-delay 5ms")
+    options = each("--rate 1504k", "-r 1.504M --max-delay 5ms", "-r 1504k --max-delay 78188h")
     expect run_command("join in -o out {options}") == CommandResult { stdout: example_report }
     expect read_file_bytes("out") == example_stream()
   })
@@ -118,8 +118,10 @@ test "join refuses wrong options" with scenarios {
       == complaint(2, "--out is one of the inputs")
     expect run_command("join in -o out -r 0")
       == complaint(2, "--rate has to be from 1 to 4294967295, as in 64k or 1.5M")
-    expect run_command("join in -o out -r 2M --max-delay 78188h")
-      == complaint(2, "--max-delay has to be from 0s to 78187h")
+    expect run_command("join in -o out -r 2M --max-delay=-1us") == complaint(
+      2,
+      "--max-delay has to be a length of time, such as 250ms, 30s or 1h30m (see --help)",
+    )
     expect run_command("join . -o out -r 2M")
       == complaint(2, "expected from 1 to 255 .frames files, but found 0")
   })

@@ -38,13 +38,14 @@ pub fn slots_begun(time: Micros, rate: Rate) -> Size {
   Int((i128(time) * rate + (slot_scale - 1)) / slot_scale)
 }
 
-// Returns the most slots that a ceiling on the delay allows, or none if it's negative.
-pub fn slots_within(ceiling: Duration, rate: Rate) -> Size? {
+// Returns the most slots that a ceiling on the delay allows.
+pub fn slots_within(ceiling: Duration, rate: Rate) -> Size {
+  require ceiling >= 0s
   claim every slots: Size {
-    (result is some(most) and slots <= most) == (slots * slot_scale <= ceiling.micros() * rate)
+    (slots <= result) == (slots * slot_scale <= ceiling.micros() * rate)
   }
 
-  slots_ended(try Micros.of(ceiling.micros()), rate)
+  Int(min(i128(ceiling.micros()) * rate / slot_scale, Size.largest()))
 }
 
 // Returns how long some slots last, in seconds. It rounds up, so that waiting that long is enough.

@@ -3,6 +3,7 @@ const slot_each_ms: Rate = 1_504_000
 expect [999, 1000, 1001].map(time => slots_ended(time, slot_each_ms)) == [0, 1, 1]
 expect [999, 1000, 1001].map(time => slots_begun(time, slot_each_ms)) == [1, 1, 2]
 expect slots_ended((1 << 48) - 1, 4294967295) == 803_807_060_726_828
+expect slots_within(300_000_000h, 4294967295) == Size.largest()
 expect seconds(25, slot_each_ms) == "0.025000"
 expect seconds(1, 3_000_000) == "0.000502"
 
