@@ -33,7 +33,7 @@ pub fn open(folder: Path) -> (List<Track>, Sources) {
 }
 
 fn track_names(folder: Path) -> List<Name> {
-  files = io.list_names(folder)
+  files = Set.of(io.list_names(folder))
   var names = List<Name>()
   for file in files {
     if file.strip_suffix(list_suffix) is some(stem) {
