@@ -112,6 +112,20 @@ test "join refuses a folder whose files don't agree" with scenarios {
   })
 }
 
+test "join says what's wrong with a track's name" with scenarios {
+  (name, reason) = each(
+    ("a\\b", "backslash"),
+    ("caf\u{10fee9}", "UTF-8"),  // This is how a listing spells the lone byte 0xe9.
+    ("a\u{200f}", "direction mark"),
+  )
+
+  with_tool(() => {
+    write_file("in/{name}.frames", "buffer 0")
+    outcome = run_command("join in -o out -r 2M")
+    expect outcome.exit_code == 2 and outcome.stderr.contains(reason)
+  })
+}
+
 test "join refuses wrong options" with scenarios {
   with_tool(() => {
     expect run_command("join in -r 2M -o in/a.{each("data", "frames")}")
