@@ -28,8 +28,9 @@ The spec is a brief, and leaves these open. Each says what the program does toda
 - Tracks are numbered in the order of their .frames files' names, and the first wins a tie.
 - A frame may be empty, frames may share a due time, and a track may have no frames. Due times can't
   be negative or go backward, and have at most six decimal places.
-- The format allows 255 tracks, names of 160 bytes with no slash or control character, frames and
-  buffers of 4,294,967,295 bytes, that many bits a second, and due times of almost nine years.
+- The format allows 255 tracks, frames and buffers of 4,294,967,295 bytes, that many bits a second,
+  and due times of almost nine years. A name is 1 to 160 bytes of UTF-8, with no slash, backslash,
+  line break, control character or direction mark.
 - Messages number frames from 1. Only the first late frame, or a stream's first fault, is reported.
 - The first late frame is the earliest that can't be on time along with all that are due before it.
   Frames that share a due time count in the order of their tracks, and then of their list.

@@ -18,7 +18,8 @@ pub data Frame { size: u32, due: Micros }
 pub data Track { name: Name, buffer: u32, frames: List<Frame> }
   where every i in 1..frames.size { frames[i - 1].due <= frames[i].due }
 
-pub const name_rule = "a track's name has to be 1 to 160 bytes, with no slash or control character"
+pub const name_rule = "a track's name has to be 1 to 160 bytes of UTF-8, "
+  + "with no slash, backslash, line break, control character or direction mark"
 
 // A name is printed and becomes part of a file's name, even if it came from a stranger's stream.
 pub fn is_name(text: Str) -> Bool {
