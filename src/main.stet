@@ -50,6 +50,8 @@ fn join(folder: Path, out: Path, options: Join) -> Summary {
 }
 
 fn run(command: Command) {
+  claim if succeeds and command is :check(_) | :split(_, _) { stream_files.check returned _ }
+
   summary = match command {
     :join(folder, options) => join(folder.path(), options.out.path(), options)
     :check(stream) => stream_files.check(io.reader_or_stdin(stream.path()), _ => {})
@@ -64,6 +66,8 @@ fn complain(exit_code: u8, message: Str) -> u8 {
 }
 
 fn main() -> u8 {
+  claim if run called { (result == 0) == (run returned _) }
+
   command = cli.read<Command>("weave") catch e { return cli.report(e) }
   run(command) catch failure {
     return match failure {

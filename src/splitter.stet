@@ -31,7 +31,13 @@ type TrackDrafts { data: Draft, list: Draft }
 
 // The folder has to be new or empty, so that the original tracks can't be overwritten.
 pub fn split(take input: io.Reader, out: Path) -> Summary {
-  // No file is moved into place unless the whole stream has passed.
+  // Every file begins as a draft, and none is moved into place unless the whole stream has passed.
+  claim before io.Folder.create_new(self: parent) {
+    any io.Folder.subfolder(_, name) returned drafts {
+      name == drafts_name and parent.name == drafts.name
+    }
+  }
+
   claim before io.Folder.rename_new { stream_files.check returned _ }
 
   // Only the drafts are cleared away, and never from a folder that has anything else.

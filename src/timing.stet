@@ -12,6 +12,10 @@ pub type Rate = u32 where it > 0  // in bits a second
 // A slot lasts this many microseconds, divided by the rate.
 pub const slot_scale = packets.size * 8 * 1_000_000
 
+// The scheduler, the checker and their claims all keep time by that, so they'd agree if it were
+// wrong. At 1,504 bits a second, a packet has to take just a second.
+claim slots_ended(1_000_000, 1504) == 1 and slots_begun(1_000_000, 1504) == 1
+
 // Reads a rate such as 64000, 64k or 1.5M.
 pub fn parse_rate(text: Str) -> Rate? {
   bits = match text.bytes {

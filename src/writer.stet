@@ -1,5 +1,7 @@
 // Turns a plan into the bytes of a stream.
 
+must only panic explicitly
+
 part proofs/writer
 
 import ./attempts
@@ -21,7 +23,7 @@ type Block {
   stream: ProofOnly<List<Packet>> = proof_only([]),  // every packet so far
   passed_on: ProofOnly<List<u8>> = proof_only([]),   // all that `add` has been given
 }
-  claim @bytes.size == block_size and @used <= block_size
+  claim @bytes.size == block_size and @used <= block_size and @used % packets.size == 0
   claim @checksum == streams.last_checksum(@stream)
   claim @passed_on + @bytes[..@used] == streams.bytes_of(@stream)
 
