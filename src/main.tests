@@ -261,6 +261,28 @@ test "split doesn't replace a file that's saved in its folder while it runs" wit
   })
 }
 
+test "a split that's killed can be run again, unless it has moved a file into place"
+    with scenarios {
+  with_tool(() => {
+    operation = each(1..=120)
+    (_, killed) = sim.pause_at_file_operation(
+      operation,
+      1m,
+      () => run_command("split good -o back"),
+      caller => sim.kill(caller),
+    )
+    if operation == 120 { expect killed is none }  // So no operation was left out.
+
+    has_moved_any = example_files.any(name => read_file_bytes("back/{name}") is not none)
+    expect run_command("split good -o back")
+      == if has_moved_any {
+        complaint(2, "--out has to be a new or empty folder")
+      } else {
+        CommandResult { stdout: example_report }
+      }
+  })
+}
+
 test "two splits into one folder act as if one ran after the other" with scenarios {
   with_tool(() => check_concurrent("split good -o back", "split good -o back"))
 }
