@@ -11,6 +11,20 @@ The spec is a brief, and leaves these open. Each says what the program does toda
   set a ceiling.
 - **May two frames share a packet?** No. So tiny frames waste much of the rate, and "no schedule
   exists" means none that starts each frame in a new packet.
+- **Should the checker refuse harmless things that `join` never writes?** It passes a stream with no
+  tracks, and packets whose unused bytes aren't zero, if their checksums are right. So a stream that
+  passes can carry hidden data.
+- **Should there be a limit on a stream's size?** There's none. A wait for room is all padding, so two
+  bytes of frames can take gigabytes, and a mistyped due time can fill the disk. `join` could refuse
+  a stream over some size before it writes any.
+- **Should a run that's stopped clean up after itself?** It leaves a hidden, unfinished file or folder,
+  which the next run with that `--out` removes. If `split` had begun to move its files into place, the
+  folder has to be emptied by hand. Replacing the whole folder at once would avoid that, but wouldn't
+  work for a mount point or the current folder.
+- **May a .frames file begin with a byte-order mark,** as some editors add? It's refused at line 1. It
+  could be skipped.
+- **Should a refusal say which remedy would work?** It says "a higher rate or larger buffers", even if
+  frames that are due together exceed their buffer, which no rate can help.
 
 ## Rules that must always hold
 1. No buffer overflows in a stream that the program writes.
@@ -34,15 +48,12 @@ The spec is a brief, and leaves these open. Each says what the program does toda
 - Messages number frames from 1. Only the first late frame, or a stream's first fault, is reported.
 - The first late frame is the earliest that can't be on time along with all that are due before it.
   Frames that share a due time count in the order of their tracks, and then of their list.
-- The checker doesn't require a packet's unused bytes to be zero, as long as its checksum is right.
 - `--max-delay` can be up to 36,000 years. If no delay would work, the report says so, whatever it is.
 - `join` refuses a .data file that has no list or isn't as long as its frames, one that changes while
   it's read, and a link that leads out of the folder. It ignores other files.
 - `join` replaces an existing output, unless that's one of its inputs. `--out /dev/null` just reports.
-- A stream ends with its last frame's last packet, and the checker refuses anything after that. A long
-  wait for room is all padding, so it costs as much disk as any other part of the stream.
-- `split` needs a new or empty folder, and leaves no files there if the stream fails the check. If
-  it's stopped as it moves its finished files into place, the folder has to be emptied for a new try.
+- A stream ends with its last frame's last packet, and the checker refuses anything after that.
+- `split` needs a new or empty folder, and leaves no files there if the stream fails the check.
 - If a file takes one of the tracks' names while `split` runs, it's kept, and `split` stops with 2.
 - `split` works in the subfolder .weave-drafts. If a stopped run left that behind, the next one clears
   it away, unless it has anything but .data and .frames files.

@@ -61,13 +61,15 @@ src/attempts.stet (the best one) and src/streams.stet (a sound stream).
   No order works with a shorter delay than the one that's chosen, or suggested, and that one does.
 - The frame that's named as late is the first that can't be on time along with those before it. Some
   order leaves just the reported number of its packets missing, and none leaves those frames with
-  fewer. The cause that's given is true.
+  fewer. If the report says that it's larger than its buffer, or that no delay would help, that's so.
+- The ceiling allows every delay up to the `--max-delay` that was read, and no other.
 - Planning always ends, and can't crash short of running out of memory or past 2^56 packets.
 
-*Writing,* from the bytes that the writer is handed to the ones that it hands on:
+*Writing,* from the bytes that the writer is handed to the packets that it builds:
 - The stream reads back as the same names, buffer sizes, frame sizes, due times and bytes, with the
   plan's rate and delay.
 - It's sound, as long as no two tracks have the same name.
+- The writer's own code can't index out of range or overflow.
 
 *Checking,* of a file that's read from its start and doesn't change meanwhile:
 - A file passes only if it's sound, and no fault is found in one that is. Sound means that its
@@ -77,20 +79,25 @@ src/attempts.stet (the best one) and src/streams.stet (a sound stream).
 - No file can make the checker index out of range or overflow, short of being so long that a counter
   runs out.
 
-*The commands:* `join` writes no file for tracks that are refused, and `split` moves no file into
-place until the whole stream has passed.
+*The commands:*
+- `join` writes no file for tracks that are refused.
+- `check` and `split` exit with 0 only if the checker has passed the stream, apart from `--help`.
+- `split` creates its files in a subfolder of drafts, moves none into place until the whole stream has
+  passed, and never moves one over another file.
 
 **Checked on every run:** before `join`'s file gets its name, its bytes go through the checker, which
 shares none of the scheduler's logic. What that reads is compared with the tracks: names, buffer
 sizes, frame sizes and due times exactly, and the bytes by a CRC-32C of each data file.
 
 **Only tested:**
-- The two ends of the round trip: reading the tracks' files, and passing what the checker takes from
-  each packet on to `split`'s files. Generated tracks and a film go through both commands.
-- Reading the options, including turning `--max-delay` into packets.
-- The wording of the reports, and their times, totals, `fullest` and `least margin`.
+- The round trip's files: reading the tracks, passing the writer's packets on to `join`'s output, and
+  passing what the checker takes from each packet on to `split`'s files. Generated tracks and a film
+  go through both commands.
+- Reading the options, and passing them to the planner.
+- The wording of the reports, their times, totals, `fullest` and `least margin`, and that making one
+  doesn't crash.
 - Where each field is in a packet. The proofs only show that the reader undoes the writer.
 - That damage, or a lost or repeated packet, makes a checksum wrong.
 - That each packet is the most urgent one that fits, by comparing with a plain scheduler.
-- That the writer doesn't crash.
+- That `split` tells its own drafts from other people's files, and deletes none of those.
 - A crash or a failing disk leaves `join`'s output old or new, and never half written.
