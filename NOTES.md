@@ -2,25 +2,9 @@
 
 ## Open questions
 The spec is a brief, and leaves these open. Each says what the program does today.
-- **When does a packet take up room, and when has it arrived?** It takes its room from the moment
-  that it starts, and has only arrived once it ends. That's safe for any player, but a player that
-  takes in a byte at a time could manage with up to a packet less of buffer.
-- **What does a buffer hold?** Only the frames' own bytes. A frame leaves it whole, at its due time.
-  A player is assumed to keep the frames' sizes and due times elsewhere.
-- **Who chooses the startup delay?** The program, which takes the shortest that works. The user can
-  set a ceiling.
-- **May two frames share a packet?** No. So tiny frames waste much of the rate, and "no schedule
-  exists" means none that starts each frame in a new packet.
-- **Should the checker refuse harmless things that `join` never writes?** It passes a stream with no
-  tracks, and packets whose unused bytes aren't zero, if their checksums are right. So a stream that
-  passes can carry hidden data.
 - **Should there be a limit on a stream's size?** There's none. A wait for room is all padding, so two
   bytes of frames can take gigabytes, and a mistyped due time can fill the disk. `join` could refuse
   a stream over some size before it writes any.
-- **Should a run that's stopped clean up after itself?** It leaves a hidden, unfinished file or folder,
-  which the next run with that `--out` removes. If `split` had begun to move its files into place, the
-  folder has to be emptied by hand. Replacing the whole folder at once would avoid that, but wouldn't
-  work for a mount point or the current folder.
 - **May a .frames file begin with a byte-order mark,** as some editors add? It's refused at line 1. It
   could be skipped.
 - **Should a refusal say which remedy would work?** It says "a higher rate or larger buffers", even if
@@ -37,6 +21,13 @@ The spec is a brief, and leaves these open. Each says what the program does toda
    crash it.
 
 ## Other rules
+- A packet takes its room in a buffer from the moment that it starts, and has only arrived once it
+  ends.
+- A buffer holds only the frames' own bytes, and a frame leaves it whole, at its due time. A player is
+  assumed to keep the frames' sizes and due times elsewhere.
+- Each frame starts a new packet. So tiny frames waste much of the rate, and "no order would work"
+  means none that keeps this rule.
+- The program chooses the startup delay, and takes the shortest that works. The user can set a ceiling.
 - The startup delay is a whole number of packets, counted from the stream's first byte, so it
   includes the header. It's printed rounded up to a microsecond.
 - Tracks are numbered in the order of their .frames files' names, and the first wins a tie.
@@ -53,6 +44,10 @@ The spec is a brief, and leaves these open. Each says what the program does toda
   it's read, and a link that leads out of the folder. It ignores other files.
 - `join` replaces an existing output, unless that's one of its inputs. `--out /dev/null` just reports.
 - A stream ends with its last frame's last packet, and the checker refuses anything after that.
+- The checker passes a stream with no tracks, and packets whose unused bytes aren't zero, if their
+  checksums are right. So a stream that passes can carry hidden data.
+- A run that's stopped leaves a hidden, unfinished file or folder, which the next run with that `--out`
+  removes. If `split` had begun to move its files into place, the folder has to be emptied by hand.
 - `split` needs a new or empty folder, and leaves no files there if the stream fails the check.
 - If a file takes one of the tracks' names while `split` runs, it's kept, and `split` stops with 2.
 - `split` works in the subfolder .weave-drafts. If a stopped run left that behind, the next one clears
