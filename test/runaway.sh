@@ -1,0 +1,26 @@
+#!/bin/sh
+# Gives the built program, $PROGRAM, due times that call for terabytes of padding. It has to refuse
+# them without working through that. It runs in an empty folder.
+set -eu
+
+# Takes a rate, a list of two 10-byte frames, and the message.
+expect_refusal() {
+  printf "$2" > in/a.frames
+  code=0
+  (ulimit -t 3; exec "$PROGRAM" join in --rate "$1" --out /dev/null) > out 2> err || code=$?
+  test "$code" = 2
+  test ! -s out
+  test "$(cat err)" = "weave: $3"
+}
+
+mkdir in
+head -c 20 /dev/zero > in/a.data
+
+expect_refusal 4M 'buffer 10\n10 36000000\n10 36000001\n' \
+  "the stream would be 18000000000364 bytes, and --max-size allows 100000000000. \
+It ends with frame 2 of a, due at 36000001.000000 s."
+
+# The longest wait, at the highest rate.
+expect_refusal 4294967295 'buffer 10\n10 281474976.710654\n10 281474976.710655\n' \
+  "the stream would be 151115727416643476 bytes, and --max-size allows 100000000000. \
+It ends with frame 2 of a, due at 281474976.710655 s."
