@@ -10,6 +10,7 @@ import ./packets
 import ./plans { Plan }
 import ./rules
 import ./schedule { Burst }
+import ./sizes
 import ./streams { Packet, Received }
 import ./tracks { Frame, Track }
 
@@ -152,6 +153,7 @@ pub fn write<E>(
   }
 
   claim if succeeds and have_different_names(all) { streams.is_sound_file(result.bytes) }
+  claim if succeeds { result.bytes.size == sizes.of_stream(all, plan) }
 
   var block = Block { bytes: List.filled(block_size, u8(0)) }
   header = header_for(all, plan)
