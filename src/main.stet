@@ -5,6 +5,7 @@ import ./checker { Summary }
 import ./folders { Unusable }
 import ./plans
 import ./reports
+import ./sizes
 import ./splitter
 import ./stream_files
 import ./timing
@@ -35,6 +36,11 @@ fn join(folder: Path, out: Path, options: Join) -> Summary {
   // Nothing is written for tracks that are refused.
   claim before stream_files.save(_, _, _, _) { plans.plan returned _ }
   claim never uses files except [files.read, stream_files.save]
+
+  // No stream that's written is larger than the limit.
+  claim before stream_files.save(_, woven, planned, _) {
+    sizes.of_stream(woven, planned) <= sizes.default_limit
+  }
 
   rate = timing.parse_rate(options.rate)
     else fail Unusable { message: "--rate has to be from 1 to 4294967295, as in 64k or 1.5M" }
