@@ -2,9 +2,6 @@
 
 ## Open questions
 The spec is a brief, and leaves these open. Each says what the program does today.
-- **Should there be a limit on a stream's size?** There's none. A wait for room is all padding, so two
-  bytes of frames can take gigabytes, and a mistyped due time can fill the disk. `join` could refuse
-  a stream over some size before it writes any.
 - **May a .frames file begin with a byte-order mark,** as some editors add? It's refused at line 1. It
   could be skipped.
 - **Should a refusal say which remedy would work?** It says "a higher rate or larger buffers", even if
@@ -14,11 +11,14 @@ The spec is a brief, and leaves these open. Each says what the program does toda
 1. No buffer overflows in a stream that the program writes.
 2. Every frame in such a stream is complete by its due time.
 3. Separating the tracks gives back the exact original bytes.
-4. Tracks are refused only if no order of their packets would work. Then the report names the frame
-   that would be late, and nothing is written.
+4. Tracks are refused as late only if no order of their packets would work. Then the report names the
+   frame that would be late, and nothing is written.
 5. The startup delay is no longer than it has to be.
 6. The checker passes a file only if it's whole, undamaged and keeps rules 1 and 2, and no file can
    crash it.
+7. `join` never writes a stream larger than `--max-size`, and the size that it reports in refusing
+   works as the limit.
+8. The limit never changes a stream: tracks that are within it give the same bytes, whatever it is.
 
 ## Other rules
 - A packet takes its room in a buffer from the moment that it starts, and has only arrived once it
@@ -40,9 +40,14 @@ The spec is a brief, and leaves these open. Each says what the program does toda
 - The first late frame is the earliest that can't be on time along with all that are due before it.
   Frames that share a due time count in the order of their tracks, and then of their list.
 - `--max-delay` can be up to 36,000 years. If no delay would work, the report says so, whatever it is.
+- Tracks that can't be scheduled are refused for that, whatever their size. So a stream with the delay
+  that's suggested may still be over `--max-size`.
+- A refusal for size is made without working through the padding. It names the frame in the stream's
+  last packet, if there are any frames, and that needn't be the one that's due last.
 - `join` refuses a .data file that has no list or isn't as long as its frames, one that changes while
   it's read, and a link that leads out of the folder. It ignores other files.
-- `join` replaces an existing output, unless that's one of its inputs. `--out /dev/null` just reports.
+- `join` replaces an existing output, unless that's one of its inputs. `--out /dev/null` just reports,
+  and `--max-size` holds for it too.
 - A stream ends with its last frame's last packet, and the checker refuses anything after that.
 - The checker passes a stream with no tracks, and packets whose unused bytes aren't zero, if their
   checksums are right. So a stream that passes can carry hidden data.

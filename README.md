@@ -30,8 +30,17 @@ the same report, and read standard input if the file is `-`.
     $ tmp/weave join demo --rate 24k --max-delay 200ms --out tmp/slow.weave
     weave: frame 1 of picture would be late: it's due at 0.000000 s, with 2 packets still to come. A startup delay of 0.438667 s would do.
 
+`--max-size` is the most bytes that the stream may take, header included, and is 100G by default. A
+wait for room in a buffer is all padding, so without it a mistyped due time could fill the disk. It's
+written like a rate (2068, 2.068k, 1.5M, 100G), and is a whole number from 1 to 1000000000G. For a
+larger stream, `join` writes nothing, and gives the exact size. `check` and `split` have no limit.
+
+    $ tmp/weave join demo --rate 64k --max-size 10k --out tmp/small.weave
+    weave: the stream would be 10340 bytes, and --max-size allows 10000. It ends with frame 16 of picture, due at 1.875000 s.
+
 It exits with 1 if tracks can't be scheduled or a stream fails the check, and with 2 for a wrong
-option, a mistake in the tracks' files, or a file that can't be read or written.
+option, a mistake in the tracks' files, a stream over `--max-size`, or a file that can't be read or
+written.
 
 ## Tracks
 
@@ -69,6 +78,7 @@ src/attempts.stet (the best one) and src/streams.stet (a sound stream).
 - The stream reads back as the same names, buffer sizes, frame sizes, due times and bytes, with the
   plan's rate and delay.
 - It's sound, as long as no two tracks have the same name.
+- It has just the size that's worked out beforehand from the plan.
 - The writer's own code can't index out of range or overflow.
 
 *Checking,* of a file that's read from its start and doesn't change meanwhile:
@@ -80,7 +90,8 @@ src/attempts.stet (the best one) and src/streams.stet (a sound stream).
   runs out.
 
 *The commands:*
-- `join` writes no file for tracks that are refused.
+- `join` writes no file for tracks that are refused, or whose stream is larger than the `--max-size`
+  that was read. The test of that limit refuses no other stream, and gives the exact size.
 - `check` and `split` exit with 0 only if the checker has passed the stream, apart from `--help`.
 - `split` creates its files in a subfolder of drafts, moves none into place until the whole stream has
   passed, and never moves one over another file.
@@ -96,6 +107,7 @@ sizes, frame sizes and due times exactly, and the bytes by a CRC-32C of each dat
 - Reading the options, and passing them to the planner.
 - The wording of the reports, their times, totals, `fullest` and `least margin`, and that making one
   doesn't crash.
+- Which frame a refusal for size names, by comparing with what the checker reads from the stream.
 - Where each field is in a packet. The proofs only show that the reader undoes the writer.
 - That damage, or a lost or repeated packet, makes a checksum wrong.
 - That each packet is the most urgent one that fits, by comparing with a plain scheduler.

@@ -14,6 +14,16 @@ pub fn parse(text: [u8], places: Int) -> Int? {
   scaled.checked_add(try (try digits.parse_digits(10)).checked_mul(10.pow(places - digits.size)))
 }
 
+// Reads a whole number such as 64000, 64k, 1.5M or 100G.
+pub fn parse_with_suffix(text: [u8]) -> Int? {
+  match text {
+    [.., 'k'] => parse(text[..text.size - 1], 3)
+    [.., 'M'] => parse(text[..text.size - 1], 6)
+    [.., 'G'] => parse(text[..text.size - 1], 9)
+    else => parse(text, 0)
+  }
+}
+
 // Writes a number of microseconds as seconds, with all six places.
 pub fn seconds(micros: i128) -> Text {
   require micros >= 0

@@ -17,9 +17,10 @@ type Command =
   | split(stream: cli.FileOrDash, Split)  // separate a stream into the files that it was made from
 
 data Join {
-  rate: Text,            // bits a second, such as 64000, 64k or 1.5M
-  out: cli.File,         // where to write the stream
-  max_delay: Duration?,  // fail if the startup delay would be longer, as in 500ms
+  rate: Text,               // bits a second, such as 64000, 64k or 1.5M
+  out: cli.File,            // where to write the stream
+  max_delay: Duration?,     // fail if the startup delay would be longer, as in 500ms
+  max_size: Text = "100G",  // fail if the stream would have more bytes, as in 1.5M
 }
 
 data Split {
@@ -27,7 +28,11 @@ data Split {
 }
 
 Command is cli.Cli
-Join is cli.Cli { rate as "-r --rate RATE", out as "-o --out FILE" }
+
+Join is cli.Cli {
+  rate as "-r --rate RATE", out as "-o --out FILE", max_size as "--max-size BYTES"
+}
+
 Split is cli.Cli { out as "-o --out FOLDER" }
 
 data Unschedulable { message: Text }
@@ -39,17 +44,24 @@ fn join(folder: Path, out: Path, options: Join) -> Summary {
 
   // No stream that's written is larger than the limit.
   claim before stream_files.save(_, woven, planned, _) {
-    sizes.of_stream(woven, planned) <= sizes.default_limit
+    sizes.parse_limit(options.max_size) is some(limit) and sizes.of_stream(woven, planned) <= limit
   }
 
   rate = timing.parse_rate(options.rate)
     else fail Unusable { message: "--rate has to be from 1 to 4294967295, as in 64k or 1.5M" }
   max_delay = options.max_delay.map(delay => timing.slots_within(delay, rate))
+  max_size = sizes.parse_limit(options.max_size) else fail Unusable {
+    message: "--max-size has to be a whole number from 1 to 1000000000G, as in 2068 or 1.5M",
+  }
 
   var (all, sources) = folders.open(folder)
   if folders.is_input(out, folder, all) { fail Unusable { message: "--out is one of the inputs" } }
   plan = plans.plan(all, rate, max_delay) catch refusal {
     fail Unschedulable { message: reports.refusal(refusal, all, rate) }
+  }
+
+  sizes.fail_if_too_large(all, plan, max_size) catch excess {
+    fail Unusable { message: reports.too_large(excess, all) }
   }
 
   stream_files.save(out, all, plan, edit sources)

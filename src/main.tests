@@ -4,6 +4,8 @@ import server/scenarios {
   write_file,
 }
 import sim
+import ./checker { Checker }
+import ./decimals
 import ./plans
 import ./samples { Sample, SmallRate, data_of, slot_each_ms, stream_of, track, tracks_of }
 import ./tracks { Track }
@@ -95,6 +97,93 @@ test "join names the frame that would be late, and leaves the output alone" with
   })
 }
 
+// Returns the text of a track's .frames file.
+fn list_of(original: Track) -> Text {
+  tracks.buffer_line(original.buffer) + original.frames.map(tracks.frame_line).join("")
+}
+
+// Runs a scene on a machine that has just these tracks, in the folder "in".
+fn with_tracks(all: [Track], scene: fn()) {
+  scenarios.run(main, autostart: false, () => {
+    for number, original in all {
+      write_file("in/{original.name}.frames", list_of(original))
+      write_file("in/{original.name}.data", data_of(all, number))
+    }
+
+    scene()
+  })
+}
+
+test "join writes a stream of just --max-size, and names the last packet's frame in a larger one"
+    with scenarios {
+  with_tracks([track("a", 10, [(10, 10_000), (10, 12_000)]), track("b", 10, [(4, 20_000)])], () => {
+    expect run_command("join in -r 1504 -o out --max-size 2067") == complaint(
+      2,
+      "the stream would be 2068 bytes, and --max-size allows 2067. "
+        + "It ends with frame 2 of a, due at 12.000000 s.",
+    )
+    expect read_file_bytes("out") is none
+
+    report = """
+      startup delay: 0.000000 s (0 packets)
+      stream: 11.000000 s (11 packets) at 1504 bit/s, 45.5% padding
+      track  frames  bytes  buffer  fullest  least margin
+      a           2     20      10       10    1.000000 s
+      b           1      4      10        4   15.000000 s
+
+      """
+    expect run_command("join in -r 1504 -o out --max-size 2.068k")
+      == CommandResult { stdout: report }
+    expect read_file_bytes("out")?.size == 2068
+  })
+}
+
+// Returns how a refusal ends, going by what the checker reads in a stream's last packet.
+fn ending_of(stream: [u8], all: [Track]) -> Text {
+  var player = Checker.new(), complete = List.filled(all.size, 0), ending = ""
+  player.feed(stream, event => {
+    if event is :piece(piece) and piece.is_last {
+      complete[piece.track] += 1
+      ending = " It ends with frame {complete[piece.track]} of {all[piece.track].name}, "
+        + "due at {decimals.seconds(piece.frame.due)} s."
+    }
+  })
+
+  ending
+}
+
+test "a refusal describes the stream that its size allows" (samples: List<Sample>, rate: SmallRate)
+    with scenarios {
+  all = tracks_of(samples) + [track("without frames", 0, [])]
+  stream = stream_of(all, plans.plan(all, rate, none) catch _ { return })
+  with_tracks(all, () => {
+    write_file("out", "mine")
+    expect run_command("join in -r {rate} -o out --max-size {stream.size - 1}") == complaint(
+      2,
+      "the stream would be {stream.size} bytes, and --max-size allows {stream.size - 1}."
+        + ending_of(stream, all),
+    )
+    expect read_file("out") == "mine"
+    expect run_command("join in -r {rate} -o out --max-size {stream.size}").exit_code == 0
+    expect read_file_bytes("out") == stream
+  })
+}
+
+test "the header counts toward --max-size, even if there are no frames" with scenarios {
+  with_tracks([track("a", 9, []), track("b", 9, [])], () => {
+    expect run_command("join in -r 2M -o out --max-size 563")
+      == complaint(2, "the stream would be 564 bytes, and --max-size allows 563.")
+  })
+}
+
+test "tracks that can't be scheduled are refused for that, and not for their size" with scenarios {
+  with_tool(() => {
+    command = "join in -o out {each("-r 1503999", "-r 1504k --max-delay 4999us")}"
+    refusal = run_command(command)
+    expect refusal.exit_code == 1 and run_command("{command} --max-size 1") == refusal
+  })
+}
+
 test "join refuses a folder whose files don't agree" with scenarios {
   (file, contents, message) = each(
     ("in/b.data", "x", "b.data has 1 bytes, but its frames add up to 0"),
@@ -136,6 +225,11 @@ test "join refuses wrong options" with scenarios {
       2,
       "--max-delay has to be a length of time, such as 250ms, 30s or 1h30m (see --help)",
     )
+    expect run_command("join in -o out -r 2M --max-size={each("0", "-1", "1.5", "1000000001G")}")
+      == complaint(
+        2,
+        "--max-size has to be a whole number from 1 to 1000000000G, as in 2068 or 1.5M",
+      )
     expect run_command("join . -o out -r 2M")
       == complaint(2, "expected from 1 to 255 .frames files, but found 0")
   })
@@ -166,18 +260,11 @@ test "split gives back the files that were joined" with scenarios {
 
 // Runs join and then split, and expects the same files back.
 fn expect_round_trip(all: [Track], rate: u32) {
-  lists =
-    all.map(each => tracks.buffer_line(each.buffer) + each.frames.map(tracks.frame_line).join(""))
-  scenarios.run(main, autostart: false, () => {
-    for number, original in all {
-      write_file("in/{original.name}.frames", lists[number])
-      write_file("in/{original.name}.data", data_of(all, number))
-    }
-
+  with_tracks(all, () => {
     expect run_command("join in -r {rate} -o out").exit_code == 0
     expect run_command("split out -o back").exit_code == 0
     for number, original in all {
-      expect read_file("back/{original.name}.frames") == lists[number]
+      expect read_file("back/{original.name}.frames") == list_of(original)
       expect read_file_bytes("back/{original.name}.data") == data_of(all, number)
     }
   })

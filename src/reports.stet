@@ -5,6 +5,7 @@ import ./checker { Fault, FrameName, Summary }
 import ./decimals
 import ./packets
 import ./plans { Refusal }
+import ./sizes { TooLarge }
 import ./timing { Rate }
 import ./tracks { Track }
 
@@ -42,6 +43,15 @@ pub fn refusal(refused: Refusal, all: [Track], rate: Rate) -> Text {
   "{frame_name(FrameName { track: track.name, index: late.frame })} would be late: it's due at "
     + "{decimals.seconds(frame.due)} s, "
     + "with {late.missing.with_noun("packet", "packets")} still to come. {reason}"
+}
+
+// The size has no commas, so that it can be given as the limit.
+pub fn too_large(refused: TooLarge, all: [Track]) -> Text {
+  excess = "the stream would be {refused.size} bytes, and --max-size allows {refused.limit}."
+  last = refused.last else return excess
+  track = all[last.track]
+  "{excess} It ends with {frame_name(FrameName { track: track.name, index: last.frame })}, "
+    + "due at {decimals.seconds(track.frames[last.frame].due)} s."
 }
 
 pub fn fault(found: Fault) -> Text {

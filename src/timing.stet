@@ -17,16 +17,7 @@ pub const slot_scale = packets.size * 8 * 1_000_000
 claim slots_ended(1_000_000, 1504) == 1 and slots_begun(1_000_000, 1504) == 1
 
 // Reads a rate such as 64000, 64k or 1.5M.
-pub fn parse_rate(text: Str) -> Rate? {
-  bits = match text.bytes {
-    [.., 'k'] => decimals.parse(text.bytes[..text.size - 1], 3)
-    [.., 'M'] => decimals.parse(text.bytes[..text.size - 1], 6)
-    [.., 'G'] => decimals.parse(text.bytes[..text.size - 1], 9)
-    else => decimals.parse(text, 0)
-  }
-
-  Rate.of(try bits)
-}
+pub fn parse_rate(text: Str) -> Rate? { Rate.of(try decimals.parse_with_suffix(text)) }
 
 // Returns how many slots have ended by a time. A frame that's due then has to be sent in those.
 pub fn slots_ended(time: Micros, rate: Rate) -> Size {
