@@ -114,6 +114,50 @@ fn with_tracks(all: [Track], scene: fn()) {
   })
 }
 
+test "join blames the buffer for frames that are due together and don't fit" with scenarios {
+  (frames, late, count, bytes): (List<(u32, Int)>, Int, Int, Int) = each(
+    ([(6, 1000), (6, 1000)], 2, 2, 12),
+    ([(6, 1000), (6, 1000), (3, 1000), (9, 2000)], 2, 3, 15),
+    ([(9, 0), (0, 1000), (10, 1000), (1, 1000), (0, 1000)], 4, 4, 11),
+    ([(6, 1000), (10, 1000), (11, 1000)], 2, 3, 27),
+  )
+
+  with_tracks([track("subs", 10, frames)], () => {
+    options = each("-r 64000 --max-size 1", "-r 4294967295", "-r 64k --max-delay 0s")
+    expect run_command("join in -o out {options}") == complaint(
+      1,
+      "frame {late} of subs would be late: it's due at 1.000000 s, with 1 packet still to come. "
+        + "{count} frames of this track are due then, "
+        + "and their {bytes} bytes don't fit in a buffer of 10.",
+    )
+  })
+}
+
+test "join doesn't blame frames that fit together, or if the late one is too large alone"
+    with scenarios {
+  (frames, message): (List<(u32, Int)>, Text) = each(
+    (
+      [(11, 1000), (6, 1000)],
+      "frame 1 of subs would be late: it's due at 1.000000 s, with 1 packet still to come. "
+        + "Its 11 bytes don't fit in a buffer of 10.",
+    ),
+    (
+      [(6, 1000), (4, 1000), (6, 1001)],
+      "frame 3 of subs would be late: it's due at 1.001000 s, with 1 packet still to come. "
+        + "No startup delay would help: it takes a higher rate or larger buffers.",
+    ),
+    (
+      [(6, 1000), (6, 1001), (4, 1001)],
+      "frame 2 of subs would be late: it's due at 1.001000 s, with 1 packet still to come. "
+        + "No startup delay would help: it takes a higher rate or larger buffers.",
+    ),
+  )
+
+  with_tracks([track("subs", 10, frames)], () => {
+    expect run_command("join in -o out -r 64000") == complaint(1, message)
+  })
+}
+
 test "join writes a stream of just --max-size, and names the last packet's frame in a larger one"
     with scenarios {
   with_tracks([track("a", 10, [(10, 10_000), (10, 12_000)]), track("b", 10, [(4, 20_000)])], () => {
