@@ -43,6 +43,12 @@ pub fn plan(all: [Track], rate: Rate, max_delay: Size?) -> Plan fails Refusal {
     (refusal.cause is :larger_than_buffer) == (track.frames[refusal.late.frame].size > track.buffer)
   }
 
+  // A higher rate is only suggested if the late frame fits in its buffer with all that it has to.
+  claim if fails refusal and refusal.cause is :rate_too_low {
+    track = all[refusal.late.track]
+    rules.bytes_due_at(track.frames, track.frames[refusal.late.frame].due) <= track.buffer
+  }
+
   claim if fails refusal and refusal.cause is :delay_too_short(needed) {
     max_delay is some(allowed)
       and allowed < needed

@@ -1,5 +1,5 @@
 import random
-import ./samples { slot_each_ms, track }
+import ./samples { Sample, SmallRate, slot_each_ms, track, tracks_of }
 import ./tracks { Frame }
 
 test "the delay covers the header and the first frames" {
@@ -39,6 +39,26 @@ test "a longer delay isn't suggested if it wouldn't help" {
     late: Late { track: 0, frame: 0, missing: 1 },
     cause: :larger_than_buffer,
   }
+}
+
+// The samples' due times are far enough apart that the highest rate has time for any frames.
+test "a higher rate is suggested just if the late frame's track could get past it with one" (
+  samples: List<Sample>,
+  rate: SmallRate,
+) {
+  all = tracks_of(samples)
+  _ = plan(all, rate, none) catch refusal {
+    culprit = all[refusal.late.track]
+    due = culprit.frames[refusal.late.frame].due
+    so_far = Track { ..culprit, frames: culprit.frames.filter(frame => frame.due <= due) }
+    expect (refusal.cause is :rate_too_low) == can_be_planned([so_far], 4294967295)
+    return
+  }
+}
+
+fn can_be_planned(all: [Track], rate: Rate) -> Bool {
+  _ = plan(all, rate, none) catch _ { return false }
+  true
 }
 
 // Tries every order of packets and padding, with a slot each millisecond. A state is how many

@@ -16,6 +16,11 @@ pub spec fn bytes_waiting(frames: [Frame], rate: Int, slot: Int) -> Int {
   frames.sum(frame => if frame.due * rate > slot * slot_scale { Int(frame.size) } else { 0 })
 }
 
+// Frames that are due at the same time have to be in the buffer together.
+pub spec fn bytes_due_at(frames: [Frame], due: Int) -> Int {
+  frames.sum(frame => if frame.due == due { Int(frame.size) } else { 0 })
+}
+
 // Whether a burst is made of packets that its frame has.
 pub spec fn is_part_of(burst: Burst, frames: [Frame]) -> Bool {
   burst.frame < frames.size
