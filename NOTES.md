@@ -4,8 +4,6 @@
 The spec is a brief, and leaves these open. Each says what the program does today.
 - **May a .frames file begin with a byte-order mark,** as some editors add? It's refused at line 1. It
   could be skipped.
-- **Should a refusal say which remedy would work?** It says "a higher rate or larger buffers", even if
-  frames that are due together exceed their buffer, which no rate can help.
 
 ## Rules that must always hold
 1. No buffer overflows in a stream that the program writes.
@@ -19,6 +17,7 @@ The spec is a brief, and leaves these open. Each says what the program does toda
 7. `join` never writes a stream larger than `--max-size`, and the size that it reports in refusing
    works as the limit.
 8. The limit never changes a stream: tracks that are within it give the same bytes, whatever it is.
+9. All that a refusal says is true.
 
 ## Other rules
 - A packet takes its room in a buffer from the moment that it starts, and has only arrived once it
@@ -39,6 +38,9 @@ The spec is a brief, and leaves these open. Each says what the program does toda
 - Messages number frames from 1. Only the first late frame, or a stream's first fault, is reported.
 - The first late frame is the earliest that can't be on time along with all that are due before it.
   Frames that share a due time count in the order of their tracks, and then of their list.
+- If the late frame fits in its buffer alone, but not with all of its track's frames that share its due
+  time (before it or after, empty or not), the report gives their number and their bytes, without
+  commas, and suggests no rate.
 - `--max-delay` can be up to 36,000 years. If no delay would work, the report says so, whatever it is.
 - Tracks that can't be scheduled are refused for that, whatever their size. So a stream with the delay
   that's suggested may still be over `--max-size`.

@@ -16,7 +16,8 @@ pub data Plan { rate: Rate, delay: Size, bursts: List<Burst> }
 
 pub type Cause =
   | larger_than_buffer
-  | rate_too_low  // for these buffers, whatever the delay
+  | larger_together(count: Size, bytes: i128)  // with its track's frames that are due at that time
+  | rate_too_low                               // for these buffers, whatever the delay
   | delay_too_short(needed: Size)
 
 pub data Refusal { late: Late, cause: Cause }
@@ -43,6 +44,14 @@ pub fn plan(all: [Track], rate: Rate, max_delay: Size?) -> Plan fails Refusal {
     (refusal.cause is :larger_than_buffer) == (track.frames[refusal.late.frame].size > track.buffer)
   }
 
+  claim if fails refusal and refusal.cause is :larger_together(count, bytes) {
+    track = all[refusal.late.track]
+    due = track.frames[refusal.late.frame].due
+    count == track.frames.count(frame => frame.due == due)
+      and bytes == rules.bytes_due_at(track.frames, due)
+      and bytes > track.buffer
+  }
+
   // A higher rate is only suggested if the late frame fits in its buffer with all that it has to.
   claim if fails refusal and refusal.cause is :rate_too_low {
     track = all[refusal.late.track]
@@ -64,9 +73,7 @@ pub fn plan(all: [Track], rate: Rate, max_delay: Size?) -> Plan fails Refusal {
   }
 
   bursts = schedule.bursts(all, rate, delay) catch late {
-    track = all[late.track]
-    is_too_large = track.frames[late.frame].size > track.buffer
-    fail Refusal { late, cause: if is_too_large { :larger_than_buffer } else { :rate_too_low } }
+    fail Refusal { late, cause: cause_of(all[late.track], late.frame) }
   }
 
   if max_delay is some(allowed) and allowed < delay {
@@ -74,6 +81,17 @@ pub fn plan(all: [Track], rate: Rate, max_delay: Size?) -> Plan fails Refusal {
   }
 
   Plan { rate, delay, bursts }
+}
+
+// Says why a frame is late whatever the delay.
+fn cause_of(track: Track, index: Size) -> Cause {
+  require index < track.frames.size
+
+  late = track.frames[index]
+  if late.size > track.buffer { return :larger_than_buffer }
+  count = track.frames.count(frame => frame.due == late.due)
+  bytes = track.frames.sum(frame => if frame.due == late.due { i128(frame.size) } else { 0 })
+  if bytes > track.buffer { :larger_together(count, bytes) } else { :rate_too_low }
 }
 
 // Returns the frame that would be late with a delay that's too short.

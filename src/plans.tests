@@ -41,6 +41,23 @@ test "a longer delay isn't suggested if it wouldn't help" {
   }
 }
 
+test "frames that are due together can add up to more than any buffer" {
+  most = u32(4294967295)
+  expect plan(
+    [track("a", most, [(most, 0), (most, 0), (most, 0)])],
+    slot_each_ms,
+    none,
+  ) fails Refusal { cause: :larger_together(3, 12_884_901_885), .. }
+}
+
+test "other tracks' frames don't count as due together" {
+  all = [track("a", 9, [(9, 0), (9, 1)]), track("b", 9, [(9, 0), (9, 1), (9, 1)])]
+  expect plan(all, slot_each_ms - 1, none) fails Refusal {
+    late: Late { track: 0, frame: 1, missing: 1 },
+    cause: :rate_too_low,
+  }
+}
+
 // The samples' due times are far enough apart that the highest rate has time for any frames.
 test "a higher rate is suggested just if the late frame's track could get past it with one" (
   samples: List<Sample>,
