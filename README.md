@@ -72,7 +72,8 @@ src/attempts.stet (the best one) and src/streams.stet (a sound stream).
   order leaves just the reported number of its packets missing, and none leaves those frames with
   fewer. If the report says that it's larger than its buffer, or that no delay would help, that's so.
 - If it says that the frames due with that one don't fit together, that's so, and their number and
-  bytes are exact. It only suggests a higher rate if they do fit.
+  bytes are exact. It only suggests a rate or a delay if they do fit, and only blames the buffer
+  alone if no rate would work.
 - The ceiling allows every delay up to the `--max-delay` that was read, and no other.
 - Planning always ends, and can't crash short of running out of memory or past 2^56 packets.
 

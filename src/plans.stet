@@ -52,10 +52,16 @@ pub fn plan(all: [Track], rate: Rate, max_delay: Size?) -> Plan fails Refusal {
       and bytes > track.buffer
   }
 
-  // A higher rate is only suggested if the late frame fits in its buffer with all that it has to.
-  claim if fails refusal and refusal.cause is :rate_too_low {
+  // A rate or a delay is only suggested if the late frame fits along with those that are due with
+  // it.
+  claim if fails refusal and refusal.cause is :rate_too_low | :delay_too_short(_) {
     track = all[refusal.late.track]
     rules.bytes_due_at(track.frames, track.frames[refusal.late.frame].due) <= track.buffer
+  }
+
+  // Nobody is told to get a larger buffer if another rate would have done.
+  claim if fails refusal and refusal.cause is :larger_than_buffer | :larger_together(_, _) {
+    every other: Rate { attempts.nothing_works(all, other, none) }
   }
 
   claim if fails refusal and refusal.cause is :delay_too_short(needed) {
@@ -73,11 +79,14 @@ pub fn plan(all: [Track], rate: Rate, max_delay: Size?) -> Plan fails Refusal {
   }
 
   bursts = schedule.bursts(all, rate, delay) catch late {
+    proof attempts.what_is_due_together_has_to_fit(all, late.track, late.frame)
     fail Refusal { late, cause: cause_of(all[late.track], late.frame) }
   }
 
   if max_delay is some(allowed) and allowed < delay {
-    fail Refusal { late: first_late(all, rate, allowed), cause: :delay_too_short(delay) }
+    late = first_late(all, rate, allowed)
+    proof attempts.what_is_due_together_has_to_fit(all, late.track, late.frame)
+    fail Refusal { late, cause: :delay_too_short(delay) }
   }
 
   Plan { rate, delay, bursts }

@@ -125,6 +125,77 @@ pub proof fn what_works_leaves_time(attempt: Attempt, all: [Track], rate: Rate) 
   }
 }
 
+// As a frame's last packet begins, the earlier frames that are due with it are still in the buffer.
+proof fn sent_frames_fit(
+  bursts: [Burst],
+  all: [Track],
+  rate: Rate,
+  delay: Size,
+  track: Size,
+  frame: Size,
+) {
+  require track < all.size, frame < all[track].frames.size, rules.are_in_order(bursts, all)
+  require every burst in bursts { rules.is_safe(burst, all, rate, delay) }
+
+  spec frames = all[track].frames
+  claim if rules.packets_sent(bursts, track) >= rules.packets_in(frames[..frame + 1]) {
+    rules.bytes_due_at(frames[..frame + 1], frames[frame].due) <= all[track].buffer
+  }
+
+  last = bursts.last() else return
+  sent_frames_fit(bursts[..bursts.size - 1], all, rate, delay, track, frame)
+  if last.track != track { return }
+  prove rules.carries_on(last, bursts[..bursts.size - 1], all)
+  if last.frame < frame {
+    first_frames_have_fewer(frames, last.frame + 1, frame)
+  } else if last.frame > frame {
+    first_frames_have_fewer(frames, frame + 1, last.frame)
+  } else {
+    prove rules.bytes_due_at(frames[..frame], frames[frame].due)
+      <= rules.bytes_waiting(frames[..frame], rate, last.slot - delay)
+  }
+}
+
+proof fn first_frames_fit(
+  attempt: Attempt,
+  all: [Track],
+  rate: Rate,
+  track: Size,
+  due: Int,
+  count: Size,
+) {
+  require attempt.works(all, rate), track < all.size, count <= all[track].frames.size
+  claim rules.bytes_due_at(all[track].frames[..count], due) <= all[track].buffer
+
+  if count == 0 { return }
+  first_frames_fit(attempt, all, rate, track, due, count - 1)
+  first_frames_have_fewer(all[track].frames, count, all[track].frames.size)
+  sent_frames_fit(attempt.bursts, all, rate, attempt.delay, track, count - 1)
+}
+
+// If the frames that are due with some frame don't fit in their buffer, no rate or delay helps.
+pub proof fn what_is_due_together_has_to_fit(all: [Track], track: Size, frame: Size) {
+  require track < all.size, frame < all[track].frames.size
+
+  spec frames = all[track].frames
+  claim frames[frame].size <= rules.bytes_due_at(frames, frames[frame].due)
+  claim if rules.bytes_due_at(frames, frames[frame].due) > all[track].buffer {
+    every rate: Rate { nothing_works(all, rate, none) }
+  }
+
+  prove every rate: Rate {
+    every attempt: Attempt {
+      if attempt.works(all, rate) {
+        rules.bytes_due_at(frames, frames[frame].due) <= all[track].buffer
+      }
+    }
+  } by {
+    if attempt.works(all, rate) {
+      first_frames_fit(attempt, all, rate, track, frames[frame].due, frames.size)
+    }
+  }
+}
+
 pub spec fn Goal.includes(self, all: [Track], track: Size, frame: Size) -> Bool {
   if not @is_in(all) or track >= all.size or frame >= all[track].frames.size { return false }
   due = all[track].frames[frame].due
