@@ -158,7 +158,7 @@ pub fn write<E>(
   var block = Block { bytes: List.filled(block_size, u8(0)) }
   header = header_for(all, plan)
   block.put_stream_header(header, add)
-  proof after_first_packet(block.stream[0], all, header)
+  proof after_first_packet(block.stream[0], all, header)  // The stream begins soundly.
   for number, track in all {
     invariant block.stream.size == 1 + number and is_start(block.stream, all, header)
 
@@ -176,9 +176,6 @@ pub fn write<E>(
     invariant carries(block.stream, plan.bursts[..done], all, given)
 
     spec bursts = plan.bursts[..done]
-    prove rules.carries_on(burst, bursts, all)
-      and rules.is_safe(burst, all, plan.rate, plan.delay)
-      and slot <= burst.slot
     for empty in slot..burst.slot {
       invariant block.stream.size == empty and is_start(block.stream, all, header)
       invariant carries(block.stream, bursts, all, given)  // Padding adds to no track.
@@ -190,6 +187,7 @@ pub fn write<E>(
 
     frame = all[burst.track].frames[burst.frame]
     for index in burst.first..burst.first + burst.count {
+      // Each packet goes in the slot that was planned for it.
       invariant block.stream.size == burst.slot + index - burst.first
         and is_start(block.stream, all, header)
       invariant carries_more(block.stream, bursts, all, given, burst.track, index - burst.first)

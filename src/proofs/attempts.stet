@@ -169,7 +169,6 @@ proof fn first_frames_fit(
 
   if count == 0 { return }
   first_frames_fit(attempt, all, rate, track, due, count - 1)
-  first_frames_have_fewer(all[track].frames, count, all[track].frames.size)
   sent_frames_fit(attempt.bursts, all, rate, attempt.delay, track, count - 1)
 }
 
