@@ -228,11 +228,36 @@ test "tracks that can't be scheduled are refused for that, and not for their siz
   })
 }
 
+test "join reads a list that begins with a byte-order mark" with scenarios {
+  report = """
+    startup delay: 0.070500 s (3 packets)
+    stream: 0.070500 s (3 packets) at 64000 bit/s, 0.0% padding
+    track  frames  bytes  buffer  fullest  least margin
+    a           1      3      10        3    0.000000 s
+
+    """
+
+  scenarios.run(main, autostart: false, () => {
+    contents = each("xxx", "\u{feff}")  // In a .data file, a mark is three bytes like any others.
+    write_file("in/a.frames", "\u{feff}buffer 10\n3 0\n")
+    write_file("in/a.data", contents)
+    expect run_command("join in -r 64000 -o out") == CommandResult { stdout: report }
+    expect run_command("split out -o back").exit_code == 0
+    expect read_file_bytes("back/a.frames") == "buffer 10\n3 0.000000\n".bytes
+    expect read_file_bytes("back/a.data") == contents.bytes
+  })
+}
+
 test "join refuses a folder whose files don't agree" with scenarios {
   (file, contents, message) = each(
     ("in/b.data", "x", "b.data has 1 bytes, but its frames add up to 0"),
     ("in/b.frames", "buffer 9\n1 0", "b.data has 0 bytes, but its frames add up to 1"),
     ("in/b.frames", "0 0", "b.frames, line 1: expected \"buffer BYTES\" before any frames"),
+    (
+      "in/b.frames",
+      "buffer 10\n\u{feff}3 0\n",
+      "b.frames, line 2: {tracks.Mistake.bad_size.message}",
+    ),
     ("in/c.data", "", "c.data has no c.frames to list its frames"),
     ("in/c.frames", "buffer 0", "in/c.data: no such file or folder"),
     ("in/.frames", "", ".frames: {tracks.name_rule}"),
