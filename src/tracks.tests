@@ -34,6 +34,39 @@ test "a list reads back as it was written" (buffer: u32, unsorted: List<Frame>) 
   expect parse("a", list) == Track { name: "a", buffer, frames }
 }
 
+const mark = "\u{feff}"
+
+table Line | text: Str {
+  buffer   | "buffer 9\n"
+  frame    | " 3 0.5\r\n"
+  remark   | "4 1 # loud\n"
+  comment  | "# a song\n"
+  empty    | "\n"
+  wrong    | "3\n"
+}
+
+fn outcome_of(list: Str) -> Text {
+  "{parse("a", list)}" catch bad { "{bad}" }
+}
+
+test "a byte-order mark at the start changes nothing, not even a mistake" (lines: List<Line>) {
+  list = lines.map(line => line.text).join("")
+  expect outcome_of(mark + list) == outcome_of(list)
+}
+
+test "a byte-order mark anywhere else is a mistake in its line, unless it's in a comment" {
+  list = "# a song\nbuffer 9\n\n 3 0.5\r\n4 1 # loud\n"
+  at = each(0..=list.size)
+  before = if at == 0 { mark } else { each("", mark) + list[..at] }
+  lines = before.split('\n').list()
+  marked = before + mark + list[at..]
+  if lines[lines.size - 1].has('#') {
+    expect parse("a", marked) == parse("a", list)
+  } else {
+    expect parse("a", marked) fails BadList { line: lines.size, .. }
+  }
+}
+
 test "a name can't leave its folder or control a terminal" {
   expect is_name("sous-titres français") and is_name("a".repeat(160))
   expect not is_name(each("", "../a", "a\\b", "a\nb", "a\u{0}", "\u{1b}[2J", "a".repeat(161)))
