@@ -1,9 +1,7 @@
 # Notes
 
 ## Open questions
-The spec is a brief, and leaves these open. Each says what the program does today.
-- **May a .frames file begin with a byte-order mark,** as some editors add? It's refused at line 1. It
-  could be skipped.
+None.
 
 ## Rules that must always hold
 1. No buffer overflows in a stream that the program writes.
@@ -32,6 +30,8 @@ The spec is a brief, and leaves these open. Each says what the program does toda
 - Tracks are numbered in the order of their .frames files' names, and the first wins a tie.
 - A frame may be empty, frames may share a due time, and a track may have no frames. Due times can't
   be negative or go backward, and have at most six decimal places.
+- One UTF-8 byte-order mark at the very start of a .frames file is skipped. Anywhere else outside a
+  comment, it's a mistake. In a .data file, it's three bytes like any others.
 - The format allows 255 tracks, frames and buffers of 4,294,967,295 bytes, that many bits a second,
   and due times of almost nine years. A name is 1 to 160 bytes of UTF-8, with no slash, backslash,
   line break, control character or direction mark.
@@ -59,4 +59,5 @@ The spec is a brief, and leaves these open. Each says what the program does toda
 - If a file takes one of the tracks' names while `split` runs, it's kept, and `split` stops with 2.
 - `split` works in the subfolder .weave-drafts. If a stopped run left that behind, the next one clears
   it away, unless it has anything but .data and .frames files.
-- `split` writes the lists afresh, with six decimal places and without the originals' comments.
+- `split` writes the lists afresh, with six decimal places and without the originals' comments or
+  byte-order mark.

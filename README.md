@@ -51,6 +51,8 @@ order that they're due:
     252 0         # a frame's size in bytes, and its due time in seconds
     12 0.125
 
+A list may begin with a UTF-8 byte-order mark.
+
 Due times count from the end of the startup delay. A packet's bytes take up room from when it starts
 to be sent, and a frame leaves its buffer whole at its due time. src/container.stet describes the
 stream's format.

@@ -42,9 +42,12 @@ pub table Mistake | message: Str {
 
 pub data BadList { line: Int, mistake: Mistake }
 
+const byte_order_mark = "\u{feff}"  // Some editors begin a file with this.
+
 pub fn parse(name: Name, list: [u8]) -> Track fails BadList {
   var buffer: u32? = none, frames = List<Frame>(), line_number = 0
-  for line in list.split('\n') {
+  unmarked = list.strip_prefix(byte_order_mark) else list
+  for line in unmarked.split('\n') {
     line_number += 1
     entry = line.cut('#').0.trim()
     if entry.is_empty() { continue }
