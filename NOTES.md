@@ -1,7 +1,11 @@
 # Notes
 
 ## Open questions
-None.
+- **Should a refusal still suggest a higher rate at the highest one?** With `buffer 400`, `400 1` and
+  `400 1.000001`, it says "a higher rate or larger buffers" even at 4294967295 bit/s. Only the named
+  frame is looked at, too, so a later one may need a larger buffer whatever the rate.
+- **What of a stream over 1000000000G?** It's refused with its exact size, which is then too large for
+  `--max-size`, despite rule 7. Waits can't pass 152 PB, so it takes over 800 PB of frames.
 
 ## Rules that must always hold
 1. No buffer overflows in a stream that the program writes.
