@@ -1,33 +1,39 @@
 # Notes
 
 ## Open questions
-- **Should a refusal still suggest a higher rate at the highest one?** With `buffer 400`, `400 1` and
-  `400 1.000001`, it says "a higher rate or larger buffers" even at 4294967295 bit/s. Only the named
-  frame is looked at, too, so a later one may need a larger buffer whatever the rate.
-- **What of a stream over 1000000000G?** It's refused with its exact size, which is then too large for
-  `--max-size`, despite rule 7. Waits can't pass 152 PB, so it takes over 800 PB of frames.
+None.
 
 ## Rules that must always hold
-1. No buffer overflows in a stream that the program writes.
+1. No buffer overflows in a stream that the program writes, packed or not.
 2. Every frame in such a stream is complete by its due time.
 3. Separating the tracks gives back the exact original bytes.
-4. Tracks are refused as late only if no order of their packets would work. Then the report names the
-   frame that would be late, and nothing is written.
-5. The startup delay is no longer than it has to be.
+4. Tracks are refused as late only if no order of their packets would work, cut as the user asked. Then
+   the report names the frame that would be late, and nothing is written.
+5. The startup delay is no longer than it has to be for those packets.
 6. The checker passes a file only if it's whole, undamaged and keeps rules 1 and 2, and no file can
    crash it.
 7. `join` never writes a stream larger than `--max-size`, and the size that it reports in refusing
-   works as the limit.
+   works as the limit, up to 1000000000G.
 8. The limit never changes a stream: tracks that are within it give the same bytes, whatever it is.
-9. All that a refusal says is true.
+9. All that a refusal says is true of the packing that was asked for, even if another would work.
+10. A packed track never takes more packets than it would unpacked.
+11. Without `--pack`, a stream has version 1, and is byte for byte what it was before that option.
 
 ## Other rules
 - A packet takes its room in a buffer from the moment that it starts, and has only arrived once it
   ends.
 - A buffer holds only the frames' own bytes, and a frame leaves it whole, at its due time. A player is
   assumed to keep the frames' sizes and due times elsewhere.
-- Each frame starts a new packet. So tiny frames waste much of the rate, and "no order would work"
-  means none that keeps this rule.
+- Each frame starts a new packet, unless its track is packed. Then it begins in the packet where the
+  one before it ends, if 11 bytes are left there for its label, and the buffer can hold it whole along
+  with all of the earlier frames, whole, that are due no sooner than that packet.
+- A packet is due when the first frame that has a part in it is, and a label alone counts as a part.
+  "Still to come" counts the missing packets that have a part of the late frame.
+- `--pack` takes a track's exact name, and a repeat changes nothing. The first name that's no track's
+  is refused with 2, after the tracks are read and before any scheduling.
+- A stream has version 2 if any track is packed, even one that has no frames or shares no packet.
+- The checker holds each frame of a shared packet to the same rules as any other, and doesn't ask
+  whether `join` would have cut the track that way.
 - The program chooses the startup delay, and takes the shortest that works. The user can set a ceiling.
 - The startup delay is a whole number of packets, counted from the stream's first byte, so it
   includes the header. It's printed rounded up to a microsecond.
@@ -45,18 +51,21 @@
 - If the late frame fits in its buffer alone, but not with all of its track's frames that share its due
   time (before it or after, empty or not), the report gives their number and their bytes, without
   commas, and suggests no rate.
+- "A higher rate or larger buffers" is suggested at every rate, even the highest.
 - `--max-delay` can be up to 36,000 years. If no delay would work, the report says so, whatever it is.
 - Tracks that can't be scheduled are refused for that, whatever their size. So a stream with the delay
   that's suggested may still be over `--max-size`.
-- A refusal for size is made without working through the padding. It names the frame in the stream's
-  last packet, if there are any frames, and that needn't be the one that's due last.
+- A refusal for size is made without working through the padding. It names the last frame in the
+  stream's last packet, if there are any frames, and that needn't be the one that's due last.
+- A stream over 1000000000G is refused with its exact size, and no limit admits it.
 - `join` refuses a .data file that has no list or isn't as long as its frames, one that changes while
   it's read, and a link that leads out of the folder. It ignores other files.
 - `join` replaces an existing output, unless that's one of its inputs. `--out /dev/null` just reports,
   and `--max-size` holds for it too.
 - A stream ends with its last frame's last packet, and the checker refuses anything after that.
 - The checker passes a stream with no tracks, and packets whose unused bytes aren't zero, if their
-  checksums are right. So a stream that passes can carry hidden data.
+  checksums are right. So a stream that passes can carry hidden data. In a packed track, a 1 straight
+  after a frame isn't unused if there's room for a label: it begins the next frame.
 - A run that's stopped leaves a hidden, unfinished file or folder, which the next run with that `--out`
   removes. If `split` had begun to move its files into place, the folder has to be emptied by hand.
 - `split` needs a new or empty folder, and leaves no files there if the stream fails the check.
