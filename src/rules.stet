@@ -1,13 +1,20 @@
 // What a player needs of a schedule, for the scheduler's claims. These use exact times, in
 // microseconds multiplied by the rate, and none of the scheduler's functions.
 
-import ./packets { body_size, label_size }
+import ./packets { body_size, label_size, shared_label_size }
 import ./schedule { Burst }
 import ./timing { slot_scale }
 import ./tracks { Frame, Track }
 
+// Returns how much of the packets that a frame owns is taken by its label. If it shares the packet
+// before those, that's negative: they're spared as many bytes as that one has room for.
+pub spec fn overhead(frame: Frame) -> Int {
+  if frame.offset == 0 { label_size } else { frame.offset + shared_label_size - body_size }
+}
+
+// Returns how many packets a frame owns, by being the first that has a part in them.
 pub spec fn packets_of(frame: Frame) -> Int {
-  (frame.size + label_size + body_size - 1) / body_size
+  (frame.size + overhead(frame) + body_size - 1) / body_size
 }
 
 // A frame is in the buffer during each slot that begins before it's due. Slots count from when the

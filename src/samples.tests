@@ -13,7 +13,8 @@ type SmallSize = u32 where it <= 700
 type SpareRoom = Int where -20 <= it <= 900
 type Gap = Int where 0 <= it <= 12
 
-pub data Sample { spare_room: SpareRoom, frames: List<(SmallSize, Gap)> }
+// A tiny track's sizes are a tenth as large, so that several of its frames would fit in a packet.
+pub data Sample { spare_room: SpareRoom, frames: List<(SmallSize, Gap)>, is_tiny: Bool }
 
 pub const slot_each_ms: Rate = 1_504_000
 
@@ -21,13 +22,16 @@ pub fn tracks_of(samples: [Sample]) -> List<Track> {
   var all = List<Track>()
   for index, sample in samples.first_items(4) {
     var frames = List<Frame>(), due = 0, largest = 0
-    for (size, gap) in sample.frames.first_items(12) {
+    scale = if sample.is_tiny { 10 } else { 1 }
+    for (drawn_size, gap) in sample.frames.first_items(12) {
+      size = u32(drawn_size / scale)
       due += gap * 5000
       largest = max(largest, Int(size))
       frames.push(Frame { size, due })
     }
 
-    all.push(Track { name: "t{index}", buffer: u32(max(largest + sample.spare_room, 0)), frames })
+    buffer = u32(max(largest + sample.spare_room / scale, 0))
+    all.push(Track { name: "t{index}", buffer, frames })
   }
 
   all
@@ -70,4 +74,41 @@ pub fn forged(take stream: List<u8>, packet: Size, offset: Size, bytes: [u8]) ->
   }
 
   stream
+}
+
+// The part of a frame that a packet has. It has no bytes if it's just the label.
+pub data PlainPart { frame: Int, due: Int, bytes: Int }
+
+// Cuts a track into packets by the ticket's words, a byte at a time, and ignores the offsets.
+pub fn plain_cut(original: Track) -> List<List<PlainPart>> {
+  var cut = List<List<PlainPart>>(), left = 0
+  for index, frame in original.frames {
+    no_bytes = PlainPart { frame: index, due: frame.due, bytes: 0 }
+    shares = original.is_packed
+      and left >= 11
+      and original.frames[..index + 1]
+          .filter(other => other.due >= cut[cut.size - 1][0].due)
+          .sum(other => Int(other.size))
+        <= original.buffer
+    if shares {
+      cut[cut.size - 1].push(no_bytes)
+      left -= 11
+    } else {
+      cut.push([no_bytes])
+      left = 183 - 10
+    }
+
+    for _ in 0..frame.size {
+      if left == 0 {
+        cut.push([no_bytes])
+        left = 183
+      }
+
+      edit packet = cut[cut.size - 1]
+      packet[packet.size - 1].bytes += 1
+      left -= 1
+    }
+  }
+
+  cut
 }

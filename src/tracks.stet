@@ -5,6 +5,7 @@
 //   700 0.04
 
 import ./decimals
+import ./packets { Offset }
 
 // The stream's fields set these limits. A due time can be almost nine years.
 pub type Micros = Int where 0 <= it < 1 << 48
@@ -13,10 +14,14 @@ pub const max_tracks = 255
 
 pub type Name = Text where is_name(it)
 
-pub data Frame { size: u32, due: Micros }
+// `offset` is how much of a packet's body is in use where the frame begins, so 0 if it starts one.
+pub data Frame { size: u32, due: Micros, offset: Offset = 0 }
 
-pub data Track { name: Name, buffer: u32, frames: List<Frame> }
-  where every i in 1..frames.size { frames[i - 1].due <= frames[i].due }
+pub data Track { name: Name, buffer: u32, frames: List<Frame>, is_packed: Bool = false }
+  where every i in 1..frames.size { frames[i - 1].due <= frames[i].due },
+    every i, frame in frames {
+      frame.offset == 0 or (is_packed and i > 0 and frame.offset == packets.end_of(frames[i - 1]))
+    }
 
 pub const name_rule = "a track's name has to be 1 to 160 bytes of UTF-8, "
   + "with no slash, backslash, line break, control character or direction mark"

@@ -28,8 +28,8 @@ expect parse("a", "buffer 9\n1 0 0") fails BadList { line: 2, mistake: :bad_due 
 expect parse("a", "buffer 9\n1 281474976.710656") fails BadList { line: 2, mistake: :bad_due }
 expect parse("a", "buffer 9\n1 2\n1 1.999999") fails BadList { line: 3, mistake: :out_of_order }
 
-test "a list reads back as it was written" (buffer: u32, unsorted: List<Frame>) {
-  frames = unsorted.sorted_by(frame => frame.due)
+test "a list reads back as it was written" (buffer: u32, unsorted: List<(u32, Micros)>) {
+  frames = unsorted.map(((size, due)) => Frame { size, due }).sorted_by(frame => frame.due)
   list = buffer_line(buffer) + frames.map(frame_line).join("")
   expect parse("a", list) == Track { name: "a", buffer, frames }
 }
