@@ -5,7 +5,7 @@ must only panic explicitly
 
 import ./buffers { Buffer }
 import ./container { StreamHeader, TrackHeader }
-import ./packets
+import ./packets { Offset }
 import ./rules
 import ./streams { Packet, Received }
 import ./timing { Rate }
@@ -37,6 +37,8 @@ pub type Event = track(TrackHeader) | piece(Piece)
 pub type Receiver {
   pub readonly header: TrackHeader,
   pub readonly bytes: i128 = 0,
+  pub readonly packets: Size = 0,
+  pub readonly unpacked: Size = 0,  // how many packets its complete frames would take unpacked
   pub readonly fullest: u32 = 0,
   pub readonly least_margin: i128? = none,  // in ticks, from a frame's completion to its due time
   rate: Rate,
@@ -91,12 +93,19 @@ pub type Checker {
   pub readonly passed: Passed = Passed {},
   padding: Size = 0,
   unfinished_tracks: Int = 0,  // of those whose headers have been read
+
+  // A receiver may have taken some of a packet's frames before it refuses one, and so can't go on.
+  pub readonly stopped_by: Problem? = none,
 }
   claim @header == streams.header_of(@passed.stream) and (@header is none) == (@passed.count == 0)
   claim @receivers.size == max(min(@passed.count, streams.header_size(@passed.stream)) - 1, 0)
-  claim @unfinished_tracks == @receivers.count(receiver => not receiver.is_finished())
   claim every t, receiver in @receivers { streams.track_of(@passed.stream, t) == receiver.header }
-  claim every t, receiver in @receivers { receiver.received == streams.received(@passed.stream, t) }
+  claim if @stopped_by is none {
+    @unfinished_tracks == @receivers.count(receiver => not receiver.is_finished())
+      and every t, receiver in @receivers {
+        receiver.received == streams.received(@passed.stream, t)
+      }
+  }
   claim every receiver in @receivers {
     @header is some(header)
       and receiver.rate == header.rate
@@ -112,8 +121,11 @@ pub fn Checker.feed<E>(edit self, bytes: [u8], visit: fn(Event) fails E) fails F
     streams.bytes_of(@passed.stream) == streams.bytes_of(old @passed.stream) + bytes
   }
 
+  spec can_go_on = old @stopped_by is none
+  claim if succeeds { @stopped_by is none }
   claim every contents: List<u8> {
-    if streams.is_sound_file(contents)
+    if can_go_on
+        and streams.is_sound_file(contents)
         and bytes.size % packets.size == 0
         and (streams.bytes_of(old @passed.stream) + bytes).is_prefix_of(contents) {
       never fails Fault
@@ -121,7 +133,7 @@ pub fn Checker.feed<E>(edit self, bytes: [u8], visit: fn(Event) fails E) fails F
   }
 
   // A fault is reported at the first packet that has one, and nowhere else.
-  claim if fails Fault(fault) {
+  claim if can_go_on and fails Fault(fault) {
     at = (fault.packet - old @passed.stream.size) * packets.size
     fault.packet == @passed.stream.size
       and 0 <= at < bytes.size
@@ -129,28 +141,32 @@ pub fn Checker.feed<E>(edit self, bytes: [u8], visit: fn(Event) fails E) fails F
         or not streams.may_follow(@passed.stream, bytes[at..at + packets.size]))
   }
 
-  var rest = bytes
+  if @stopped_by is some(problem) { fail Fault { packet: @passed.count, problem } }
+  var rest = bytes, pieces = List<Piece>()
   while not rest.is_empty() {
     spec done = (@passed.count - old @passed.count) * packets.size
 
-    invariant 0 <= done <= bytes.size and rest == bytes[done..]
+    invariant 0 <= done <= bytes.size and rest == bytes[done..] and @stopped_by is none
     invariant streams.bytes_of(@passed.stream)
       == streams.bytes_of(old @passed.stream) + bytes[..done]
 
-    event = @accept(rest.first_items(packets.size)) catch problem {
+    pieces.clear()
+    track = @accept(rest.first_items(packets.size), edit pieces) catch problem {
       fail Fault { packet: @passed.count, problem }
     }
 
-    if event is some(carried) { visit(carried) }
+    if track is some(header) { visit(:track(header)) }
+    for piece in pieces { visit(:piece(piece)) }
     rest = rest[min(rest.size, packets.size)..]
   }
 }
 
 // Fails unless the stream is complete.
 pub fn Checker.finish(self) -> Summary fails Fault {
-  claim succeeds == streams.is_sound(@passed.stream)
+  claim succeeds == (@stopped_by is none and streams.is_sound(@passed.stream))
   claim if succeeds { streams.header_of(@passed.stream) == result.header }
 
+  if @stopped_by is some(problem) { fail Fault { packet: @passed.count, problem } }
   header = @header else fail Fault { packet: 0, problem: :not_a_stream }
   if @what_is_missing(header) is some(problem) { fail Fault { packet: @passed.count, problem } }
   Summary { header, receivers: @receivers, packets: @passed.count, padding: @padding }
@@ -163,36 +179,54 @@ fn Checker.what_is_missing(self, header: StreamHeader) -> Problem? {
 }
 
 fn Checker.is_whole(self) -> Bool {
+  proved require @stopped_by is none
   claim result == streams.is_whole(@passed.stream)
 
   @header is some(header) and @unfinished_tracks == 0 and @receivers.size == header.track_count
 }
 
-// Whether a piece is just what a packet adds to its track.
-spec fn Piece.is_in(self, packet: Packet, earlier: [Packet]) -> Bool {
-  before = streams.received(earlier, @track)
-  after = streams.received(earlier + [packet], @track)
-  @track == packet[0]
-    and after.bytes == before.bytes + @bytes
-    and after.frames == if @is_last { before.frames + [@frame] } else { before.frames }
+// Whether some pieces are just what a track has gained.
+spec fn are_gained(pieces: [Piece], track: Int, before: Received, after: Received) -> Bool {
+  (every piece in pieces { piece.track == track })
+    and after.bytes == before.bytes + pieces.flat_map(piece => piece.bytes)
+    and after.frames
+      == before.frames + pieces.filter(piece => piece.is_last).map(piece => piece.frame)
 }
 
-spec fn is_carried_by(event: Event?, packet: Packet, earlier: [Packet]) -> Bool {
-  is_in_header = earlier.size < streams.header_size(earlier)
-  match event {
-    some(:track(header)) =>
-      is_in_header and header == streams.track_of(earlier + [packet], earlier.size - 1)
-    some(:piece(piece)) =>
-      not is_in_header and piece.track != container.padding and piece.is_in(packet, earlier)
-    none => earlier.is_empty() or (not is_in_header and packet[0] == container.padding)
+spec fn is_carried_by(
+  header: TrackHeader?,
+  pieces: [Piece],
+  packet: Packet,
+  earlier: [Packet],
+) -> Bool {
+  stream = earlier + [packet]
+  if earlier.is_empty() { return header is none and pieces.is_empty() }
+  if earlier.size < streams.header_size(earlier) {
+    return header is not none
+      and header == streams.track_of(stream, earlier.size - 1)
+      and pieces.is_empty()
   }
+
+  track = packet[0]
+  header is none
+    and if track == container.padding {
+      pieces.is_empty()
+    } else {
+      are_gained(pieces, track, streams.received(earlier, track), streams.received(stream, track))
+    }
 }
 
-fn Checker.accept(edit self, packet: [u8]) -> Event? fails Problem {
+// Returns the header of the track that a packet introduces, or adds its frames' parts to `pieces`.
+fn Checker.accept(edit self, packet: [u8], edit pieces: List<Piece>) -> TrackHeader? fails Problem {
+  from packet
+
+  proved require @stopped_by is none, pieces.is_empty()
   spec earlier = old @passed.stream
   claim succeeds == (packet.size == packets.size and streams.may_follow(earlier, packet))
   claim if succeeds { @passed.stream == earlier + [packet] } else { @passed.stream == earlier }
-  claim if succeeds { is_carried_by(result, packet, earlier) }
+  claim if succeeds {
+    @stopped_by is none and is_carried_by(result, pieces, packet, earlier)
+  }
 
   header = @header else {
     @accept_first(packet)
@@ -204,11 +238,14 @@ fn Checker.accept(edit self, packet: [u8]) -> Event? fails Problem {
   }
 
   if container.verify(packet, @passed.checksum) is none { fail :damaged }
-  if @receivers.size < header.track_count { return :track(@add_track(packet, header.rate)) }
-  if packet[0] != container.padding { return :piece(@deliver(packet, header.delay)) }
+  if @receivers.size < header.track_count { return @add_track(packet, header) }
+  if packet[0] == container.padding {
+    @padding += 1
+    @passed.add(packet)
+  } else {
+    @deliver(packet, header.delay, edit pieces)
+  }
 
-  @padding += 1
-  @passed.add(packet)
   none
 }
 
@@ -225,29 +262,28 @@ fn Checker.accept_first(edit self, packet: [u8]) fails Problem {
   @passed.add(packet)
 }
 
-fn Checker.add_track(edit self, packet: [u8], rate: Rate) -> TrackHeader fails Problem {
+fn Checker.add_track(edit self, packet: [u8], stream: StreamHeader) -> TrackHeader fails Problem {
   require packet.size == packets.size
-  proved require @header is some(header)
-    and header.rate == rate
-    and @receivers.size < header.track_count
+  proved require @stopped_by is none, @header == stream, @receivers.size < stream.track_count
   proved require streams.carries_on(@passed.stream, packet)
   spec earlier = old @passed.stream
   claim succeeds == streams.is_new_track(earlier, packet)
   claim if succeeds { @passed.stream == earlier + [packet] } else { @passed.stream == earlier }
-  claim if succeeds { result == container.track_header(packet) }
+  claim if succeeds { result == container.track_header(packet, stream.has_packing) }
 
-  header = container.track_header(packet) else fail :bad_header
+  header = container.track_header(packet, stream.has_packing) else fail :bad_header
   if @receivers.any(other => other.header.name == header.name) { fail :bad_header }
   proof streams.one_more(earlier, packet)
   if header.frame_count > 0 { @unfinished_tracks += 1 }
-  @receivers.push(Receiver(header, rate))
+  @receivers.push(Receiver(header, stream.rate))
   @passed.add(packet)
   header
 }
 
-fn Checker.deliver(edit self, packet: [u8], delay: Size) -> Piece fails Problem {
+fn Checker.deliver(edit self, packet: [u8], delay: Size, edit pieces: List<Piece>) fails Problem {
   from packet
   require packet.size == packets.size
+  proved require @stopped_by is none, pieces.is_empty()
   proved require @header is some(header)
     and header.delay == delay
     and @receivers.size == header.track_count
@@ -255,14 +291,21 @@ fn Checker.deliver(edit self, packet: [u8], delay: Size) -> Piece fails Problem 
   spec earlier = old @passed.stream
   claim succeeds == streams.can_be_played(earlier, packet)
   claim if succeeds { @passed.stream == earlier + [packet] } else { @passed.stream == earlier }
-  claim if succeeds { result.is_in(packet, earlier) }
+  claim if succeeds { @stopped_by is none }
+  claim if succeeds {
+    before = streams.received(earlier, packet[0])
+    are_gained(pieces, packet[0], before, streams.received(earlier + [packet], packet[0]))
+  }
 
   edit receiver = @receivers.get(packet[0]) else fail :unknown_track(packet[0])
-  bytes = receiver.receive(packet, @passed.count - delay)
+  receiver.receive(packet, @passed.count - delay, edit pieces) catch problem {
+    @stopped_by = problem
+    fail problem
+  }
+
   proof streams.one_more(earlier, packet)
   if receiver.is_finished() { @unfinished_tracks -= 1 }
   @passed.add(packet)
-  Piece { track: packet[0], frame: receiver.frame, bytes, is_last: receiver.remaining == 0 }
 }
 
 fn Receiver.new(header: TrackHeader, rate: Rate) -> Receiver {
@@ -277,41 +320,76 @@ spec fn Receiver.is_next(self, name: FrameName) -> Bool {
   name.track == @header.name and name.index == @received.frames.size
 }
 
-// Takes in a packet, and returns its part of a frame. Slots count from when the clock starts.
-fn Receiver.receive(edit self, packet: [u8], slot: Int) -> [u8] fails Problem {
+// Takes in a packet, and adds its parts to `pieces`. Slots count from when the clock starts.
+fn Receiver.receive(edit self, packet: [u8], slot: Int, edit pieces: List<Piece>) fails Problem {
+  from packet
+  require packet.size == packets.size
+  proved require @now <= slot, pieces.is_empty()
+  spec before = old @received
+  spec can_take = before.can_take(packet, 0, old @header, old @rate, slot)
+  spec after = before.after(packet, 0, old @header.is_packed)
+  claim succeeds == can_take and @now == slot
+  claim if succeeds {
+    @received == after and are_gained(pieces, packet[0], before, after)
+  }
+
+  @packets += 1
+  var offset = Offset(0)
+  loop {
+    invariant @now <= slot and are_gained(pieces, packet[0], before, @received)
+    invariant @received.can_take(packet, offset, @header, @rate, slot) == can_take
+    invariant @received.after(packet, offset, @header.is_packed) == after
+    invariant offset == 0 or @remaining == 0
+
+    (bytes, used) = @receive_part(packet, offset, slot)
+    pieces.push(Piece { track: packet[0], frame: @frame, bytes, is_last: @remaining == 0 })
+    if not (@header.is_packed and container.has_label_at(packet, used)) { return }
+    offset = Offset(used)
+  }
+}
+
+// Takes in the part of a frame that's at an offset. Returns its bytes, and the offset of its end.
+fn Receiver.receive_part(edit self, packet: [u8], offset: Offset, slot: Int) -> ([u8], Size)
+    fails Problem {
   from packet
   require packet.size == packets.size
   proved require @now <= slot
 
-  // A packet is refused if it breaks a rule, and only then. The problem says which rule and frame.
+  // A part is refused if it breaks a rule, and only then. The problem says which rule and frame.
   spec before = old @received
   spec is_listed = before.frames.size < old @header.frame_count
-  spec is_on_time = before.is_on_time(packet, old @rate, slot)
-  spec too_many = before.level_with(packet, old @rate, slot) - old @header.buffer
-  claim succeeds == (is_listed and before.is_in_order(packet) and is_on_time and too_many <= 0)
+  spec is_on_time = before.is_on_time(packet, offset, old @rate, slot)
+  spec too_many = before.level_with(packet, offset, old @rate, slot) - old @header.buffer
+  claim succeeds
+    == (is_listed and before.is_in_order(packet, offset) and is_on_time and too_many <= 0)
   claim if fails problem {
     match problem {
       :unlisted(name) => @is_next(name) and not is_listed
-      :out_of_order(name) => @is_next(name) and not before.is_in_order(packet)
-      :late(name, at) => @is_next(name) and not is_on_time and at == before.frame_of(packet).due
+      :out_of_order(name) => @is_next(name) and not before.is_in_order(packet, offset)
+      :late(name, at) =>
+        @is_next(name) and not is_on_time and at == before.frame_at(packet, offset).due
       :overflow(name, excess) => @is_next(name) and excess == too_many and excess > 0
       else => false
     }
   }
 
-  claim @now == slot and @received == if succeeds { before.after(packet) } else { before }
+  claim @now == slot
+    and @received == if succeeds { before.after_part(packet, offset) } else { before }
   claim if succeeds {
-    result == before.piece_in(packet) and @frame == before.frame_of(packet)
+    result.0 == before.piece_in(packet, offset)
+      and result.1 == before.start_of(offset) + result.0.size
+      and @frame == before.frame_at(packet, offset)
   }
 
   @now = proof_only(slot)
   if @is_finished() { fail :unlisted(@frame_name()) }
   is_first = @remaining == 0
-  frame = if is_first { container.label(packet) } else { @frame }
+  frame = if is_first { container.label(packet, offset) } else { @frame }
   if frame.due < @frame.due { fail :out_of_order(@frame_name()) }
 
   remaining = if is_first { frame.size } else { @remaining }
-  bytes = packet[container.data_offset(is_first)..container.checksum_at].first_items(remaining)
+  data_at = if is_first { packets.label_end(offset) } else { Int(offset) }
+  bytes = packet[1 + data_at..container.checksum_at].first_items(remaining)
   start = i128(slot) * timing.slot_scale
   end = start + timing.slot_scale
   due = i128(frame.due) * @rate
@@ -322,7 +400,7 @@ fn Receiver.receive(edit self, packet: [u8], slot: Int) -> [u8] fails Problem {
     }
   }
 
-  @received = proof_only(@received.after(packet))
+  @received = proof_only(@received.after_part(packet, offset))
   @frame = frame
   @remaining = remaining - u32(bytes.size)
   @bytes += bytes.size
@@ -330,8 +408,9 @@ fn Receiver.receive(edit self, packet: [u8], slot: Int) -> [u8] fails Problem {
   if @remaining == 0 {
     @buffer.complete_frame(due)
     @completed += 1
+    @unpacked += packets.in_frame(frame.size)
     @least_margin = min(@least_margin else due - end, due - end)
   }
 
-  bytes
+  (bytes, data_at + bytes.size)
 }

@@ -1,5 +1,7 @@
 import ./plans { Plan }
-import ./samples { Sample, SmallRate, data_of, forged, slot_each_ms, stream_of, track, tracks_of }
+import ./samples {
+  Sample, SmallRate, data_of, forged, packed_by_hand, slot_each_ms, stream_of, track, tracks_of,
+}
 import ./tracks { Track }
 
 fn check(stream: [u8]) -> Summary fails Fault {
@@ -70,7 +72,7 @@ test "a frame that stays a microsecond longer causes an overflow" {
 
 test "impossible contents are refused" {
   expect fault_in("RIFF") == fault(0, :not_a_stream)
-  expect fault_in(forged(example(), 0, 4, [2])) == fault(0, :unknown_version(2))
+  expect fault_in(forged(example(), 0, 4, [3])) == fault(0, :unknown_version(3))
   expect fault_in(forged(example(), 0, 6, [0, 0, 0, 0])) == fault(0, :bad_header)  // the rate
   expect fault_in(forged(example(), 0, 10, [255])) == fault(0, :bad_header)  // the delay
   expect fault_in(forged(example(), 2, 4, [255])) == fault(2, :bad_header)  // the frame count
@@ -118,4 +120,57 @@ test "a stream that's cut short anywhere, or goes on, is refused" {
 
   expect fault_in(stream + [0]) == fault(10, :trailing_bytes)
   expect fault_in(stream + stream) == fault(10, :trailing_bytes)
+}
+
+test "a shared packet gives a piece of each frame that has a part in it" {
+  var checker = Checker.new(), seen = List<(u32, Int, Bool)>(), contents = List<u8>()
+  checker.feed(packed_by_hand(), event => {
+    :piece(piece) = event else return
+    seen.push((piece.frame.size, piece.bytes.size, piece.is_last))
+    contents.extend(piece.bytes)
+  })
+
+  expect seen
+    == [(3, 3, true), (0, 0, true), (137, 137, true), (5, 0, false), (5, 5, true), (2, 2, true)]
+  expect contents == List.filled_by(147, at => u8(1 + at))
+  receiver = checker.finish().receivers[0]
+  expect (receiver.packets, receiver.unpacked, receiver.fullest) == (2, 5, 144)
+}
+
+test "every frame of a shared packet is held to the rules" {
+  stream = packed_by_hand()
+  expect fault_in(forged(stream, 2, 34, [0x03, 0xe7])) == fault(2, :out_of_order(frame("a", 2)))
+  expect fault_in(forged(stream, 1, 3, [139])) == fault(2, :overflow(frame("a", 2), 1))
+  expect fault_in(forged(stream, 1, 3, [143])) == fault(3, :overflow(frame("a", 4), 1))
+  expect fault_in(forged(stream, 1, 11, [3])) == fault(2, :unlisted(frame("a", 3)))
+  expect fault_in(forged(stream, 3, 19, [1])) == fault(3, :unlisted(frame("a", 5)))
+  expect fault_in(stream[..3 * packets.size]) == fault(3, :cut_short(frame("a", 3)))
+
+  // The last three frames to begin in the first packet are now due just before the second ends.
+  var hurried = stream
+  for at in [23, 34, 182] { hurried = forged(hurried, 2, at, [0x03, 0xe7]) }
+  expect fault_in(hurried) == fault(3, :late(frame("a", 3), 999))
+}
+
+test "a stream may be cut in a way that join wouldn't choose" {
+  expect fault_in(forged(packed_by_hand(), 1, 3, [144])) is none
+}
+
+test "a track's flag has to be 0 or 1, and only a packed track shares packets" {
+  expect fault_in(forged(packed_by_hand(), 1, 173, [2])) == fault(1, :bad_header)
+  version_2 = forged(example(), 0, 4, [2])
+  expect fault_in(forged(version_2, 6, 11, [1])) is none
+}
+
+test "in version 1, the bytes that version 2 uses are still ignored" {
+  stream = forged(forged(example(), 2, 173, [each(1, 2)]), 6, 11, [1])
+  expect not check(stream).receivers[1].header.is_packed
+}
+
+test "a checker that has refused part of a packet goes no further" {
+  var checker = Checker.new()
+  stream = forged(packed_by_hand(), 3, 19, [1])
+  expect checker.feed(stream, _ => {}) fails Fault { packet: 3, .. }
+  expect checker.feed(packed_by_hand()[3 * packets.size..], _ => {}) fails Fault { packet: 3, .. }
+  expect checker.finish() fails Fault { packet: 3, problem: :unlisted(_) }
 }

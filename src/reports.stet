@@ -1,7 +1,7 @@
 // Words the results for a person. Frames are numbered from 1 here.
 
 import unicode
-import ./checker { Fault, FrameName, Summary }
+import ./checker { Fault, FrameName, Receiver, Summary }
 import ./decimals
 import ./packets
 import ./plans { Refusal }
@@ -28,6 +28,14 @@ pub fn summary(stream: Summary) -> Text {
   "startup delay: {span(stream.header.delay, rate)}\n"
     + "stream: {span(stream.packets, rate)} at {rate} bit/s, {share}% padding\n"
     + unicode.format_table(rows, [:left, :right, :right, :right, :right, :right])
+    + stream.receivers.map(savings).join("")
+}
+
+// Returns the line for a packed track, or nothing for any other.
+fn savings(receiver: Receiver) -> Text {
+  if not receiver.header.is_packed { return "" }
+  "packed {receiver.header.name}: {receiver.packets.with_noun("packet", "packets")} "
+    + "instead of {receiver.unpacked.with_commas()}\n"
 }
 
 pub fn refusal(refused: Refusal, all: [Track], rate: Rate) -> Text {
@@ -59,7 +67,7 @@ pub fn too_large(refused: TooLarge, all: [Track]) -> Text {
 pub fn fault(found: Fault) -> Text {
   problem = match found.problem {
     :not_a_stream => return "this isn't a woven stream"
-    :unknown_version(version) => return "this is version {version} of the format, and not 1"
+    :unknown_version(version) => return "this is version {version} of the format, and not 1 or 2"
     :damaged => "the packet's checksum is wrong"
     :bad_header => "the header has an impossible value"
     :unknown_track(number) => "there's no track with the number {number}"

@@ -1,6 +1,7 @@
 // Small, crowded tracks for generated tests. A slot lasts about 10 ms at `rate`, and the frames are
 // a few slots apart, so that ties, full buffers, padding and late frames are all common.
 
+import crc
 import ./timing { Rate }
 import ./container
 import ./packets
@@ -64,6 +65,19 @@ pub fn stream_of(all: [Track], plan: Plan) -> List<u8> {
   stream
 }
 
+// Pads each packet with zeros, and adds its checksum.
+pub fn sealed(contents: [List<u8>]) -> List<u8> {
+  var stream = List<u8>(), covered = List<u8>()
+  for content in contents {
+    packet = content + List.filled(184 - content.size, u8(0))
+    covered.extend(packet)
+    stream.extend(packet)
+    stream.put_be32(crc.crc32c(0, covered))
+  }
+
+  stream
+}
+
 // Replaces some bytes, and mends the checksums, as a faulty or hostile writer would.
 pub fn forged(take stream: List<u8>, packet: Size, offset: Size, bytes: [u8]) -> List<u8> {
   at = packet * packets.size + offset
@@ -111,4 +125,22 @@ pub fn plain_cut(original: Track) -> List<List<PlainPart>> {
   }
 
   cut
+}
+
+// A stream of one packed track, worked by hand. A slot lasts 1 ms, and the clock starts at
+// packet 3. Its frames are 3 bytes due at 0 ms, none at 1 ms, 137 at 2 ms, 5 at 3 ms and 2 at 4 ms.
+// The fourth has only its label in the first packet.
+pub fn packed_by_hand() -> List<u8> {
+  sealed([
+    ['W', 'E', 'A', 'V', 2, 1, 0, 0x16, 0xf3, 0, 0, 0, 0, 0, 0, 0, 0, 3],
+    concat([[0, 0, 0, 145, 0, 0, 0, 0, 0, 0, 0, 5, 1, 'a'], List.filled(159, u8(0)), [1]]),
+    concat([
+      [0, 0, 0, 0, 3, 0, 0, 0, 0, 0, 0, 1, 2, 3],
+      [1, 0, 0, 0, 0, 0, 0, 0, 0, 0x03, 0xe8],
+      [1, 0, 0, 0, 137, 0, 0, 0, 0, 0x07, 0xd0],
+      List.filled_by(137, at => u8(4 + at)),
+      [1, 0, 0, 0, 5, 0, 0, 0, 0, 0x0b, 0xb8],
+    ]),
+    concat([[0, 141, 142, 143, 144, 145], [1, 0, 0, 0, 2, 0, 0, 0, 0, 0x0f, 0xa0, 146, 147]]),
+  ])
 }

@@ -28,7 +28,7 @@ pub fn check<E>(take input: io.Reader, visit: fn(Event) fails E) -> Summary {
 
   var player = Checker.new()
   while input.fill(packets.size) >= packets.size {
-    invariant input.name == name and input.end == old input.end
+    invariant input.name == name and input.end == old input.end and player.stopped_by is none
     invariant every contents: List<u8> {
       if is_unread and io.holds(name, contents) {
         input.position() <= contents.size

@@ -3,7 +3,7 @@
 // with the checker, and their own claims say that they undo the writers.
 
 import ./container { StreamHeader, TrackHeader }
-import ./packets
+import ./packets { Offset }
 import ./rules
 import ./timing { slot_scale }
 import ./tracks { Frame, Track }
@@ -18,50 +18,96 @@ pub spec data Received {
   bytes: List<u8> = [],      // all of the bytes, end to end
 }
 
-// Returns the frame that the track's next packet is a part of.
-pub spec fn Received.frame_of(self, packet: Packet) -> Frame {
-  @partial else container.label(packet)
+// A packet has a part of one frame at offset 0 in its body. If its track is packed, it may have
+// parts of more. Returns the frame that the track's next part belongs to.
+pub spec fn Received.frame_at(self, packet: Packet, offset: Offset) -> Frame {
+  @partial else container.label(packet, offset)
 }
 
-// Returns the bytes of that frame which the packet has.
-pub spec fn Received.piece_in(self, packet: Packet) -> [u8] {
-  body = packet[1..container.checksum_at]
-  space = if @partial is none { body[packets.label_size..] } else { body }
-  space[..min(space.size, max(@frame_of(packet).size - @arrived, 0))]
+// Returns where that part's bytes begin in the body.
+pub spec fn Received.start_of(self, offset: Offset) -> Int {
+  if @partial is none { packets.label_end(offset) } else { offset }
 }
 
-pub spec fn Received.after(self, packet: Packet) -> Received {
-  (frame, piece) = (@frame_of(packet), @piece_in(packet))
+pub spec fn Received.piece_in(self, packet: Packet, offset: Offset) -> [u8] {
+  space = packet[1 + @start_of(offset)..container.checksum_at]
+  space[..min(space.size, max(@frame_at(packet, offset).size - @arrived, 0))]
+}
+
+pub spec fn Received.after_part(self, packet: Packet, offset: Offset) -> Received {
+  (frame, piece) = (@frame_at(packet, offset), @piece_in(packet, offset))
   (arrived, bytes) = (@arrived + piece.size, @bytes + piece)
   if arrived == frame.size { return Received { frames: @frames + [frame], bytes } }
   Received { frames: @frames, partial: frame, arrived, bytes }
 }
 
-pub spec fn Received.is_in_order(self, packet: Packet) -> Bool {
-  (@frames.last()?.due else 0) <= @frame_of(packet).due
+// Returns the offset of the part after that one, if the packet has another.
+pub spec fn Received.next_part(self, packet: Packet, offset: Offset, is_packed: Bool) -> Offset? {
+  end = @start_of(offset) + @piece_in(packet, offset).size
+  if is_packed and offset < end and container.has_label_at(packet, end) {
+    Offset(end)
+  } else {
+    none
+  }
 }
 
-// Whether a packet ends by its frame's due time. Slots count from when the player's clock starts.
-pub spec fn Received.is_on_time(self, packet: Packet, rate: Int, slot: Int) -> Bool {
-  (slot + 1) * slot_scale <= @frame_of(packet).due * rate
+// Adds all of a packet's parts from an offset on.
+pub spec fn Received.after(self, packet: Packet, offset: Offset, is_packed: Bool) -> Received {
+  decreases packets.body_size - offset
+
+  next = @next_part(packet, offset, is_packed) else return @after_part(packet, offset)
+  @after_part(packet, offset).after(packet, next, is_packed)
 }
 
-// Returns how many bytes the buffer has to hold as a packet begins.
-pub spec fn Received.level_with(self, packet: Packet, rate: Int, slot: Int) -> Int {
-  rules.bytes_waiting(@frames, rate, slot) + @arrived + @piece_in(packet).size
+pub spec fn Received.is_in_order(self, packet: Packet, offset: Offset) -> Bool {
+  (@frames.last()?.due else 0) <= @frame_at(packet, offset).due
 }
 
-pub spec fn Received.can_take(
+// Whether a packet ends by the due time of a part's frame. Slots count from when the player's clock
+// starts.
+pub spec fn Received.is_on_time(
   self,
   packet: Packet,
+  offset: Offset,
+  rate: Int,
+  slot: Int,
+) -> Bool {
+  (slot + 1) * slot_scale <= @frame_at(packet, offset).due * rate
+}
+
+// Returns how many bytes the buffer has to hold as a packet begins, up to the end of a part.
+pub spec fn Received.level_with(self, packet: Packet, offset: Offset, rate: Int, slot: Int) -> Int {
+  rules.bytes_waiting(@frames, rate, slot) + @arrived + @piece_in(packet, offset).size
+}
+
+pub spec fn Received.can_take_part(
+  self,
+  packet: Packet,
+  offset: Offset,
   track: TrackHeader,
   rate: Int,
   slot: Int,
 ) -> Bool {
   @frames.size < track.frame_count
-    and @is_in_order(packet)
-    and @is_on_time(packet, rate, slot)
-    and @level_with(packet, rate, slot) <= track.buffer
+    and @is_in_order(packet, offset)
+    and @is_on_time(packet, offset, rate, slot)
+    and @level_with(packet, offset, rate, slot) <= track.buffer
+}
+
+// Whether all of a packet's parts from an offset on keep the rules.
+pub spec fn Received.can_take(
+  self,
+  packet: Packet,
+  offset: Offset,
+  track: TrackHeader,
+  rate: Int,
+  slot: Int,
+) -> Bool {
+  decreases packets.body_size - offset
+
+  if not @can_take_part(packet, offset, track, rate, slot) { return false }
+  next = @next_part(packet, offset, track.is_packed) else return true
+  @after_part(packet, offset).can_take(packet, next, track, rate, slot)
 }
 
 pub spec fn bytes_of(stream: [Packet]) -> [u8] { stream.flat_map(packet => packet) }
@@ -70,8 +116,15 @@ pub spec fn header_of(stream: [Packet]) -> StreamHeader? {
   if stream.is_empty() { none } else { container.stream_header(stream[0]) }
 }
 
+pub spec fn has_packing(stream: [Packet]) -> Bool { header_of(stream)?.has_packing else false }
+
 pub spec fn track_of(stream: [Packet], track: Int) -> TrackHeader? {
-  if 0 < 1 + track < stream.size { container.track_header(stream[1 + track]) } else { none }
+  if not (0 < 1 + track < stream.size) { return none }
+  container.track_header(stream[1 + track], has_packing(stream))
+}
+
+pub spec fn is_packed(stream: [Packet], track: Int) -> Bool {
+  track_of(stream, track)?.is_packed else false
 }
 
 pub spec fn header_size(stream: [Packet]) -> Int { 1 + Int(header_of(stream)?.track_count else 0) }
@@ -79,8 +132,9 @@ pub spec fn header_size(stream: [Packet]) -> Int { 1 + Int(header_of(stream)?.tr
 // Returns what a stream, or the start of one, carries for a track.
 pub spec fn received(stream: [Packet], track: Int) -> Received {
   if stream.size <= header_size(stream) { return Received {} }
-  (before, packet) = (received(stream[..stream.size - 1], track), stream[stream.size - 1])
-  if packet[0] == track { before.after(packet) } else { before }
+  (earlier, packet) = (stream[..stream.size - 1], stream[stream.size - 1])
+  before = received(earlier, track)
+  if packet[0] == track { before.after(packet, 0, is_packed(earlier, track)) } else { before }
 }
 
 pub spec fn last_checksum(stream: [Packet]) -> u32 {
@@ -115,7 +169,7 @@ pub spec fn is_first_packet(packet: Packet) -> Bool {
 }
 
 pub spec fn is_new_track(earlier: [Packet], packet: Packet) -> Bool {
-  track = container.track_header(packet) else return false
+  track = container.track_header(packet, has_packing(earlier)) else return false
   every t in 0..earlier.size - 1 {
     track_of(earlier, t) is some(other) and other.name != track.name
   }
@@ -126,7 +180,7 @@ pub spec fn can_be_played(earlier: [Packet], packet: Packet) -> Bool {
   track = track_of(earlier, packet[0]) else return false
   packet[0] < header.track_count
     and received(earlier, packet[0])
-      .can_take(packet, track, header.rate, earlier.size - header.delay)
+      .can_take(packet, 0, track, header.rate, earlier.size - header.delay)
 }
 
 pub spec fn has_no_fault(stream: [Packet]) -> Bool {
@@ -199,11 +253,11 @@ pub proof fn one_more(earlier: [Packet], packet: Packet) {
   spec stream = earlier + [packet]
   claim header_of(stream) == header_of(earlier)
   claim every t in 0..earlier.size - 1 { track_of(stream, t) == track_of(earlier, t) }
-  claim track_of(stream, earlier.size - 1) == container.track_header(packet)
+  claim track_of(stream, earlier.size - 1) == container.track_header(packet, has_packing(earlier))
   claim every t in 0..256 {
     received(stream, t)
       == if earlier.size >= header_size(earlier) and packet[0] == t {
-        received(earlier, t).after(packet)
+        received(earlier, t).after(packet, 0, is_packed(earlier, t))
       } else {
         received(earlier, t)
       }

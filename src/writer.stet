@@ -68,7 +68,7 @@ fn Block.put_stream_header<E>(edit self, header: StreamHeader, add: fn([u8]) fai
 
 fn Block.put_track_header<E>(edit self, header: TrackHeader, add: fn([u8]) fails E) fails E {
   claim if succeeds {
-    @added_to(old self) is some(packet) and container.track_header(packet) == header
+    @added_to(old self) is some(packet) and container.track_header(packet, true) == header
   }
 
   @put(add, (edit packet) => container.put_track_header(edit packet, header))
@@ -122,7 +122,7 @@ inline fn read_into<E>(
 spec fn is_piece(packet: Packet, track: Int, frame: Frame, index: Size, bytes: [u8]) -> Bool {
   index < packets.in_frame(frame.size)
     and packet[0] == track
-    and (index > 0 or container.label(packet) == frame)
+    and (index > 0 or container.label(packet, 0) == frame)
     and bytes.size
       == packets.bytes_in_first(index + 1, frame.size) - packets.bytes_in_first(index, frame.size)
     and appears_at(packet, bytes, container.data_offset(index == 0))

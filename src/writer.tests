@@ -1,18 +1,4 @@
-import crc
-import ./samples { data_of, slot_each_ms, stream_of, track }
-
-// Pads each packet with zeros, and adds its checksum.
-fn sealed(contents: [List<u8>]) -> List<u8> {
-  var stream = List<u8>(), covered = List<u8>()
-  for content in contents {
-    packet = content + List.filled(184 - content.size, u8(0))
-    covered.extend(packet)
-    stream.extend(packet)
-    stream.put_be32(crc.crc32c(0, covered))
-  }
-
-  stream
-}
+import ./samples { data_of, sealed, slot_each_ms, stream_of, track }
 
 test "the format, worked by hand" {
   all = [track("hi", 200, [(200, 0), (2, 2)]), track("z", 7, [(0, 4_294_968)])]

@@ -58,7 +58,8 @@ proof fn after_first_packet(packet: Packet, all: [Track], header: StreamHeader) 
 proof fn after_track_header(earlier: [Packet], packet: Packet, all: [Track], header: StreamHeader) {
   require is_start(earlier, all, header), 0 < earlier.size <= all.size
   require container.verify(packet, streams.last_checksum(earlier)) is not none
-  require container.track_header(packet) == container.header_for(all[earlier.size - 1])
+  require container.track_header(packet, header.has_packing)
+    == container.header_for(all[earlier.size - 1])
   claim is_start(earlier + [packet], all, header)
 
   streams.one_more(earlier, packet)
@@ -109,9 +110,9 @@ proof fn a_piece_reads_back(
   require is_start_of(got, frames), frame < frames.size
   require packet_count(got) == rules.packets_in(frames[..frame]) + index
   require is_piece(packet, track, frames[frame], index, piece)
-  claim got.frame_of(packet) == frames[frame] and got.piece_in(packet) == piece
-  claim is_start_of(got.after(packet), frames)
-  claim packet_count(got.after(packet)) == packet_count(got) + 1
+  claim got.frame_at(packet, 0) == frames[frame] and got.piece_in(packet, 0) == piece
+  claim is_start_of(got.after_part(packet, 0), frames)
+  claim packet_count(got.after_part(packet, 0)) == packet_count(got) + 1
 
   position_in(got, frames, frame, index)
 }
@@ -151,10 +152,16 @@ proof fn after_piece(
   position_in(got, track.frames, burst.frame, index)
   a_piece_reads_back(got, packet, burst.track, track.frames, burst.frame, index, piece)
   prove not streams.is_whole(earlier)
-  prove got.is_in_order(packet)
+  prove got.is_in_order(packet, 0)
   prove rules.bytes_waiting(got.frames, header.rate, earlier.size - header.delay)
     <= rules.bytes_waiting(got.frames, header.rate, burst.slot - header.delay)
-  prove got.can_take(packet, container.header_for(track), header.rate, earlier.size - header.delay)
+  prove got.can_take(
+    packet,
+    0,
+    container.header_for(track),
+    header.rate,
+    earlier.size - header.delay,
+  )
   prove streams.may_follow(earlier, packet)
 }
 
