@@ -3,7 +3,6 @@
 
 part proofs/attempts
 
-import ./packets { body_size, label_size }
 import ./rules
 import ./schedule { Burst, Late }
 import ./timing { Rate, slot_scale }

@@ -7,6 +7,7 @@
 
 must not panic
 
+import ./rules
 import ./tracks { Frame }
 
 pub const size = 188
@@ -38,22 +39,48 @@ pub fn owned_by(frame: Frame) -> Size { (frame.size + lead(frame) + body_size - 
 // Returns how much of its last packet's body is in use where a frame ends.
 pub fn end_of(frame: Frame) -> Size { frame.size + lead(frame) - (owned_by(frame) - 1) * body_size }
 
-// Returns how many of a frame's bytes are in its first `count` packets.
-pub fn bytes_in_first(count: Size, frame_size: u32) -> Int {
-  require count <= in_frame(frame_size)
+// Returns how many of a frame's bytes have gone with the first `count` packets that it owns. That
+// includes any in the packet that it shares before those.
+pub fn bytes_in_first(count: Size, frame: Frame) -> Size {
+  require count <= owned_by(frame)
 
-  if count == 0 { 0 } else { min(count * body_size - label_size, Int(frame_size)) }
+  min(max(count * body_size - lead(frame), 0), Int(frame.size))
 }
 
-// Returns how many of a frame's packets, counting from its first, fit in `room` bytes of a buffer.
-pub fn that_fit(frame_size: u32, room: u32) -> Int {
-  claim 0 <= result <= in_frame(frame_size)
-  claim bytes_in_first(result, frame_size) <= room
-  claim result == in_frame(frame_size) or bytes_in_first(result + 1, frame_size) > room
+// Returns the frames that begin in the packet where an earlier one ends.
+pub fn sharing_with(frames: [Frame], index: Size) -> [Frame] {
+  require index < frames.size
 
-  if frame_size <= room { in_frame(frame_size) } else { (Int(room) + label_size) / body_size }
+  var end = index + 1
+  while end < frames.size and frames[end].offset > 0 {
+    end += 1
+    if owned_by(frames[end - 1]) > 0 { break }
+  }
+
+  frames[index + 1..end]
+}
+
+// Returns how many of the packets that a frame owns, counting from its first, fit in `room` bytes
+// of a buffer. The last one needs room for other frames' parts too.
+pub fn that_fit(frames: [Frame], index: Size, room: u32) -> Size {
+  require index < frames.size
+  claim result <= rules.packets_of(frames[index])
+  claim result == 0 or rules.bytes_sent(frames, index, result) <= room
+  claim result == rules.packets_of(frames[index])
+    or rules.bytes_sent(frames, index, result + 1) > room
+
+  frame = frames[index]
+  shared = sharing_with(frames, index).sum(other => bytes_in_first(0, other))
+  if frame.size + shared <= room { return owned_by(frame) }
+  max(min((room + lead(frame)) / body_size, owned_by(frame) - 1), 0)
 }
 
 expect [0, 173, 174, 356, 357].map(bytes => in_frame(u32(bytes))) == [1, 1, 2, 2, 3]
-expect [0, 1, 2, 3].map(count => bytes_in_first(count, 400)) == [0, 173, 356, 400]
-expect [172, 173, 399, 400].map(room => that_fit(400, u32(room))) == [0, 1, 2, 3]
+
+const alone = Frame { size: 400, due: 0 }
+const sharer = Frame { size: 300, due: 0, offset: 44 }
+
+expect [0, 1, 2, 3].map(count => bytes_in_first(count, alone)) == [0, 173, 356, 400]
+expect [0, 1].map(count => bytes_in_first(count, sharer)) == [128, 300]
+expect [172, 173, 399, 400].map(room => that_fit([alone], 0, u32(room))) == [0, 1, 2, 3]
+expect [400, 527, 528].map(room => that_fit([alone, sharer], 0, u32(room))) == [2, 2, 3]

@@ -139,7 +139,7 @@ fn least_delay(all: [Track], rate: Rate) -> Size {
     invariant every i in 0..at { delay_up_to(frames, i, all.size, rate) <= delay }
     invariant delay == 0 or any i in 0..at { delay_up_to(frames, i, all.size, rate) == delay }
 
-    needed = Size.of(needed + packets.in_frame(frame.size)) else schedule.too_many_packets()
+    needed = Size.of(needed + packets.owned_by(frame)) else schedule.too_many_packets()
     delay = max(delay, needed - timing.slots_ended(frame.due, rate))
   }
 

@@ -1,5 +1,6 @@
 import random
-import ./samples { Sample, SmallRate, slot_each_ms, track, tracks_of }
+import ./packing { pack }
+import ./samples { Sample, SmallRate, plain_cut, slot_each_ms, track, tracks_of }
 import ./tracks { Frame }
 
 test "the delay covers the header and the first frames" {
@@ -81,16 +82,7 @@ fn can_be_planned(all: [Track], rate: Rate) -> Bool {
 // Tries every order of packets and padding, with a slot each millisecond. A state is how many
 // packets of each track have gone.
 fn some_order_works(all: [Track], delay: Int) -> Bool {
-  cuts = all.map(each_track => {
-    var cut = List<(Int, Int)>()  // each packet's due time, and how many of a frame's bytes it has
-    for frame in each_track.frames {
-      cut.push((frame.due, min(Int(frame.size), 173)))
-      for at in 173..Int(frame.size) by 183 { cut.push((frame.due, min(frame.size - at, 183))) }
-    }
-
-    cut
-  })
-
+  cuts = all.map(plain_cut)
   var states = Set.of([List.filled(all.size, 0)]), start = (1 + all.size - delay) * 1000
   while not states.is_empty() {
     if states.has(cuts.map(cut => cut.size)) { return true }
@@ -98,7 +90,7 @@ fn some_order_works(all: [Track], delay: Int) -> Bool {
     for state in states {
       var is_late = false
       for t, cut in cuts {
-        if cut[state[t]..].any(p => p.0 < start + 1000) { is_late = true }
+        if cut[state[t]..].any(parts => parts.any(p => p.due < start + 1000)) { is_late = true }
       }
 
       if is_late { continue }
@@ -106,7 +98,8 @@ fn some_order_works(all: [Track], delay: Int) -> Bool {
       reached.add(state)
       for t, cut in cuts {
         if state[t] == cut.size { continue }
-        if cut[..state[t] + 1].filter(p => p.0 > start).sum(p => p.1) > all[t].buffer { continue }
+        held = cut[..state[t] + 1].sum(parts => parts.filter(p => p.due > start).sum(p => p.bytes))
+        if held > all[t].buffer { continue }
         var after = copy state
         after[t] += 1
         reached.add(after)
@@ -132,9 +125,11 @@ fn random_track(edit rng: random.Rng) -> Track {
 
 test "no order of packets does better than the plan" {
   set_time_limit(120s)
+  is_packed = each(false, true)
   var rng = random.new(1), accepted = 0, refused = 0
   for _ in 0..400 {
-    all = [random_track(edit rng), random_track(edit rng), random_track(edit rng)]
+    drawn = [random_track(edit rng), random_track(edit rng), random_track(edit rng)]
+    all = drawn.map(each_track => if is_packed { pack(each_track) } else { each_track })
     planned = plan(all, slot_each_ms, none) catch _ {
       expect not some_order_works(all, 32)  // which is enough to send everything beforehand
       refused += 1

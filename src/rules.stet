@@ -28,24 +28,44 @@ pub spec fn bytes_due_at(frames: [Frame], due: Int) -> Int {
   frames.sum(frame => if frame.due == due { Int(frame.size) } else { 0 })
 }
 
-// Whether a burst is made of packets that its frame has.
+// Returns the bytes that the frames from `next` on have in the packet where the one before ends.
+pub spec fn bytes_sharing(frames: [Frame], next: Int) -> Int {
+  claim result >= 0
+  decreases frames.size - next
+
+  frame = frames.get(next) else return 0
+  if packets_of(frame) > 0 {
+    max(-overhead(frame), 0)
+  } else {
+    frame.size + bytes_sharing(frames, next + 1)
+  }
+}
+
+// Returns the bytes of a frame, and of later ones, that have gone with the first packets it owns.
+pub spec fn bytes_sent(frames: [Frame], index: Int, count: Int) -> Int {
+  frame = frames.get(index) else return 0
+  if count < packets_of(frame) { return count * body_size - overhead(frame) }
+  frame.size + bytes_sharing(frames, index + 1)
+}
+
+// Whether a burst is made of packets that its frame owns.
 pub spec fn is_part_of(burst: Burst, frames: [Frame]) -> Bool {
   burst.frame < frames.size
     and burst.count > 0
     and burst.first + burst.count <= packets_of(frames[burst.frame])
 }
 
-// Whether a burst ends by its frame's due time.
+// Whether a burst ends by its frame's due time. Any other frames in it are due no sooner.
 pub spec fn is_on_time(burst: Burst, frames: [Frame], rate: Int, delay: Int) -> Bool {
   burst.frame < frames.size
     and (burst.slot + burst.count - delay) * slot_scale <= frames[burst.frame].due * rate
 }
 
-// Whether, as a burst begins, the buffer has room for all of its frame's bytes up to the burst's
-// end, beside the earlier frames that aren't due yet.
+// Whether, as a burst begins, the buffer has room for all of the bytes from its frame's start to
+// the burst's end, beside the earlier frames that aren't due yet.
 pub spec fn fits(burst: Burst, frames: [Frame], buffer: Int, rate: Int, delay: Int) -> Bool {
   if burst.frame >= frames.size { return false }
-  arrived = min((burst.first + burst.count) * body_size - label_size, Int(frames[burst.frame].size))
+  arrived = bytes_sent(frames, burst.frame, burst.first + burst.count)
   bytes_waiting(frames[..burst.frame], rate, burst.slot - delay) + arrived <= buffer
 }
 

@@ -14,7 +14,7 @@ import ./rules
 import ./timing { Rate }
 import ./tracks { Frame, Track }
 
-// Some packets of one frame, which go in consecutive slots.
+// Some packets that one frame owns, which go in consecutive slots.
 pub data Burst {
   slot: Size,  // the position of its first packet in the stream
   track: Size,
@@ -23,7 +23,8 @@ pub data Burst {
   count: Size,
 }
 
-// The frame that would be late, and how many of its packets would be missing when it's due.
+// The frame that would be late, and how many of its packets would be missing when it's due. It owns
+// them all, since one that it shares has gone with an earlier frame.
 pub data Late { track: Size, frame: Size, missing: Size }
 
 // One track's progress, and the player's buffer for it. Slots count from when the player's clock
@@ -33,8 +34,8 @@ type Lane {
   buffer: u32,
   rate: Rate,
   now: Int,          // the slot that's being filled
-  next: Size = 0,    // the frame that's being sent
-  sent: Size = 0,    // how many of its packets have gone
+  next: Size = 0,    // the first frame that isn't complete, which owns the next packet
+  sent: Size = 0,    // how many of its own packets have gone
   played: Size = 0,  // how many frames have left the buffer
   held: u32 = 0,     // the bytes of the complete frames that are still there
 
@@ -50,6 +51,8 @@ type Lane {
   claim @vacancy == exit_slot(@frames, @played, @rate)
 
 fn Lane.new(frames: [Frame], buffer: u32, rate: Rate, now: Int) -> Lane {
+  proved require frames.is_empty() or frames[0].offset == 0
+
   Lane {
     frames,
     buffer,
@@ -62,7 +65,7 @@ fn Lane.new(frames: [Frame], buffer: u32, rate: Rate, now: Int) -> Lane {
 
 // Returns how many packets of a frame fit in `free` bytes. Past the last frame, there are none.
 fn fitting(frames: [Frame], index: Size, free: u32) -> Size {
-  if index < frames.size { packets.that_fit(frames[index].size, free) } else { 0 }
+  if index < frames.size { packets.that_fit(frames, index, free) } else { 0 }
 }
 
 // Returns the first slot in which a frame has left its buffer. Past the last frame, it isn't used.
@@ -82,7 +85,7 @@ fn Lane.due(self) -> Int {
 fn Lane.unsent(self) -> Int {
   require not @is_finished()
 
-  packets.in_frame(@frames[@next].size) - @sent
+  packets.owned_by(@frames[@next]) - @sent
 }
 
 // Returns the first slot that's too late for the frame that's being sent.
@@ -134,8 +137,12 @@ fn Lane.send(edit self, count: Size) {
     @sent += count
     @room -= count
   } else {
-    @held += @frames[@next].size
-    @next += 1
+    loop {
+      @held += @frames[@next].size
+      @next += 1
+      if @next == @frames.size or packets.owned_by(@frames[@next]) > 0 { break }
+    }
+
     @sent = 0
     @room = fitting(@frames, @next, @buffer - @held)
   }

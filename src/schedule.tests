@@ -1,4 +1,5 @@
-import ./samples { Sample, SmallRate, slot_each_ms, track, tracks_of }
+import ./packing { pack }
+import ./samples { PlainPart, Sample, SmallRate, plain_cut, slot_each_ms, track, tracks_of }
 
 // Draws the slots after the header, with each track's number or a dot for padding.
 fn picture(all: [Track], planned: [Burst]) -> Text {
@@ -41,41 +42,47 @@ test "a frame that's larger than its buffer is late" {
   expect bursts(all, slot_each_ms, 50) fails Late { track: 0, frame: 1, missing: 1 }
 }
 
+test "a shared packet is as urgent as its first frame" {
+  all = [track("a", 99, [(9, 5)]), pack(track("b", 99, [(9, 4), (9, 9)]))]
+  expect drawn(all, 3) == "10"
+}
+
+test "a shared packet waits for room for all of its frames, which leave one at a time" {
+  frames: List<(u32, Int)> = [(81, 1), (81, 4), (81, 8), (81, 9)]
+  expect drawn([pack(track("a", 243, frames))], 2) == "00"
+  expect drawn([pack(track("a", 242, frames))], 2) == "0...0"
+}
+
+test "a late frame doesn't miss the packet that it shares with one that's on time" {
+  all = [pack(track("a", 999, [(100, 1), (400, 1)]))]
+  expect bursts(all, slot_each_ms, 2) fails Late { track: 0, frame: 1, missing: 2 }
+}
+
 // The spec's words, a slot at a time, with each buffer added up afresh. Times are in microseconds
 // times the rate.
 fn plain_schedule(all: [Track], rate: Int, delay: Int) -> Text fails Late {
   slot_time = 188 * 8 * 1_000_000
-  var unsent = List<List<(Int, Int)>>()  // each packet's frame, and how many of its bytes it has
-  for each_track in all {
-    var cut = List<(Int, Int)>()
-    for index, frame in each_track.frames {
-      cut.push((index, min(Int(frame.size), 173)))
-      for at in 173..Int(frame.size) by 183 { cut.push((index, min(Int(frame.size) - at, 183))) }
-    }
-
-    unsent.push(cut)
-  }
-
-  var slots = "", arrived = List.filled(all.size, List<(Int, Int)>())
+  var unsent = all.map(plain_cut), slots = "", arrived = List.filled(all.size, List<PlainPart>())
   while unsent.any(cut => not cut.is_empty()) {
     start = (1 + all.size + slots.size - delay) * slot_time
     waiting = List
       .filled_by(all.size, t => t)
       .filter(t => not unsent[t].is_empty())
-      .sorted_by(t => all[t].frames[unsent[t][0].0].due)
+      .sorted_by(t => unsent[t][0][0].due)
     urgent = waiting[0]
-    frame = unsent[urgent][0].0
+    frame = unsent[urgent][0][0].frame
     if all[urgent].frames[frame].due * rate < start + slot_time {
-      fail Late { track: urgent, frame, missing: unsent[urgent].count(p => p.0 == frame) }
+      missing = unsent[urgent].count(parts => parts.any(each => each.frame == frame))
+      fail Late { track: urgent, frame, missing }
     }
 
     fitting = waiting.filter(t => {
-      held = arrived[t].filter(p => all[t].frames[p.0].due * rate > start).sum(p => p.1)
-      held + unsent[t][0].1 <= all[t].buffer
+      held = arrived[t].filter(p => p.due * rate > start).sum(p => p.bytes)
+      held + unsent[t][0].sum(p => p.bytes) <= all[t].buffer
     })
 
     if fitting.first() is some(t) {
-      arrived[t].push(unsent[t].remove(0))
+      arrived[t].append(unsent[t].remove(0))
       slots.add("{t}")
     } else {
       slots.add(".")
@@ -86,7 +93,7 @@ fn plain_schedule(all: [Track], rate: Int, delay: Int) -> Text fails Late {
 }
 
 test "bursts match a plain scheduler" (samples: List<Sample>, rate: SmallRate, delay: u8) {
-  all = tracks_of(samples)
+  all = if each(false, true) { tracks_of(samples).map(pack) } else { tracks_of(samples) }
   expected = plain_schedule(all, rate, delay) catch late { "{late}" }
   actual = picture(all, bursts(all, rate, delay)) catch late { "{late}" }
   expect actual == expected

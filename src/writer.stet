@@ -97,7 +97,7 @@ inline fn Block.put_piece<E>(
   }
 
   start = container.data_offset(index == 0)
-  size = packets.bytes_in_first(index + 1, frame.size) - packets.bytes_in_first(index, frame.size)
+  size = packets.bytes_in_first(index + 1, frame) - packets.bytes_in_first(index, frame)
   var given: ProofOnly<List<u8>> = proof_only([])
   @put(add, (edit packet) => {
     packet[0] = track
@@ -124,7 +124,7 @@ spec fn is_piece(packet: Packet, track: Int, frame: Frame, index: Size, bytes: [
     and packet[0] == track
     and (index > 0 or container.label(packet, 0) == frame)
     and bytes.size
-      == packets.bytes_in_first(index + 1, frame.size) - packets.bytes_in_first(index, frame.size)
+      == packets.bytes_in_first(index + 1, frame) - packets.bytes_in_first(index, frame)
     and appears_at(packet, bytes, container.data_offset(index == 0))
 }
 

@@ -257,7 +257,7 @@ pub proof fn what_works_beats_a_refusal(
 // Whether a buffer has no room, before some slot, for more than a frame's first `sent` packets.
 pub spec fn is_full_until(track: Track, rate: Rate, frame: Size, sent: Size, slot: Int) -> Bool {
   if frame >= track.frames.size or sent >= rules.packets_of(track.frames[frame]) { return false }
-  arrived = min((sent + 1) * body_size - label_size, Int(track.frames[frame].size))
+  arrived = rules.bytes_sent(track.frames, frame, sent + 1)
   rules.bytes_waiting(track.frames[..frame], rate, slot - 1) + arrived > track.buffer
 }
 

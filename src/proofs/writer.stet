@@ -73,7 +73,7 @@ proof fn position_in(got: Received, frames: [Frame], frame: Size, index: Size) {
   require packet_count(got) == rules.packets_in(frames[..frame]) + index
   claim got.frames == frames[..frame]
   claim got.partial == if index == 0 { none } else { frames[frame] }
-  claim got.arrived == packets.bytes_in_first(index, frames[frame].size)
+  claim got.arrived == packets.bytes_in_first(index, frames[frame])
 }
 
 proof fn after_padding(
