@@ -1,6 +1,7 @@
 import ./plans { Plan }
 import ./samples {
-  Sample, SmallRate, data_of, forged, packed_by_hand, slot_each_ms, stream_of, track, tracks_of,
+  Sample, SmallRate, data_of, forged, some_packed, packed_by_hand, plain_cut, slot_each_ms,
+  stream_of, track, tracks_of,
 }
 import ./tracks { Track }
 
@@ -36,7 +37,7 @@ test "every written stream passes, and gives back its frames" (
   samples: List<Sample>,
   rate: SmallRate,
 ) {
-  all = tracks_of(samples)
+  all = some_packed(samples, each(false, true))
   plan = plans.plan(all, rate, none) catch _ { return }
   var checker = Checker.new()
   var contents = List.filled(all.size, List<u8>()), frames = List.filled(all.size, List<Frame>())
@@ -49,7 +50,11 @@ test "every written stream passes, and gives back its frames" (
   summary = checker.finish()
   for number, original in all {
     header = summary.receivers[number].header
-    expect Track { name: header.name, buffer: header.buffer, frames: frames[number] } == original
+    is_packed = header.is_packed
+    expect Track { name: header.name, buffer: header.buffer, frames: frames[number], is_packed }
+      == original
+    expect summary.receivers[number].packets == plain_cut(original).size
+    expect summary.receivers[number].unpacked == plain_cut(tracks_of(samples)[number]).size
     expect contents[number] == data_of(all, number)
   }
 }

@@ -136,9 +136,12 @@ pub fn has_label_at(packet: [u8], used: Size) -> Bool {
   used <= packets.body_size - packets.shared_label_size and packet[1 + used] == label_mark
 }
 
-// Returns where a frame's bytes begin in one of its packets.
-pub fn data_offset(is_first: Bool) -> Size {
-  if is_first { 1 + packets.label_size } else { 1 }
+// Says that no more frames begin in a packet, after `used` bytes of its body.
+pub fn put_end(edit packet: [u8], used: Size) {
+  require packet.size == packets.size, used <= packets.body_size
+  claim not has_label_at(packet, used) and packet[..1 + used] == (old packet)[..1 + used]
+
+  if used < packets.body_size { packet[1 + used] = 0 }
 }
 
 // Stores a packet's checksum and returns it. `previous` is the one before, or 0 for the first.

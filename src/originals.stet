@@ -37,6 +37,7 @@ fn Originals.compare_header(edit self, header: TrackHeader) fails Mismatch {
   number = @returned.size
   track = @all.get(number) else fail :header(number)
   if header.name != track.name or header.buffer != track.buffer { fail :header(number) }
+  if header.is_packed != track.is_packed { fail :header(number) }
   @returned.push(Returned {})
 }
 

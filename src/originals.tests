@@ -1,5 +1,6 @@
 import crc
 import ./checker { Checker }
+import ./packing
 import ./plans
 import ./samples { data_of, forged, slot_each_ms, stream_of, track }
 
@@ -47,6 +48,10 @@ test "another buffer, name, size or due time is found" {
   expect mismatch_in(forged(stream, 2, 13, ['c'])) == :header(1)
   expect mismatch_in(forged(stream, 6, 4, [4])) == :frames(1)
   expect mismatch_in(forged(stream, 6, 10, [0])) == :frames(1)
+}
+
+test "a track that's packed when it shouldn't be is found" {
+  expect mismatch_in(woven([example()[0], packing.pack(example()[1])])) == :header(1)
 }
 
 test "a track or a frame too few or too many is found" {

@@ -1,6 +1,6 @@
 import random
 import ./packing { pack }
-import ./samples { Sample, SmallRate, plain_cut, slot_each_ms, track, tracks_of }
+import ./samples { Sample, SmallRate, some_packed, plain_cut, slot_each_ms, track }
 import ./tracks { Frame }
 
 test "the delay covers the header and the first frames" {
@@ -64,7 +64,7 @@ test "a higher rate is suggested just if the late frame's track could get past i
   samples: List<Sample>,
   rate: SmallRate,
 ) {
-  all = tracks_of(samples)
+  all = some_packed(samples, each(false, true))
   _ = plan(all, rate, none) catch refusal {
     culprit = all[refusal.late.track]
     due = culprit.frames[refusal.late.frame].due

@@ -5,6 +5,7 @@ import crc
 import ./timing { Rate }
 import ./container
 import ./packets
+import ./packing
 import ./plans { Plan }
 import ./tracks { Frame, Track }
 import ./writer
@@ -15,7 +16,12 @@ type SpareRoom = Int where -20 <= it <= 900
 type Gap = Int where 0 <= it <= 12
 
 // A tiny track's sizes are a tenth as large, so that several of its frames would fit in a packet.
-pub data Sample { spare_room: SpareRoom, frames: List<(SmallSize, Gap)>, is_tiny: Bool }
+pub data Sample {
+  spare_room: SpareRoom,
+  frames: List<(SmallSize, Gap)>,
+  is_tiny: Bool,
+  stays_unpacked: Bool,
+}
 
 pub const slot_each_ms: Rate = 1_504_000
 
@@ -33,6 +39,16 @@ pub fn tracks_of(samples: [Sample]) -> List<Track> {
 
     buffer = u32(max(largest + sample.spare_room / scale, 0))
     all.push(Track { name: "t{index}", buffer, frames })
+  }
+
+  all
+}
+
+// The same tracks, of which some or all are packed if `may_pack` is true.
+pub fn some_packed(samples: [Sample], may_pack: Bool) -> List<Track> {
+  var all = tracks_of(samples)
+  for number, edit each_track in all {
+    if may_pack and not samples[number].stays_unpacked { each_track = packing.pack(each_track) }
   }
 
   all

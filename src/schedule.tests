@@ -1,5 +1,5 @@
 import ./packing { pack }
-import ./samples { PlainPart, Sample, SmallRate, plain_cut, slot_each_ms, track, tracks_of }
+import ./samples { PlainPart, Sample, SmallRate, some_packed, plain_cut, slot_each_ms, track }
 
 // Draws the slots after the header, with each track's number or a dot for padding.
 fn picture(all: [Track], planned: [Burst]) -> Text {
@@ -93,7 +93,7 @@ fn plain_schedule(all: [Track], rate: Int, delay: Int) -> Text fails Late {
 }
 
 test "bursts match a plain scheduler" (samples: List<Sample>, rate: SmallRate, delay: u8) {
-  all = if each(false, true) { tracks_of(samples).map(pack) } else { tracks_of(samples) }
+  all = some_packed(samples, each(false, true))
   expected = plain_schedule(all, rate, delay) catch late { "{late}" }
   actual = picture(all, bursts(all, rate, delay)) catch late { "{late}" }
   expect actual == expected

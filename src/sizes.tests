@@ -1,4 +1,4 @@
-import ./samples { Sample, SmallRate, stream_of, tracks_of }
+import ./samples { Sample, SmallRate, some_packed, stream_of }
 
 expect ["1", "2068", "2.068k", "1.5M", "100G", "1000000000G"].map(parse_limit)
   == [1, 2068, 2068, 1_500_000, 100_000_000_000, 1_000_000_000_000_000_000]
@@ -14,7 +14,7 @@ test "a limit has to be from 1 to 1000000000G" {
 }
 
 test "a stream is as large as its plan says" (samples: List<Sample>, rate: SmallRate) {
-  all = tracks_of(samples)
+  all = some_packed(samples, each(false, true))
   plan = plans.plan(all, rate, none) catch _ { return }
   expect of_stream(all, plan) == stream_of(all, plan).size
 }

@@ -82,29 +82,72 @@ inline fn Block.put_padding<E>(edit self, add: fn([u8]) fails E) fails E {
   @put(add, (edit packet) => { packet[0] = container.padding })
 }
 
-// Adds one of a frame's packets, and returns the bytes that `read_next` gave for it.
+// Adds one of the packets that a frame owns, and returns the bytes that `read_next` gave for each
+// frame that has a part in it.
 inline fn Block.put_piece<E>(
   edit self,
-  track: u8,
-  frame: Frame,
+  number: u8,
+  track: Track,
+  owner: Size,
   index: Size,
   read_next: fn(Size, edit [u8]) fails E,
   add: fn([u8]) fails E,
-) -> ProofOnly<List<u8>> fails E {
-  proved require index < packets.in_frame(frame.size)
-  claim if succeeds {
-    @added_to(old self) is some(packet) and is_piece(packet, track, frame, index, result)
-  }
+) -> ProofOnly<List<List<u8>>> fails E {
+  proved require owner < track.frames.size, index < rules.packets_of(track.frames[owner])
 
-  start = container.data_offset(index == 0)
-  size = packets.bytes_in_first(index + 1, frame) - packets.bytes_in_first(index, frame)
-  var given: ProofOnly<List<u8>> = proof_only([])
+  var given: ProofOnly<List<List<u8>>> = proof_only([])
   @put(add, (edit packet) => {
-    packet[0] = track
-    if index == 0 { container.put_label(edit packet, frame) }
-    given = read_into(edit packet[start..start + size], track, read_next)
+    given = put_parts(edit packet, number, track, owner, index, read_next)
   })
 
+  given
+}
+
+inline fn put_parts<E>(
+  edit packet: [u8],
+  number: u8,
+  track: Track,
+  owner: Size,
+  index: Size,
+  read_next: fn(Size, edit [u8]) fails E,
+) -> ProofOnly<List<List<u8>>> fails E {
+  require packet.size == packets.size
+  proved require owner < track.frames.size, index < rules.packets_of(track.frames[owner])
+
+  frame = track.frames[owner]
+  has_label = index == 0 and frame.offset == 0
+  start = if has_label { packets.label_size } else { 0 }
+  end = start + packets.bytes_in_first(index + 1, frame) - packets.bytes_in_first(index, frame)
+  packet[0] = number
+  if has_label { container.put_label(edit packet, frame) }
+  first = read_into(edit packet[1 + start..1 + end], number, read_next)
+  if index + 1 < packets.owned_by(frame) { return proof_only([first]) }
+
+  sharers = packets.sharing_with(track.frames, owner)
+  rest = put_sharers(edit packet, number, sharers, end, read_next)
+  proof_only([first] + rest)
+}
+
+// Puts the frames that begin partway through a packet, after `used` bytes of its body.
+inline fn put_sharers<E>(
+  edit packet: [u8],
+  track: u8,
+  sharers: [Frame],
+  used: Size,
+  read_next: fn(Size, edit [u8]) fails E,
+) -> ProofOnly<List<List<u8>>> fails E {
+  require packet.size == packets.size, used <= packets.body_size
+
+  var given: ProofOnly<List<List<u8>>> = proof_only([]), end = used
+  for frame in sharers {
+    container.put_label(edit packet, frame)
+    start = packets.label_end(frame.offset)
+    end = start + packets.bytes_in_first(0, frame)
+    piece = read_into(edit packet[1 + start..1 + end], track, read_next)
+    given = proof_only(given + [piece])
+  }
+
+  container.put_end(edit packet, end)
   given
 }
 
@@ -125,7 +168,7 @@ spec fn is_piece(packet: Packet, track: Int, frame: Frame, index: Size, bytes: [
     and (index > 0 or container.label(packet, 0) == frame)
     and bytes.size
       == packets.bytes_in_first(index + 1, frame) - packets.bytes_in_first(index, frame)
-    and appears_at(packet, bytes, container.data_offset(index == 0))
+    and appears_at(packet, bytes, if index == 0 { 11 } else { 1 })
 }
 
 // For claims: all that was passed to `add`, and all that `read_next` gave for each track.
@@ -185,7 +228,7 @@ pub fn write<E>(
       proof after_padding(earlier, block.stream[empty], all, header, bursts, burst, given)
     }
 
-    frame = all[burst.track].frames[burst.frame]
+    track = all[burst.track]
     for index in burst.first..burst.first + burst.count {
       // Each packet goes in the slot that was planned for it.
       invariant block.stream.size == burst.slot + index - burst.first
@@ -193,7 +236,7 @@ pub fn write<E>(
       invariant carries_more(block.stream, bursts, all, given, burst.track, index - burst.first)
 
       spec earlier = block.stream
-      _piece = block.put_piece(u8(burst.track), frame, index, read_next, add)
+      _pieces = block.put_piece(u8(burst.track), track, burst.frame, index, read_next, add)
       proof after_piece(
         earlier,
         block.stream[earlier.size],
@@ -203,9 +246,10 @@ pub fn write<E>(
         burst,
         given,
         index,
-        _piece,
+        _pieces[0],
       )
-      spec given = given.with_item_at(burst.track, given[burst.track] + _piece)
+      spec given =
+        given.with_item_at(burst.track, given[burst.track] + _pieces.flat_map(piece => piece))
     }
 
     slot = burst.slot + burst.count
@@ -219,7 +263,8 @@ pub fn write<E>(
 fn header_for(all: [Track], plan: Plan) -> StreamHeader {
   require all.size <= tracks.max_tracks
 
-  StreamHeader { track_count: u8(all.size), rate: plan.rate, delay: plan.delay }
+  has_packing = all.any(track => track.is_packed)
+  StreamHeader { track_count: u8(all.size), rate: plan.rate, delay: plan.delay, has_packing }
 }
 
 spec fn have_different_names(all: [Track]) -> Bool {

@@ -1,4 +1,5 @@
-import ./samples { data_of, sealed, slot_each_ms, stream_of, track }
+import ./packing
+import ./samples { data_of, packed_by_hand, sealed, slot_each_ms, stream_of, track }
 
 test "the format, worked by hand" {
   all = [track("hi", 200, [(200, 0), (2, 2)]), track("z", 7, [(0, 4_294_968)])]
@@ -12,6 +13,11 @@ test "the format, worked by hand" {
     concat([[0, 0, 0, 0, 2, 0, 0, 0, 0, 0x07, 0xd0], bytes[200..]]),
     [1, 0, 0, 0, 0, 0, 1, 0, 0, 0x02, 0xc0],
   ])
+}
+
+test "a packed track, worked by hand" {
+  all = [packing.pack(track("a", 145, [(3, 0), (0, 1), (137, 2), (5, 3), (2, 4)]))]
+  expect stream_of(all, plans.plan(all, slot_each_ms, none)) == packed_by_hand()
 }
 
 test "padding has nothing left over from an earlier block" {
