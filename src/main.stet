@@ -3,6 +3,7 @@ import io
 import system
 import ./checker { Summary }
 import ./folders { Unusable }
+import ./packing
 import ./plans
 import ./reports
 import ./sizes
@@ -21,6 +22,7 @@ data Join {
   out: cli.File,            // where to write the stream
   max_delay: Duration?,     // fail if the startup delay would be longer, as in 500ms
   max_size: Text = "100G",  // fail if the stream would have more bytes, as in 1.5M
+  pack: List<Text>,         // let this track's frames share packets
 }
 
 data Split {
@@ -30,7 +32,10 @@ data Split {
 Command is cli.Cli
 
 Join is cli.Cli {
-  rate as "-r --rate RATE", out as "-o --out FILE", max_size as "--max-size BYTES"
+  rate as "-r --rate RATE",
+  out as "-o --out FILE",
+  max_size as "--max-size BYTES",
+  pack as "--pack NAME"
 }
 
 Split is cli.Cli { out as "-o --out FOLDER" }
@@ -56,6 +61,10 @@ fn join(folder: Path, out: Path, options: Join) -> Summary {
 
   var (all, sources) = folders.open(folder)
   if folders.is_input(out, folder, all) { fail Unusable { message: "--out is one of the inputs" } }
+  packing.pack_named(edit all, options.pack) catch unknown {
+    fail Unusable { message: "--pack has to name a track, and none is named \"{unknown.name}\"" }
+  }
+
   plan = plans.plan(all, rate, max_delay) catch refusal {
     fail Unschedulable { message: reports.refusal(refusal, all, rate) }
   }

@@ -7,7 +7,7 @@ import sim
 import ./checker { Checker }
 import ./decimals
 import ./plans
-import ./samples { Sample, SmallRate, data_of, slot_each_ms, stream_of, track, tracks_of }
+import ./samples { Sample, SmallRate, data_of, slot_each_ms, some_packed, stream_of, track }
 import ./tracks { Track }
 
 fn example_tracks() -> List<Track> {
@@ -100,6 +100,11 @@ test "join names the frame that would be late, and leaves the output alone" with
 // Returns the text of a track's .frames file.
 fn list_of(original: Track) -> Text {
   tracks.buffer_line(original.buffer) + original.frames.map(tracks.frame_line).join("")
+}
+
+// Returns the options that pack just the tracks which are packed here.
+fn pack_options(all: [Track]) -> Text {
+  all.filter(original => original.is_packed).map(original => " --pack {original.name}").join("")
 }
 
 // Runs a scene on a machine that has just these tracks, in the folder "in".
@@ -198,17 +203,18 @@ fn ending_of(stream: [u8], all: [Track]) -> Text {
 
 test "a refusal describes the stream that its size allows" (samples: List<Sample>, rate: SmallRate)
     with scenarios {
-  all = tracks_of(samples) + [track("without frames", 0, [])]
+  all = some_packed(samples, each(false, true)) + [track("without frames", 0, [])]
+  join = "join in -r {rate} -o out{pack_options(all)}"
   stream = stream_of(all, plans.plan(all, rate, none) catch _ { return })
   with_tracks(all, () => {
     write_file("out", "mine")
-    expect run_command("join in -r {rate} -o out --max-size {stream.size - 1}") == complaint(
+    expect run_command("{join} --max-size {stream.size - 1}") == complaint(
       2,
       "the stream would be {stream.size} bytes, and --max-size allows {stream.size - 1}."
         + ending_of(stream, all),
     )
     expect read_file("out") == "mine"
-    expect run_command("join in -r {rate} -o out --max-size {stream.size}").exit_code == 0
+    expect run_command("{join} --max-size {stream.size}").exit_code == 0
     expect read_file_bytes("out") == stream
   })
 }
@@ -225,6 +231,145 @@ test "tracks that can't be scheduled are refused for that, and not for their siz
     command = "join in -o out {each("-r 1503999", "-r 1504k --max-delay 4999us")}"
     refusal = run_command(command)
     expect refusal.exit_code == 1 and run_command("{command} --max-size 1") == refusal
+  })
+}
+
+test "join packs the tracks that it's told to, and says what that saved" with scenarios {
+  sound = track("sound", 400, List.filled_by(24, n => (u32(50), 500 * n)))
+  report = """
+    startup delay: 4.000000 s (4 packets)
+    stream: 13.000000 s (13 packets) at 1504 bit/s, 0.0% padding
+    track  frames  bytes  buffer  fullest  least margin
+    sound      24   1200     400      400    0.000000 s
+    words       2     10      20        5    1.000000 s
+    packed sound: 8 packets instead of 24
+
+    """
+
+  with_tracks([sound, track("words", 20, [(5, 4000), (5, 9000)])], () => {
+    expect run_command("join in -r 1504 -o out --pack sound") == CommandResult { stdout: report }
+    expect run_command("split out -o back") == CommandResult { stdout: report }
+    for name in ["sound.frames", "sound.data", "words.frames", "words.data"] {
+      expect read_file_bytes("back/{name}") is some(bytes) and read_file_bytes("in/{name}") == bytes
+    }
+  })
+}
+
+test "packed tracks are reported in the table's order, once each" with scenarios {
+  all = [
+    track("a", 1000, [(162, 10_000), (0, 11_000)]),
+    track("b", 1000, [(163, 10_000), (0, 11_000)]),
+    track("c", 1000, [(162, 10_000), (183, 11_000)]),
+    track("d", 0, []),
+  ]
+
+  report = """
+    startup delay: 0.000000 s (0 packets)
+    stream: 10.000000 s (10 packets) at 1504 bit/s, 0.0% padding
+    track  frames  bytes  buffer  fullest  least margin
+    a           2    162    1000      162    4.000000 s
+    b           2    163    1000      163    2.000000 s
+    c           2    345    1000      345    1.000000 s
+    d           0      0       0        0             -
+    packed a: 1 packet instead of 2
+    packed b: 2 packets instead of 2
+    packed c: 2 packets instead of 3
+    packed d: 0 packets instead of 0
+
+    """
+
+  with_tracks(all, () => {
+    expect run_command("join in -r 1504 -o out --pack d --pack c --pack b --pack a --pack a")
+      == CommandResult { stdout: report }
+  })
+}
+
+test "a frame doesn't share a packet if the buffer is a byte too small for that" with scenarios {
+  all = [
+    track("a", 230, [(173, 5000), (27, 5000), (30, 8000)]),
+    track("b", 229, [(173, 6000), (27, 6000), (30, 8000)]),
+  ]
+
+  report = """
+    startup delay: 1.000000 s (1 packet)
+    stream: 8.000000 s (8 packets) at 1504 bit/s, 0.0% padding
+    track  frames  bytes  buffer  fullest  least margin
+    a           3    230     230      230    1.000000 s
+    b           3    230     229      200    0.000000 s
+    packed a: 2 packets instead of 3
+    packed b: 3 packets instead of 3
+
+    """
+
+  with_tracks(all, () => {
+    expect run_command("join in -r 1504 -o out --pack a --pack b")
+      == CommandResult { stdout: report }
+  })
+}
+
+test "join refuses a packed track in the same words as any other" with scenarios {
+  (original, options, refusal) = each(
+    (
+      track("a", 1000, [(100, 0), (225, 0), (5, 9000)]),
+      "-r 1504 --max-delay 3s",
+      complaint(
+        1,
+        "frame 2 of a would be late: it's due at 0.000000 s, with 1 packet still to come. "
+          + "A startup delay of 4.000000 s would do.",
+      ),
+    ),
+    (
+      track("a", 100, [(10, 5000), (10, 6000), (10, 7000)]),
+      "-r 1504 --max-size 563",
+      complaint(
+        2,
+        "the stream would be 564 bytes, and --max-size allows 563. "
+          + "It ends with frame 3 of a, due at 7.000000 s.",
+      ),
+    ),
+    (
+      track("a", 10, [(2, 0), (6, 1000), (6, 1000)]),
+      "-r 64000",
+      complaint(
+        1,
+        "frame 3 of a would be late: it's due at 1.000000 s, with 1 packet still to come. "
+          + "2 frames of this track are due then, and their 12 bytes don't fit in a buffer of 10.",
+      ),
+    ),
+  )
+
+  with_tracks([original], () => {
+    expect run_command("join in -o out --pack a {options}") == refusal
+  })
+}
+
+test "a refusal is about the packing that was asked for, even if another would work"
+    with scenarios {
+  // Packed, the second frame's packet has part of the third, and so can't go until the first is
+  // due.
+  with_tracks([track("a", 273, [(173, 5000), (100, 5500), (100, 9000)])], () => {
+    expect run_command("join in -r 1504 -o out").exit_code == 0
+    expect run_command("join in -r 1504 -o out --pack a") == complaint(
+      1,
+      "frame 2 of a would be late: it's due at 5.500000 s, with 1 packet still to come. "
+        + "No startup delay would help: it takes a higher rate or larger buffers.",
+    )
+  })
+}
+
+test "--pack has to name a track, even one that couldn't be scheduled" with scenarios {
+  name = each("suond", "Sound", "sound.frames", "")
+  with_tracks([track("sound", 10, [(11, 0)])], () => {
+    expect run_command("join in -r 64000 -o out --pack sound --pack={name}")
+      == complaint(2, "--pack has to name a track, and none is named \"{name}\"")
+  })
+}
+
+test "a stream has version 2 just if a track is packed, even one with no frames" with scenarios {
+  (option, version) = each(("", 1), (" --pack b", 2))
+  with_tracks([track("a", 9, [(1, 0)]), track("b", 9, [])], () => {
+    expect run_command("join in -r 1504 -o out{option}").exit_code == 0
+    expect read_file_bytes("out") is some(stream) and stream[4] == version
   })
 }
 
@@ -330,8 +475,9 @@ test "split gives back the files that were joined" with scenarios {
 // Runs join and then split, and expects the same files back.
 fn expect_round_trip(all: [Track], rate: u32) {
   with_tracks(all, () => {
-    expect run_command("join in -r {rate} -o out").exit_code == 0
-    expect run_command("split out -o back").exit_code == 0
+    joined = run_command("join in -r {rate} -o out{pack_options(all)}")
+    expect joined.exit_code == 0
+    expect run_command("check out") == joined and run_command("split out -o back") == joined
     for number, original in all {
       expect read_file("back/{original.name}.frames") == list_of(original)
       expect read_file_bytes("back/{original.name}.data") == data_of(all, number)
@@ -341,7 +487,7 @@ fn expect_round_trip(all: [Track], rate: u32) {
 
 test "any tracks that can be joined come back from split" (samples: List<Sample>, rate: SmallRate)
     with scenarios {
-  all = tracks_of(samples) + [track("without frames", 0, [])]
+  all = some_packed(samples, each(false, true)) + [track("without frames", 0, [])]
   _ = plans.plan(all, rate, none) catch _ { return }
   expect_round_trip(all, rate)
 }
@@ -350,6 +496,12 @@ test "a frame comes back if it ends at the edge of a packet, a block or a flush"
   fills_a_block = 1022 * 183 - 10
   size = u32(each(173, 356, fills_a_block, 1 << 18) + each(-1, 0, 1))
   expect_round_trip([track("a", size, [(size, 0)])], slot_each_ms)
+}
+
+test "a frame comes back wherever in a shared packet it begins or ends" with scenarios {
+  (first, second) = (u32(each(0, 161, 162, 163, 173, 174)), u32(each(0, 1, 162, 183, 184)))
+  frames = [(first, 0), (second, 0)] + List.filled(20, (u32(0), 1)) + [(1, 1)]
+  expect_round_trip([packing.pack(track("a", 999, frames))], slot_each_ms)
 }
 
 test "split leaves no files from a stream that's faulty at its very end" with scenarios {

@@ -5,6 +5,19 @@ must only panic explicitly
 import ./packets { Offset, body_size, shared_label_size }
 import ./tracks { Frame, Track }
 
+pub data UnknownTrack { name: Text }
+
+// Packs the tracks that have these names, and leaves the others as they are.
+pub fn pack_named(edit all: [Track], names: [Text]) fails UnknownTrack {
+  for name in names {
+    if not all.any(track => track.name == name) { fail UnknownTrack { name } }
+  }
+
+  for edit track in all {
+    if names.has(track.name) { track = pack(track) }
+  }
+}
+
 // A frame shares a packet if its label fits there, and the buffer can hold it along with all of the
 // earlier frames that are due no sooner than that packet. Otherwise the packet might never fit.
 pub fn pack(track: Track) -> Track {

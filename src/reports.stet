@@ -60,8 +60,9 @@ pub fn too_large(refused: TooLarge, all: [Track]) -> Text {
   excess = "the stream would be {refused.size} bytes, and --max-size allows {refused.limit}."
   last = refused.last else return excess
   track = all[last.track]
-  "{excess} It ends with {frame_name(FrameName { track: track.name, index: last.frame })}, "
-    + "due at {decimals.seconds(track.frames[last.frame].due)} s."
+  index = track.frames.size - 1  // A track's last packet ends with this, whichever frame owns it.
+  "{excess} It ends with {frame_name(FrameName { track: track.name, index })}, "
+    + "due at {decimals.seconds(track.frames[index].due)} s."
 }
 
 pub fn fault(found: Fault) -> Text {
