@@ -217,7 +217,8 @@ spec fn is_carried_by(
 }
 
 // Returns the header of the track that a packet introduces, or adds its frames' parts to `pieces`.
-fn Checker.accept(edit self, packet: [u8], edit pieces: List<Piece>) -> TrackHeader? fails Problem {
+inline fn Checker.accept(edit self, packet: [u8], edit pieces: List<Piece>) -> TrackHeader?
+    fails Problem {
   from packet
 
   proved require @stopped_by is none, pieces.is_empty()
@@ -280,7 +281,8 @@ fn Checker.add_track(edit self, packet: [u8], stream: StreamHeader) -> TrackHead
   header
 }
 
-fn Checker.deliver(edit self, packet: [u8], delay: Size, edit pieces: List<Piece>) fails Problem {
+inline fn Checker.deliver(edit self, packet: [u8], delay: Size, edit pieces: List<Piece>)
+    fails Problem {
   from packet
   require packet.size == packets.size
   proved require @stopped_by is none, pieces.is_empty()
@@ -321,7 +323,8 @@ spec fn Receiver.is_next(self, name: FrameName) -> Bool {
 }
 
 // Takes in a packet, and adds its parts to `pieces`. Slots count from when the clock starts.
-fn Receiver.receive(edit self, packet: [u8], slot: Int, edit pieces: List<Piece>) fails Problem {
+inline fn Receiver.receive(edit self, packet: [u8], slot: Int, edit pieces: List<Piece>)
+    fails Problem {
   from packet
   require packet.size == packets.size
   proved require @now <= slot, pieces.is_empty()
@@ -334,23 +337,29 @@ fn Receiver.receive(edit self, packet: [u8], slot: Int, edit pieces: List<Piece>
   }
 
   @packets += 1
-  var offset = Offset(0)
-  loop {
-    invariant @now <= slot and are_gained(pieces, packet[0], before, @received)
-    invariant @received.can_take(packet, offset, @header, @rate, slot) == can_take
-    invariant @received.after(packet, offset, @header.is_packed) == after
-    invariant offset == 0 or @remaining == 0
+  var used = @receive_part(packet, 0, slot, edit pieces)
+  while @header.is_packed and container.has_label_at(packet, used) {
+    invariant @now == slot and are_gained(pieces, packet[0], before, @received)
+    invariant if @header.is_packed and container.has_label_at(packet, used) {
+      @remaining == 0
+        and can_take == @received.can_take(packet, Offset(used), @header, @rate, slot)
+        and after == @received.after(packet, Offset(used), true)
+    } else {
+      can_take and after == @received
+    }
 
-    (bytes, used) = @receive_part(packet, offset, slot)
-    pieces.push(Piece { track: packet[0], frame: @frame, bytes, is_last: @remaining == 0 })
-    if not (@header.is_packed and container.has_label_at(packet, used)) { return }
-    offset = Offset(used)
+    used = @receive_part(packet, Offset(used), slot, edit pieces)
   }
 }
 
-// Takes in the part of a frame that's at an offset. Returns its bytes, and the offset of its end.
-fn Receiver.receive_part(edit self, packet: [u8], offset: Offset, slot: Int) -> ([u8], Size)
-    fails Problem {
+// Takes in the part of a frame that's at an offset, and returns the offset of its end.
+inline fn Receiver.receive_part(
+  edit self,
+  packet: [u8],
+  offset: Offset,
+  slot: Int,
+  edit pieces: List<Piece>,
+) -> Size fails Problem {
   from packet
   require packet.size == packets.size
   proved require @now <= slot
@@ -376,9 +385,11 @@ fn Receiver.receive_part(edit self, packet: [u8], offset: Offset, slot: Int) -> 
   claim @now == slot
     and @received == if succeeds { before.after_part(packet, offset) } else { before }
   claim if succeeds {
-    result.0 == before.piece_in(packet, offset)
-      and result.1 == before.start_of(offset) + result.0.size
-      and @frame == before.frame_at(packet, offset)
+    piece = before.piece_in(packet, offset)
+    frame = before.frame_at(packet, offset)
+    result == before.start_of(offset) + piece.size
+      and pieces
+        == old pieces + [Piece { track: packet[0], frame, bytes: piece, is_last: @remaining == 0 }]
   }
 
   @now = proof_only(slot)
@@ -412,5 +423,6 @@ fn Receiver.receive_part(edit self, packet: [u8], offset: Offset, slot: Int) -> 
     @least_margin = min(@least_margin else due - end, due - end)
   }
 
-  (bytes, data_at + bytes.size)
+  pieces.push(Piece { track: packet[0], frame, bytes, is_last: @remaining == 0 })
+  data_at + bytes.size
 }
