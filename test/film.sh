@@ -35,3 +35,10 @@ code=0
 test "$code" = 1
 grep -q 'frame [0-9]* of [a-z]* would be late' err
 test ! -e late.weave
+
+# Packed, it takes fewer packets, and comes back as the same files.
+"$PROGRAM" join film --rate 4.5M --out film.weave --pack picture --pack sound --pack subtitles > joined
+"$PROGRAM" split film.weave --out packed > separated
+cmp joined separated
+diff -r film packed
+test "$(tr -d , < joined | awk '/^packed/ && $3 < $7' | wc -l)" = 3

@@ -17,6 +17,11 @@ done
 "$PROGRAM" split many.weave --out back > /dev/null
 diff -r many back
 
+"$PROGRAM" join many --rate 25M --out many.weave $(seq -f '--pack %0160g' 255) > report
+test "$(grep -c '^packed ' report)" = 255
+"$PROGRAM" split many.weave --out packed | cmp - report
+diff -r many packed
+
 echo 'buffer 0' > many/extra.frames
 : > many/extra.data
 code=0
@@ -32,6 +37,9 @@ truncate -s 4294967295 large/a.data
 grep -qF 'startup delay: 35298532576.000000 s (23,469,769 packets)' report
 "$PROGRAM" join large --rate 4294967295 --out /dev/null > report
 grep -q '^a  *2  *4294967295  *4294967295  *4294967295 ' report
+
+"$PROGRAM" join large --rate 4294967295 --out /dev/null --pack a > report
+grep -qx 'packed a: 23,469,767 packets instead of 23,469,768' report
 
 # The delay that's suggested can be given as the ceiling, even if it's a thousand years.
 code=0
