@@ -38,7 +38,7 @@ pub type Receiver {
   pub readonly header: TrackHeader,
   pub readonly bytes: i128 = 0,
   pub readonly packets: Size = 0,
-  pub readonly unpacked: Size = 0,  // how many packets its complete frames would take unpacked
+  pub readonly unpacked: i128 = 0,  // how many packets its complete frames would take unpacked
   pub readonly fullest: u32 = 0,
   pub readonly least_margin: i128? = none,  // in ticks, from a frame's completion to its due time
   rate: Rate,

@@ -7,7 +7,6 @@
 
 must not panic
 
-import ./rules
 import ./tracks { Frame }
 
 pub const size = 188
@@ -47,12 +46,28 @@ pub fn bytes_in_first(count: Size, frame: Frame) -> Size {
   min(max(count * body_size - lead(frame), 0), Int(frame.size))
 }
 
+// Whether these are just the frames that begin in the packet where the one before them ends.
+pub spec fn are_sharers(frames: [Frame], start: Int, end: Int) -> Bool {
+  0 <= start <= end <= frames.size
+    and (every i in start..end {
+      frames[i].offset > 0 and (i + 1 == end or owned_by(frames[i]) == 0)
+    })
+    and (end == frames.size
+      or frames[end].offset == 0
+      or (start < end and owned_by(frames[end - 1]) > 0))
+}
+
 // Returns the frames that begin in the packet where an earlier one ends.
 pub fn sharing_with(frames: [Frame], index: Size) -> [Frame] {
   require index < frames.size
+  claim are_sharers(frames, index + 1, index + 1 + result.size)
+  claim result == frames[index + 1..index + 1 + result.size]
 
   var end = index + 1
   while end < frames.size and frames[end].offset > 0 {
+    invariant index < end <= frames.size
+    invariant every i in index + 1..end { frames[i].offset > 0 and owned_by(frames[i]) == 0 }
+
     end += 1
     if owned_by(frames[end - 1]) > 0 { break }
   }
@@ -61,16 +76,15 @@ pub fn sharing_with(frames: [Frame], index: Size) -> [Frame] {
 }
 
 // Returns how many of the packets that a frame owns, counting from its first, fit in `room` bytes
-// of a buffer. The last one needs room for other frames' parts too.
-pub fn that_fit(frames: [Frame], index: Size, room: u32) -> Size {
-  require index < frames.size
-  claim result <= rules.packets_of(frames[index])
-  claim result == 0 or rules.bytes_sent(frames, index, result) <= room
-  claim result == rules.packets_of(frames[index])
-    or rules.bytes_sent(frames, index, result + 1) > room
+// of a buffer. The last one also has some `shared` bytes of later frames.
+pub fn that_fit(frame: Frame, shared: Size, room: u32) -> Size {
+  spec owned = owned_by(frame)
+  claim result <= owned
+  claim result == 0
+    or bytes_in_first(result, frame) + (if result == owned { shared } else { 0 }) <= room
+  claim result == owned
+    or bytes_in_first(result + 1, frame) + (if result + 1 == owned { shared } else { 0 }) > room
 
-  frame = frames[index]
-  shared = sharing_with(frames, index).sum(other => bytes_in_first(0, other))
   if frame.size + shared <= room { return owned_by(frame) }
   max(min((room + lead(frame)) / body_size, owned_by(frame) - 1), 0)
 }
@@ -82,5 +96,5 @@ const sharer = Frame { size: 300, due: 0, offset: 44 }
 
 expect [0, 1, 2, 3].map(count => bytes_in_first(count, alone)) == [0, 173, 356, 400]
 expect [0, 1].map(count => bytes_in_first(count, sharer)) == [128, 300]
-expect [172, 173, 399, 400].map(room => that_fit([alone], 0, u32(room))) == [0, 1, 2, 3]
-expect [400, 527, 528].map(room => that_fit([alone, sharer], 0, u32(room))) == [2, 2, 3]
+expect [172, 173, 399, 400].map(room => that_fit(alone, 0, u32(room))) == [0, 1, 2, 3]
+expect [400, 527, 528].map(room => that_fit(alone, 128, u32(room))) == [2, 2, 3]

@@ -35,7 +35,7 @@ pub fn summary(stream: Summary) -> Text {
 fn savings(receiver: Receiver) -> Text {
   if not receiver.header.is_packed { return "" }
   "packed {receiver.header.name}: {receiver.packets.with_noun("packet", "packets")} "
-    + "instead of {receiver.unpacked.with_commas()}\n"
+    + "instead of {receiver.unpacked.text().with_commas()}\n"
 }
 
 pub fn refusal(refused: Refusal, all: [Track], rate: Rate) -> Text {

@@ -46,7 +46,7 @@ type Lane {
   claim @played <= @next <= @frames.size
   claim @held == @frames[@played..@next].sum(frame => Int(frame.size)), @held <= @buffer
   claim if @next < @frames.size { @sent < rules.packets_of(@frames[@next]) } else { @sent == 0 }
-  claim @sent + @room == fitting(@frames, @next, @buffer - @held)
+  claim is_most_that_fit(@sent + @room, @frames, @next, @buffer - @held)
   claim every frame in @frames[..@played] { frame.due * @rate <= @now * timing.slot_scale }
   claim @vacancy == exit_slot(@frames, @played, @rate)
 
@@ -63,9 +63,21 @@ fn Lane.new(frames: [Frame], buffer: u32, rate: Rate, now: Int) -> Lane {
   }
 }
 
-// Returns how many packets of a frame fit in `free` bytes. Past the last frame, there are none.
+// Returns how many of a frame's own packets fit in `free` bytes. Past the last frame, none do.
 fn fitting(frames: [Frame], index: Size, free: u32) -> Size {
-  if index < frames.size { packets.that_fit(frames, index, free) } else { 0 }
+  claim is_most_that_fit(result, frames, index, free)
+
+  if index >= frames.size { return 0 }
+  sharers = packets.sharing_with(frames, index)
+  proof sharers_add_up(frames, index + 1, index + 1 + sharers.size)
+  packets.that_fit(frames[index], sharers.sum(other => packets.bytes_in_first(0, other)), free)
+}
+
+spec fn is_most_that_fit(count: Int, frames: [Frame], index: Size, free: Int) -> Bool {
+  frame = frames.get(index) else return count == 0
+  0 <= count <= rules.packets_of(frame)
+    and (count == 0 or rules.bytes_sent(frames, index, count) <= free)
+    and (count == rules.packets_of(frame) or rules.bytes_sent(frames, index, count + 1) > free)
 }
 
 // Returns the first slot in which a frame has left its buffer. Past the last frame, it isn't used.
@@ -137,7 +149,14 @@ fn Lane.send(edit self, count: Size) {
     @sent += count
     @room -= count
   } else {
+    spec owner = @next
     loop {
+      invariant owner <= @next < @frames.size
+      invariant @held == @frames[@played..@next].sum(frame => Int(frame.size))
+      invariant Int(@held) + @frames[@next].size + rules.bytes_sharing(@frames, @next + 1)
+        <= @buffer
+      invariant rules.packets_in(@frames[..@next + 1]) == rules.packets_in(@frames[..owner + 1])
+
       @held += @frames[@next].size
       @next += 1
       if @next == @frames.size or packets.owned_by(@frames[@next]) > 0 { break }

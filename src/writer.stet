@@ -6,12 +6,13 @@ part proofs/writer
 
 import ./attempts
 import ./container { StreamHeader, TrackHeader }
-import ./packets
+import ./packets { Offset }
 import ./plans { Plan }
 import ./rules
 import ./schedule { Burst }
 import ./sizes
 import ./streams { Packet, Received }
+import ./timing { Rate }
 import ./tracks { Frame, Track }
 
 const block_size = 1024 * packets.size
@@ -68,7 +69,9 @@ fn Block.put_stream_header<E>(edit self, header: StreamHeader, add: fn([u8]) fai
 
 fn Block.put_track_header<E>(edit self, header: TrackHeader, add: fn([u8]) fails E) fails E {
   claim if succeeds {
-    @added_to(old self) is some(packet) and container.track_header(packet, true) == header
+    @added_to(old self) is some(packet)
+      and container.track_header(packet, true) == header
+      and (header.is_packed or container.track_header(packet, false) == header)
   }
 
   @put(add, (edit packet) => container.put_track_header(edit packet, header))
@@ -94,6 +97,11 @@ inline fn Block.put_piece<E>(
   add: fn([u8]) fails E,
 ) -> ProofOnly<List<List<u8>>> fails E {
   proved require owner < track.frames.size, index < rules.packets_of(track.frames[owner])
+  claim if succeeds {
+    @added_to(old self) is some(packet)
+      and packet[0] == number
+      and has_parts(packet, track.frames, owner, index, result)
+  }
 
   var given: ProofOnly<List<List<u8>>> = proof_only([])
   @put(add, (edit packet) => {
@@ -113,6 +121,9 @@ inline fn put_parts<E>(
 ) -> ProofOnly<List<List<u8>>> fails E {
   require packet.size == packets.size
   proved require owner < track.frames.size, index < rules.packets_of(track.frames[owner])
+  claim if succeeds {
+    packet[0] == number and has_parts(packet, track.frames, owner, index, result)
+  }
 
   frame = track.frames[owner]
   has_label = index == 0 and frame.offset == 0
@@ -137,9 +148,21 @@ inline fn put_sharers<E>(
   read_next: fn(Size, edit [u8]) fails E,
 ) -> ProofOnly<List<List<u8>>> fails E {
   require packet.size == packets.size, used <= packets.body_size
+  proved require every k, frame in sharers { 0 < frame.offset == end_after(sharers[..k], used) }
+  claim if succeeds {
+    packet[..1 + used] == (old packet)[..1 + used] and has_sharers(packet, sharers, used, result)
+  }
 
   var given: ProofOnly<List<List<u8>>> = proof_only([]), end = used
-  for frame in sharers {
+  for done, frame in sharers {
+    invariant given.size == done
+      and used <= end <= packets.body_size
+      and end == end_after(sharers[..done], used)
+    invariant packet[..1 + used] == (old packet)[..1 + used]
+    invariant every k, piece in given {
+      has_shared_part(packet, sharers[k], piece) and shared_end(sharers[k]) <= end
+    }
+
     container.put_label(edit packet, frame)
     start = packets.label_end(frame.offset)
     end = start + packets.bytes_in_first(0, frame)
@@ -159,16 +182,6 @@ inline fn read_into<E>(
 ) -> ProofOnly<List<u8>> fails E {
   read_next(track, edit into)
   proof_only(into)
-}
-
-// Whether a packet is the one at `index` in a frame, and has these bytes of it.
-spec fn is_piece(packet: Packet, track: Int, frame: Frame, index: Size, bytes: [u8]) -> Bool {
-  index < packets.in_frame(frame.size)
-    and packet[0] == track
-    and (index > 0 or container.label(packet, 0) == frame)
-    and bytes.size
-      == packets.bytes_in_first(index + 1, frame) - packets.bytes_in_first(index, frame)
-    and appears_at(packet, bytes, if index == 0 { 11 } else { 1 })
 }
 
 // For claims: all that was passed to `add`, and all that `read_next` gave for each track.
@@ -246,10 +259,9 @@ pub fn write<E>(
         burst,
         given,
         index,
-        _pieces[0],
+        _pieces,
       )
-      spec given =
-        given.with_item_at(burst.track, given[burst.track] + _pieces.flat_map(piece => piece))
+      spec given = given.with_item_at(burst.track, given[burst.track] + joined(_pieces))
     }
 
     slot = burst.slot + burst.count

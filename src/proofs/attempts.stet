@@ -102,7 +102,7 @@ proof fn needs_the_delay_for(attempt: Attempt, all: [Track], rate: Rate, track: 
   }
 
   prove start <= end by {
-    due_packets_come_first(all[track], frame, due)
+    due_packets_come_first(all[track], 0, due)  // The first frame owns a packet.
     sent_at_the_ends(bursts, start, track, end)
   }
 
@@ -142,18 +142,41 @@ proof fn sent_frames_fit(
     rules.bytes_due_at(frames[..frame + 1], frames[frame].due) <= all[track].buffer
   }
 
+  first_frames_have_fewer(frames, 1, frame + 1)  // The first frame owns a packet.
   last = bursts.last() else return
   sent_frames_fit(bursts[..bursts.size - 1], all, rate, delay, track, frame)
   if last.track != track { return }
   prove rules.carries_on(last, bursts[..bursts.size - 1], all)
-  if last.frame < frame {
-    first_frames_have_fewer(frames, last.frame + 1, frame)
-  } else if last.frame > frame {
+  if last.frame > frame {
     first_frames_have_fewer(frames, frame + 1, last.frame)
-  } else {
-    prove rules.bytes_due_at(frames[..frame], frames[frame].due)
-      <= rules.bytes_waiting(frames[..frame], rate, last.slot - delay)
+    return
   }
+
+  first_frames_have_fewer(frames, last.frame + 1, frame + 1)
+  if rules.packets_sent(bursts, track) < rules.packets_in(frames[..frame + 1]) { return }
+
+  // The burst completes the frame, though an earlier one may own it.
+  due = frames[frame].due
+  prove last.first + last.count == rules.packets_of(frames[last.frame])
+  frames_that_own_nothing(frames, last.frame + 1, frame + 1, due)
+  prove frames[last.frame].due <= due
+  prove rules.bytes_due_at(frames[..last.frame], due)
+    <= rules.bytes_waiting(frames[..last.frame], rate, last.slot - delay)
+  prove rules.bytes_due_at(frames[..last.frame + 1], due)
+    <= rules.bytes_due_at(frames[..last.frame], due) + frames[last.frame].size
+}
+
+// Frames that own no packets are wholly in the one where the frame before them ends.
+proof fn frames_that_own_nothing(frames: [Frame], start: Int, end: Int, due: Int) {
+  require 0 <= start <= end <= frames.size
+  require rules.packets_in(frames[..end]) <= rules.packets_in(frames[..start])
+  decreases end - start
+  claim rules.bytes_due_at(frames[..end], due)
+    <= rules.bytes_due_at(frames[..start], due) + rules.bytes_sharing(frames, start)
+
+  if start == end { return }
+  first_frames_have_fewer(frames, start + 1, end)
+  frames_that_own_nothing(frames, start + 1, end, due)
 }
 
 proof fn first_frames_fit(

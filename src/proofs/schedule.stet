@@ -2,6 +2,16 @@
 
 part of schedule
 
+proof fn sharers_add_up(frames: [Frame], start: Int, end: Int) {
+  require packets.are_sharers(frames, start, end)
+  decreases end - start
+  claim frames[start..end].sum(other => packets.bytes_in_first(0, other))
+    == rules.bytes_sharing(frames, start)
+  claim rules.bytes_sharing(frames, start) <= (end - start) * packets.body_size
+
+  if start < end and rules.packets_of(frames[start]) == 0 { sharers_add_up(frames, start + 1, end) }
+}
+
 // A lane's running totals are never too hopeful: a burst within its `room` really fits.
 proof fn room_is_real(lane: Lane, burst: Burst, delay: Int) {
   require burst.slot - delay == lane.now
