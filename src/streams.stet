@@ -192,12 +192,13 @@ pub spec fn has_no_fault(stream: [Packet]) -> Bool {
 // Whether a stream is whole, undamaged, and never overflows a buffer or brings a frame late.
 pub spec fn is_sound(stream: [Packet]) -> Bool { has_no_fault(stream) and is_whole(stream) }
 
-// Whether a stream has just these tracks, with the same names, buffers, frames and bytes.
+// Whether a stream has just these tracks, with the same names, buffers, packing, frames and bytes.
 pub spec fn holds(stream: [Packet], all: [Track], contents: [List<u8>]) -> Bool {
   header_size(stream) == 1 + all.size and contents.size == all.size and every t, track in all {
     track_of(stream, t) is some(header)
       and header.name == track.name
       and header.buffer == track.buffer
+      and header.is_packed == track.is_packed
       and received(stream, t).frames == track.frames
       and received(stream, t).bytes == contents[t]
   }

@@ -29,3 +29,14 @@ test "padding has nothing left over from an earlier block" {
     expect stream[slot * 188 + 1..slot * 188 + 184].all(byte => byte == 0)
   }
 }
+
+// The number is from the program as it was before it could pack. It covers every byte.
+test "unpacked tracks give the stream that they always did" {
+  all = [
+    track("a", 900, List.filled_by(400, n => (u32(n * 37 % 600), n * 10))),
+    track("b", 99, List.filled_by(500, n => (u32(n % 40), n * 8))),
+  ]
+
+  stream = stream_of(all, plans.plan(all, slot_each_ms, none))
+  expect stream.be32(stream.size - 4) == 877_717_630
+}
