@@ -111,6 +111,7 @@ inline fn Block.put_piece<E>(
   given
 }
 
+// Fills in that packet, apart from its checksum.
 inline fn put_parts<E>(
   edit packet: [u8],
   number: u8,
@@ -120,7 +121,7 @@ inline fn put_parts<E>(
   read_next: fn(Size, edit [u8]) fails E,
 ) -> ProofOnly<List<List<u8>>> fails E {
   require packet.size == packets.size
-  proved require owner < track.frames.size, index < rules.packets_of(track.frames[owner])
+  require owner < track.frames.size, index < packets.owned_by(track.frames[owner])
   claim if succeeds {
     packet[0] == number and has_parts(packet, track.frames, owner, index, result)
   }
