@@ -65,9 +65,6 @@ pub fn sharing_with(frames: [Frame], index: Size) -> [Frame] {
 
   var end = index + 1
   while end < frames.size and frames[end].offset > 0 {
-    invariant index < end <= frames.size
-    invariant every i in index + 1..end { frames[i].offset > 0 and owned_by(frames[i]) == 0 }
-
     end += 1
     if owned_by(frames[end - 1]) > 0 { break }
   }

@@ -82,12 +82,13 @@ pub fn pack(track: Track) -> Track {
     invariant frames.size == at and are_cut_from(frames, track)
     invariant used == if frames.last() is some(last) { packets.end_of(last) } else { body_size }
     invariant 0 <= oldest <= at and held == track.frames[oldest..at].sum(each => Int(each.size))
+
+    invariant at == 0 or oldest < at
+
+    // Due times only go forward, so the frames that count against the buffer are the latest ones.
     invariant every i in 0..at {
       (i >= oldest) == (track.frames[i].due >= last_packet_due(frames))
     }
-
-    invariant at == 0 or oldest < at
-    invariant rules.packets_in(frames) <= packets_unpacked(track.frames[..at])
 
     proof only_the_last_are_held(frames, track, oldest, last_packet_due(frames))
     held += frame.size

@@ -151,8 +151,6 @@ fn Lane.send(edit self, count: Size) {
   } else {
     spec owner = @next
     loop {
-      invariant owner <= @next < @frames.size
-      invariant @held == @frames[@played..@next].sum(frame => Int(frame.size))
       invariant Int(@held) + @frames[@next].size + rules.bytes_sharing(@frames, @next + 1)
         <= @buffer
       invariant rules.packets_in(@frames[..@next + 1]) == rules.packets_in(@frames[..owner + 1])

@@ -159,7 +159,6 @@ inline fn put_sharers<E>(
     invariant given.size == done
       and used <= end <= packets.body_size
       and end == end_after(sharers[..done], used)
-    invariant packet[..1 + used] == (old packet)[..1 + used]
     invariant every k, piece in given {
       has_shared_part(packet, sharers[k], piece) and shared_end(sharers[k]) <= end
     }

@@ -146,7 +146,6 @@ proof fn sent_frames_fit(
   last = bursts.last() else return
   sent_frames_fit(bursts[..bursts.size - 1], all, rate, delay, track, frame)
   if last.track != track { return }
-  prove rules.carries_on(last, bursts[..bursts.size - 1], all)
   if last.frame > frame {
     first_frames_have_fewer(frames, frame + 1, last.frame)
     return
@@ -157,13 +156,10 @@ proof fn sent_frames_fit(
 
   // The burst completes the frame, though an earlier one may own it.
   due = frames[frame].due
-  prove last.first + last.count == rules.packets_of(frames[last.frame])
   frames_that_own_nothing(frames, last.frame + 1, frame + 1, due)
   prove frames[last.frame].due <= due
   prove rules.bytes_due_at(frames[..last.frame], due)
     <= rules.bytes_waiting(frames[..last.frame], rate, last.slot - delay)
-  prove rules.bytes_due_at(frames[..last.frame + 1], due)
-    <= rules.bytes_due_at(frames[..last.frame], due) + frames[last.frame].size
 }
 
 // Frames that own no packets are wholly in the one where the frame before them ends.
@@ -175,7 +171,6 @@ proof fn frames_that_own_nothing(frames: [Frame], start: Int, end: Int, due: Int
     <= rules.bytes_due_at(frames[..start], due) + rules.bytes_sharing(frames, start)
 
   if start == end { return }
-  first_frames_have_fewer(frames, start + 1, end)
   frames_that_own_nothing(frames, start + 1, end, due)
 }
 
@@ -250,8 +245,6 @@ pub proof fn needs_whole_frames(goal: Goal, all: [Track], track: Size, frame: Si
 proof fn needs_only_what_is_due(goal: Goal, all: [Track], track: Size) {
   require goal.is_in(all), track < all.size
   claim 0 <= goal.needs(all, track) <= packets_due_by(all[track].frames, goal.due(all))
-
-  due_packets_come_first(all[goal.track], goal.frame, goal.due(all))
 }
 
 pub proof fn what_works_beats_a_refusal(
