@@ -38,6 +38,24 @@ larger stream, `join` writes nothing, and gives the exact size. `check` and `spl
     $ tmp/weave join demo --rate 64k --max-size 10k --out tmp/small.weave
     weave: the stream would be 10340 bytes, and --max-size allows 10000. It ends with frame 16 of picture, due at 1.875000 s.
 
+Each frame starts a new packet, which wastes much of the rate on small ones. `--pack NAME` lets a
+track's frames share packets, and is given once for each track to be packed. The report then says
+what that saved.
+
+    $ tmp/weave join demo --rate 64k --pack picture --pack sound --out tmp/packed.weave
+    startup delay: 0.164500 s (7 packets)
+    stream: 1.222000 s (52 packets) at 64000 bit/s, 69.2% padding
+    track      frames  bytes  buffer  fullest  least margin
+    picture        16   1161     400      330    0.023500 s
+    sound           4     26      64       26    0.000000 s
+    subtitles       3     34      32       18    0.226500 s
+    packed picture: 8 packets instead of 20
+    packed sound: 1 packet instead of 4
+
+`check` and `split` need no option for such a stream. It has version 2 of the format, which older
+programs refuse. A shared packet needs room for all of its frames' bytes at once, so a track with a
+tight buffer can be refused packed though it works unpacked.
+
 It exits with 1 if tracks can't be scheduled or a stream fails the check, and with 2 for a wrong
 option, a mistake in the tracks' files, a stream over `--max-size`, or a file that can't be read or
 written.
@@ -57,15 +75,23 @@ Due times count from the end of the startup delay. A packet's bytes take up room
 to be sent, and a frame leaves its buffer whole at its due time. src/container.stet describes the
 stream's format.
 
-A two-hour film of 4 GB takes under 2 seconds to weave and 1 to check, plus the disk's time, in 50 MB
-of memory.
+A two-hour film of 4 GB takes about 2 seconds to weave and 1 to check, plus the disk's time, in 50 MB
+of memory, packed or not.
 
 ## How sure it is
 
 **Proved,** for every input. The exact terms are in src/rules.stet (a playable schedule),
 src/attempts.stet (the best one) and src/streams.stet (a sound stream).
 
-*Planning,* from the parsed tracks and options to a schedule or a refusal:
+*Packing,* from the parsed tracks and the names that were read (src/packing.stet has the terms):
+- Just the named tracks are packed, and the names are refused just if one is no track's.
+- A packed track keeps its frames' sizes and due times. Each frame shares a packet exactly when 11
+  bytes are left there, and the buffer can hold it with the earlier frames that are due no sooner
+  than that packet.
+- It takes no more packets than it would unpacked.
+
+*Planning,* from the tracks, as they're cut, and the options to a schedule or a refusal. "No order"
+means none of those packets, and says nothing of another packing:
 - In any schedule that's accepted, no buffer overflows, and every frame is complete by its due time.
   It has every packet of every track once, in order, and never two at the same time.
 - Tracks are refused only if no order of their packets would work within the ceiling on the delay.
@@ -80,8 +106,8 @@ src/attempts.stet (the best one) and src/streams.stet (a sound stream).
 - Planning always ends, and can't crash short of running out of memory or past 2^56 packets.
 
 *Writing,* from the bytes that the writer is handed to the packets that it builds:
-- The stream reads back as the same names, buffer sizes, frame sizes, due times and bytes, with the
-  plan's rate and delay.
+- The stream reads back as the same names, buffer sizes, packing, frame sizes, due times and bytes,
+  with the plan's rate and delay.
 - It's sound, as long as no two tracks have the same name.
 - It has just the size that's worked out beforehand from the plan.
 - The writer's own code can't index out of range or overflow.
@@ -89,8 +115,10 @@ src/attempts.stet (the best one) and src/streams.stet (a sound stream).
 *Checking,* of a file that's read from its start and doesn't change meanwhile:
 - A file passes only if it's sound, and no fault is found in one that is. Sound means that its
   headers are valid and its checksums match, it has every frame that its header lists and nothing
-  after them, no frame is late or out of order, and no buffer overflows.
-- From each packet, the checker takes just the bytes, size and due time that it carries.
+  after them, no frame is late or out of order, and no buffer overflows. That goes for every frame
+  of a shared packet.
+- From each packet, the checker takes just the bytes that it carries, and the sizes and due times of
+  the frames that it completes.
 - No file can make the checker index out of range or overflow, short of being so long that a counter
   runs out.
 
@@ -103,17 +131,19 @@ src/attempts.stet (the best one) and src/streams.stet (a sound stream).
 
 **Checked on every run:** before `join`'s file gets its name, its bytes go through the checker, which
 shares none of the scheduler's logic. What that reads is compared with the tracks: names, buffer
-sizes, frame sizes and due times exactly, and the bytes by a CRC-32C of each data file.
+sizes, packing, frame sizes and due times exactly, and the bytes by a CRC-32C of each data file.
 
 **Only tested:**
 - The round trip's files: reading the tracks, passing the writer's packets on to `join`'s output, and
   passing what the checker takes from each packet on to `split`'s files. Generated tracks and a film
   go through both commands.
-- Reading the options, and passing them to the planner.
-- The wording of the reports, their times, totals, `fullest` and `least margin`, and that making one
-  doesn't crash.
+- Reading the options, and passing them to the packing and the planner.
+- The wording of the reports, their times, totals, `fullest`, `least margin` and counts of packets,
+  and that making one doesn't crash.
 - Which frame a refusal for size names, by comparing with what the checker reads from the stream.
 - Where each field is in a packet. The proofs only show that the reader undoes the writer.
+- That the version is 2 just if a track is packed, and that unpacked tracks give the same bytes as
+  they did before `--pack`.
 - That damage, or a lost or repeated packet, makes a checksum wrong.
 - That each packet is the most urgent one that fits, by comparing with a plain scheduler.
 - That `split` tells its own drafts from other people's files, and deletes none of those.
