@@ -1,29 +1,38 @@
 # Notes
 
 ## Open questions
-None.
+- Should a refusal say so when the margin itself is too long for a buffer? With `buffer 10`, `6 1` and
+  `6 1.02`, a margin of 40ms needs both frames in the buffer at once, so no rate helps. The ticket gives
+  no new ending, so it still says "it takes a higher rate or larger buffers". Larger buffers do work,
+  but so might a smaller margin, which it doesn't mention.
 
 ## Rules that must always hold
 1. No buffer overflows in a stream that the program writes, packed or not.
-2. Every frame in such a stream is complete by its due time.
+2. Every frame in such a stream is complete at least `--margin` before its due time. For `join`, one
+   that would miss the margin is late.
 3. Separating the tracks gives back the exact original bytes.
 4. Tracks are refused as late only if no order of their packets would work, cut as the user asked. Then
    the report names the frame that would be late, and nothing is written.
-5. The startup delay is no longer than it has to be for those packets.
-6. The checker passes a file only if it's whole, undamaged and keeps rules 1 and 2, and no file can
-   crash it.
+5. The startup delay is no longer than it has to be for those packets and that margin.
+6. The checker passes a file only if it's whole, undamaged and keeps rules 1 and 2 with a margin of 0,
+   and no file can crash it.
 7. `join` never writes a stream larger than `--max-size`, and the size that it reports in refusing
    works as the limit, up to 1000000000G.
 8. The limit never changes a stream: tracks that are within it give the same bytes, whatever it is.
-9. All that a refusal says is true of the packing that was asked for, even if another would work.
+9. All that a refusal says is true of the packing and margin that were asked for, even if others would
+   work.
 10. A packed track never takes more packets than it would unpacked.
 11. Without `--pack`, a stream has version 1, and is byte for byte what it was before that option.
+12. With no `--margin`, or with 0, every stream and refusal is byte for byte what it was before that
+    option.
 
 ## Other rules
 - A packet takes its room in a buffer from the moment that it starts, and has only arrived once it
   ends.
 - A buffer holds only the frames' own bytes, and a frame leaves it whole, at its due time. A player is
   assumed to keep the frames' sizes and due times elsewhere.
+- A margin only changes when a frame has to be complete. The frame still keeps its room until its
+  listed due time, and the cut goes by the listed times too.
 - Each frame starts a new packet, unless its track is packed. Then it begins in the packet where the
   one before it ends, if 11 bytes are left there for its label, and the buffer can hold it whole along
   with all of the earlier frames, whole, that are due no sooner than that packet.
@@ -52,6 +61,8 @@ None.
   time (before it or after, empty or not), the report gives their number and their bytes, without
   commas, and suggests no rate.
 - "A higher rate or larger buffers" is suggested at every rate, even the highest.
+- A margin that isn't 0 begins every refusal for a late frame, even one that's larger than its buffer,
+  and no refusal for size. A wrong `--margin` is refused before the tracks are read.
 - `--max-delay` can be up to 36,000 years. If no delay would work, the report says so, whatever it is.
 - Tracks that can't be scheduled are refused for that, whatever their size. So a stream with the delay
   that's suggested may still be over `--max-size`.
