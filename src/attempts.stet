@@ -5,38 +5,41 @@ part proofs/attempts
 
 import ./rules
 import ./schedule { Burst, Late }
-import ./timing { Rate, slot_scale }
+import ./timing { Margin, Rate, slot_scale }
 import ./tracks { Frame, Track }
 
 // Any packets in any order, with any startup delay.
 pub data Attempt { delay: Size, bursts: List<Burst> }
 
-pub spec fn Attempt.works(self, all: [Track], rate: Rate) -> Bool {
-  rules.is_playable(@bursts, all, rate, @delay)
+pub spec fn Attempt.works(self, all: [Track], rate: Rate, margin: Margin) -> Bool {
+  rules.is_playable(@bursts, all, rate, margin, @delay)
 }
 
-pub spec fn no_shorter_delay_works(all: [Track], rate: Rate, delay: Int) -> Bool {
+pub spec fn no_shorter_delay_works(all: [Track], rate: Rate, margin: Margin, delay: Int) -> Bool {
   every attempt: Attempt {
-    if attempt.works(all, rate) { attempt.delay >= delay }
+    if attempt.works(all, rate, margin) { attempt.delay >= delay }
   }
 }
 
-// Returns the first slot that ends after a due time, counting from when the player's clock starts.
-pub spec fn deadline(due: Int, rate: Rate) -> Int { due * rate / slot_scale }
+// Returns the first slot that ends too late to leave the margin before a due time, counting from
+// when the player's clock starts.
+pub spec fn deadline(due: Int, rate: Rate, margin: Margin) -> Int {
+  ((due - margin) * rate).floor_div(slot_scale)
+}
 
 pub spec fn packets_due_by(frames: [Frame], due: Int) -> Int {
   frames.sum(frame => if frame.due <= due { rules.packets_of(frame) } else { 0 })
 }
 
 // Returns the delay that gives the header, and each packet that's due by some time, a slot by then.
-pub spec fn delay_for(all: [Track], rate: Rate, due: Int) -> Int {
-  1 + all.size + all.sum(track => packets_due_by(track.frames, due)) - deadline(due, rate)
+pub spec fn delay_for(all: [Track], rate: Rate, margin: Margin, due: Int) -> Int {
+  1 + all.size + all.sum(track => packets_due_by(track.frames, due)) - deadline(due, rate, margin)
 }
 
 // Whether a delay would be long enough if the buffers had no limit.
-pub spec fn leaves_time(all: [Track], rate: Rate, delay: Int) -> Bool {
+pub spec fn leaves_time(all: [Track], rate: Rate, margin: Margin, delay: Int) -> Bool {
   every track in all {
-    every frame in track.frames { delay_for(all, rate, frame.due) <= delay }
+    every frame in track.frames { delay_for(all, rate, margin, frame.due) <= delay }
   }
 }
 
@@ -74,13 +77,13 @@ pub spec fn Goal.needs(self, all: [Track], track: Int) -> Int {
 }
 
 // Whether it safely sends every frame before a late one, and all but that one's missing packets.
-pub spec fn Attempt.stops_at(self, late: Late, all: [Track], rate: Rate) -> Bool {
+pub spec fn Attempt.stops_at(self, late: Late, all: [Track], rate: Rate, margin: Margin) -> Bool {
   goal = goal_of(late)
   goal.is_in(all)
     and 0 < late.missing <= rules.packets_of(all[late.track].frames[late.frame])
     and rules.take_turns(@bursts, 1 + all.size)
     and rules.are_in_order(@bursts, all)
-    and (every burst in @bursts { rules.is_safe(burst, all, rate, @delay) })
+    and (every burst in @bursts { rules.is_safe(burst, all, rate, margin, @delay) })
     and rules.packets_sent(@bursts, late.track) == goal.needs(all, late.track) - late.missing
     and every t in 0..all.size {
       t == late.track or rules.packets_sent(@bursts, t) >= goal.needs(all, t)
@@ -88,9 +91,15 @@ pub spec fn Attempt.stops_at(self, late: Late, all: [Track], rate: Rate) -> Bool
 }
 
 // Whether some order, within the delay, gets as far as a report says.
-pub spec fn can_be_reached(late: Late, all: [Track], rate: Rate, max_delay: Size?) -> Bool {
+pub spec fn can_be_reached(
+  late: Late,
+  all: [Track],
+  rate: Rate,
+  margin: Margin,
+  max_delay: Size?,
+) -> Bool {
   any attempt: Attempt {
-    attempt.is_within(max_delay) and attempt.stops_at(late, all, rate)
+    attempt.is_within(max_delay) and attempt.stops_at(late, all, rate, margin)
   }
 }
 
@@ -110,37 +119,50 @@ pub spec fn Attempt.is_possible(self, all: [Track], rate: Rate) -> Bool {
     }
 }
 
-// Returns how many of the packets that a goal needs haven't arrived when its frame is due.
-pub spec fn Attempt.shortfall(self, goal: Goal, all: [Track], rate: Rate) -> Int {
+// Returns how many of the packets that a goal needs haven't arrived by its frame's deadline.
+pub spec fn Attempt.shortfall(self, goal: Goal, all: [Track], rate: Rate, margin: Margin) -> Int {
   require goal.is_in(all)
 
-  end = @delay + deadline(goal.due(all), rate)
+  end = @delay + deadline(goal.due(all), rate, margin)
   range_list(0, all.size).sum(t => max(goal.needs(all, t) - sent_before(@bursts, t, end), 0))
 }
 
 // Whether every order, within the delay, is at least as far behind as a report says.
-pub spec fn cannot_be_beaten(late: Late, all: [Track], rate: Rate, max_delay: Size?) -> Bool {
+pub spec fn cannot_be_beaten(
+  late: Late,
+  all: [Track],
+  rate: Rate,
+  margin: Margin,
+  max_delay: Size?,
+) -> Bool {
   goal_of(late).is_in(all) and every attempt: Attempt {
     if attempt.is_within(max_delay) and attempt.is_possible(all, rate) {
-      attempt.shortfall(goal_of(late), all, rate) >= late.missing
+      attempt.shortfall(goal_of(late), all, rate, margin) >= late.missing
     }
   }
 }
 
 // Whether it's the first frame that can't be on time along with those before it, and lacks just as
 // many packets as it has to.
-pub spec fn is_first_late(late: Late, all: [Track], rate: Rate, max_delay: Size?) -> Bool {
-  can_be_reached(late, all, rate, max_delay) and cannot_be_beaten(late, all, rate, max_delay)
+pub spec fn is_first_late(
+  late: Late,
+  all: [Track],
+  rate: Rate,
+  margin: Margin,
+  max_delay: Size?,
+) -> Bool {
+  can_be_reached(late, all, rate, margin, max_delay)
+    and cannot_be_beaten(late, all, rate, margin, max_delay)
 }
 
-pub spec fn nothing_works(all: [Track], rate: Rate, max_delay: Size?) -> Bool {
+pub spec fn nothing_works(all: [Track], rate: Rate, margin: Margin, max_delay: Size?) -> Bool {
   every attempt: Attempt {
-    not (attempt.is_within(max_delay) and attempt.works(all, rate))
+    not (attempt.is_within(max_delay) and attempt.works(all, rate, margin))
   }
 }
 
 // Returns the longest delay that's no better than this one. Once a delay leaves time for every
 // packet, only the buffers can make a frame late, and so no delay is better.
-pub spec fn as_good_as(all: [Track], rate: Rate, delay: Size) -> Size? {
-  if leaves_time(all, rate, delay) { none } else { delay }
+pub spec fn as_good_as(all: [Track], rate: Rate, margin: Margin, delay: Size) -> Size? {
+  if leaves_time(all, rate, margin, delay) { none } else { delay }
 }

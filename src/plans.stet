@@ -8,11 +8,11 @@ import ./attempts { Attempt }
 import ./packets
 import ./rules
 import ./schedule { Burst, Late }
-import ./timing { Rate }
+import ./timing { Margin, Rate }
 import ./tracks { Frame, Track }
 
 // The player's clock starts `delay` slots into the stream.
-pub data Plan { rate: Rate, delay: Size, bursts: List<Burst> }
+pub data Plan { rate: Rate, margin: Margin, delay: Size, bursts: List<Burst> }
 
 pub type Cause =
   | larger_than_buffer
@@ -22,21 +22,26 @@ pub type Cause =
 
 pub data Refusal { late: Late, cause: Cause }
 
-// Schedules the tracks with the shortest delay that works. `max_delay` is in slots.
-pub fn plan(all: [Track], rate: Rate, max_delay: Size?) -> Plan fails Refusal {
+// Schedules the tracks with the shortest delay that gives the margin. `max_delay` is in slots.
+pub fn plan(all: [Track], rate: Rate, max_delay: Size?, margin: Margin = 0) -> Plan fails Refusal {
   claim if succeeds {
-    result.rate == rate and rules.is_playable(result.bursts, all, rate, result.delay)
+    result.rate == rate
+      and result.margin == margin
+      and rules.is_playable(result.bursts, all, rate, margin, result.delay)
   }
 
   claim if succeeds and max_delay is some(allowed) { result.delay <= allowed }
-  claim if succeeds { attempts.no_shorter_delay_works(all, rate, result.delay) }
+  claim if succeeds {
+    attempts.no_shorter_delay_works(all, rate, margin, result.delay)
+  }
+
   claim terminates
 
   // Tracks are refused only if no order of packets works, and all that a refusal says is true.
-  claim fails == attempts.nothing_works(all, rate, max_delay)
+  claim fails == attempts.nothing_works(all, rate, margin, max_delay)
   claim if fails refusal {
     ceiling = if refusal.cause is :delay_too_short(_) { max_delay } else { none }
-    attempts.is_first_late(refusal.late, all, rate, ceiling)
+    attempts.is_first_late(refusal.late, all, rate, margin, ceiling)
   }
 
   claim if fails refusal and refusal.cause is not :delay_too_short(_) {
@@ -61,35 +66,35 @@ pub fn plan(all: [Track], rate: Rate, max_delay: Size?) -> Plan fails Refusal {
 
   // Nobody is told to get a larger buffer if another rate would have done.
   claim if fails refusal and refusal.cause is :larger_than_buffer | :larger_together(_, _) {
-    every other: Rate { attempts.nothing_works(all, other, none) }
+    every other: Rate { attempts.nothing_works(all, other, margin, none) }
   }
 
   claim if fails refusal and refusal.cause is :delay_too_short(needed) {
     max_delay is some(allowed)
       and allowed < needed
-      and attempts.no_shorter_delay_works(all, rate, needed)
-      and any attempt: Attempt { attempt.delay == needed and attempt.works(all, rate) }
+      and attempts.no_shorter_delay_works(all, rate, margin, needed)
+      and any attempt: Attempt { attempt.delay == needed and attempt.works(all, rate, margin) }
   }
 
-  delay = least_delay(all, rate)
+  delay = least_delay(all, rate, margin)
   prove every attempt: Attempt {
-    if attempt.works(all, rate) { attempt.delay >= delay }
+    if attempt.works(all, rate, margin) { attempt.delay >= delay }
   } by {
-    attempts.what_works_leaves_time(attempt, all, rate)
+    attempts.what_works_leaves_time(attempt, all, rate, margin)
   }
 
-  bursts = schedule.bursts(all, rate, delay) catch late {
-    proof attempts.what_is_due_together_has_to_fit(all, late.track, late.frame)
+  bursts = schedule.bursts(all, rate, margin, delay) catch late {
+    proof attempts.what_is_due_together_has_to_fit(all, margin, late.track, late.frame)
     fail Refusal { late, cause: cause_of(all[late.track], late.frame) }
   }
 
   if max_delay is some(allowed) and allowed < delay {
-    late = first_late(all, rate, allowed)
-    proof attempts.what_is_due_together_has_to_fit(all, late.track, late.frame)
+    late = first_late(all, rate, margin, allowed)
+    proof attempts.what_is_due_together_has_to_fit(all, margin, late.track, late.frame)
     fail Refusal { late, cause: :delay_too_short(delay) }
   }
 
-  Plan { rate, delay, bursts }
+  Plan { rate, margin, delay, bursts }
 }
 
 // Says why a frame is late whatever the delay.
@@ -104,12 +109,12 @@ fn cause_of(track: Track, index: Size) -> Cause {
 }
 
 // Returns the frame that would be late with a delay that's too short.
-fn first_late(all: [Track], rate: Rate, delay: Size) -> Late {
-  proved require not attempts.leaves_time(all, rate, delay)
-  claim attempts.is_first_late(result, all, rate, delay)
+fn first_late(all: [Track], rate: Rate, margin: Margin, delay: Size) -> Late {
+  proved require not attempts.leaves_time(all, rate, margin, delay)
+  claim attempts.is_first_late(result, all, rate, margin, delay)
 
-  _bursts = schedule.bursts(all, rate, delay) catch late { return late }
-  proof attempts.what_works_leaves_time(Attempt { delay, bursts: _bursts }, all, rate)
+  _bursts = schedule.bursts(all, rate, margin, delay) catch late { return late }
+  proof attempts.what_works_leaves_time(Attempt { delay, bursts: _bursts }, all, rate, margin)
   unreachable()
 }
 
@@ -126,9 +131,9 @@ fn unreachable() -> never {
 // than packets that have to go within it. A stretch that begins when a buffer gets room is the same
 // at every delay, so only those that begin with the stream can be helped. If this delay fails, all
 // do.
-fn least_delay(all: [Track], rate: Rate) -> Size {
-  claim attempts.leaves_time(all, rate, result)
-  claim result == 0 or not attempts.leaves_time(all, rate, result - 1)
+fn least_delay(all: [Track], rate: Rate, margin: Margin) -> Size {
+  claim attempts.leaves_time(all, rate, margin, result)
+  claim result == 0 or not attempts.leaves_time(all, rate, margin, result - 1)
 
   var frames = all.flat_map(track => track.frames)
   frames.sort_by_int(frame => frame.due)
@@ -136,14 +141,15 @@ fn least_delay(all: [Track], rate: Rate) -> Size {
   var needed = packets.in_header(all.size), delay = 0
   for at, frame in frames {
     invariant needed == 1 + all.size + rules.packets_in(frames[..at])
-    invariant every i in 0..at { delay_up_to(frames, i, all.size, rate) <= delay }
-    invariant delay == 0 or any i in 0..at { delay_up_to(frames, i, all.size, rate) == delay }
+    invariant every i in 0..at { delay_up_to(frames, i, all.size, rate, margin) <= delay }
+    invariant delay == 0
+      or any i in 0..at { delay_up_to(frames, i, all.size, rate, margin) == delay }
 
     needed = Size.of(needed + packets.owned_by(frame)) else schedule.too_many_packets()
-    delay = max(delay, needed - timing.slots_ended(frame.due, rate))
+    delay = max(delay, needed - timing.slots_ended(frame.due - margin, rate))
   }
 
-  proof one_list_will_do(all, frames, rate, delay)      // This delay is enough,
-  proof one_list_will_do(all, frames, rate, delay - 1)  // and one slot less isn't.
-  delay
+  proof one_list_will_do(all, frames, rate, margin, delay)      // This delay is enough,
+  proof one_list_will_do(all, frames, rate, margin, delay - 1)  // and one slot less isn't.
+  Size.of(delay) else schedule.too_many_packets()
 }

@@ -30,6 +30,32 @@ test "a ceiling on the delay is met, or the delay that's needed is given" {
   }
 }
 
+test "the delay gives a frame that's due at 0 its margin, in whole packets" {
+  (margin, delay) = each((0, 3), (1, 4), (1000, 4), (1001, 5), (3_600_000_000, 3_600_003))
+  expect plan([track("a", 9, [(9, 0)])], slot_each_ms, none, margin).delay == delay
+}
+
+test "a due time and a margin aren't rounded to slots separately" {
+  all = [Track { name: "a", buffer: 9, frames: [Frame { size: 9, due: 1500 }] }]
+  expect [0, 500, 501].map(margin => plan(all, slot_each_ms, none, margin).delay) == [2, 2, 3]
+}
+
+test "a margin adds no delay if there's time to spare, or no frame" {
+  frames: List<(u32, Int)> = each([], [(9, 50)])
+  expect plan([track("a", 9, frames)], slot_each_ms, 0, margin: 47_000).delay == 0
+}
+
+test "the packets that would miss the margin count as missing, even if it's before the stream" {
+  (ceiling, missing) = each((0, 3), (3, 3), (4, 2), (5, 1))
+  _ = plan([track("a", 999, [(400, 1)])], slot_each_ms, ceiling, margin: 2000) catch refusal {
+    expect refusal
+      == Refusal { late: Late { track: 0, frame: 0, missing }, cause: :delay_too_short(6) }
+    return
+  }
+
+  panic("it wasn't refused")
+}
+
 test "a longer delay isn't suggested if it wouldn't help" {
   expect plan([track("a", 400, [(400, 0), (400, 2)])], slot_each_ms, 0) fails Refusal {
     late: Late { track: 0, frame: 1, missing: 1 },
@@ -81,7 +107,7 @@ fn can_be_planned(all: [Track], rate: Rate) -> Bool {
 
 // Tries every order of packets and padding, with a slot each millisecond. A state is how many
 // packets of each track have gone.
-fn some_order_works(all: [Track], delay: Int) -> Bool {
+fn some_order_works(all: [Track], margin: Int, delay: Int) -> Bool {
   cuts = all.map(plain_cut)
   var states = Set.of([List.filled(all.size, 0)]), start = (1 + all.size - delay) * 1000
   while not states.is_empty() {
@@ -90,7 +116,9 @@ fn some_order_works(all: [Track], delay: Int) -> Bool {
     for state in states {
       var is_late = false
       for t, cut in cuts {
-        if cut[state[t]..].any(parts => parts.any(p => p.due < start + 1000)) { is_late = true }
+        if cut[state[t]..].any(parts => parts.any(p => p.due < start + 1000 + margin)) {
+          is_late = true
+        }
       }
 
       if is_late { continue }
@@ -126,18 +154,19 @@ fn random_track(edit rng: random.Rng) -> Track {
 test "no order of packets does better than the plan" {
   set_time_limit(120s)
   is_packed = each(false, true)
+  margin = each(0, 500, 1200)
   var rng = random.new(1), accepted = 0, refused = 0
   for _ in 0..400 {
     drawn = [random_track(edit rng), random_track(edit rng), random_track(edit rng)]
     all = drawn.map(each_track => if is_packed { pack(each_track) } else { each_track })
-    planned = plan(all, slot_each_ms, none) catch _ {
-      expect not some_order_works(all, 32)  // which is enough to send everything beforehand
+    planned = plan(all, slot_each_ms, none, margin) catch _ {
+      expect not some_order_works(all, margin, 32)  // which is enough to send everything beforehand
       refused += 1
       continue
     }
 
-    expect some_order_works(all, planned.delay)
-    expect planned.delay == 0 or not some_order_works(all, planned.delay - 1)
+    expect some_order_works(all, margin, planned.delay)
+    expect planned.delay == 0 or not some_order_works(all, margin, planned.delay - 1)
     accepted += 1
   }
 

@@ -55,10 +55,11 @@ pub spec fn is_part_of(burst: Burst, frames: [Frame]) -> Bool {
     and burst.first + burst.count <= packets_of(frames[burst.frame])
 }
 
-// Whether a burst ends by its frame's due time. Any other frames in it are due no sooner.
-pub spec fn is_on_time(burst: Burst, frames: [Frame], rate: Int, delay: Int) -> Bool {
+// Whether a burst ends at least the margin before its frame is due. Any other frames in it are due
+// no sooner.
+pub spec fn is_on_time(burst: Burst, frames: [Frame], rate: Int, margin: Int, delay: Int) -> Bool {
   burst.frame < frames.size
-    and (burst.slot + burst.count - delay) * slot_scale <= frames[burst.frame].due * rate
+    and (burst.slot + burst.count - delay) * slot_scale <= (frames[burst.frame].due - margin) * rate
 }
 
 // Whether, as a burst begins, the buffer has room for all of the bytes from its frame's start to
@@ -69,11 +70,11 @@ pub spec fn fits(burst: Burst, frames: [Frame], buffer: Int, rate: Int, delay: I
   bytes_waiting(frames[..burst.frame], rate, burst.slot - delay) + arrived <= buffer
 }
 
-pub spec fn is_safe(burst: Burst, all: [Track], rate: Int, delay: Int) -> Bool {
+pub spec fn is_safe(burst: Burst, all: [Track], rate: Int, margin: Int, delay: Int) -> Bool {
   if burst.track >= all.size { return false }
   track = all[burst.track]
   is_part_of(burst, track.frames)
-    and is_on_time(burst, track.frames, rate, delay)
+    and is_on_time(burst, track.frames, rate, margin, delay)
     and fits(burst, track.frames, track.buffer, rate, delay)
 }
 
@@ -103,9 +104,9 @@ pub spec fn are_in_order(bursts: [Burst], all: [Track]) -> Bool {
 }
 
 // Whether every packet of every track goes once, in order, in time and into a buffer that has room.
-pub spec fn is_playable(bursts: [Burst], all: [Track], rate: Int, delay: Int) -> Bool {
+pub spec fn is_playable(bursts: [Burst], all: [Track], rate: Int, margin: Int, delay: Int) -> Bool {
   take_turns(bursts, 1 + all.size)
     and are_in_order(bursts, all)
     and (every t, track in all { packets_sent(bursts, t) == packets_in(track.frames) })
-    and every burst in bursts { is_safe(burst, all, rate, delay) }
+    and every burst in bursts { is_safe(burst, all, rate, margin, delay) }
 }

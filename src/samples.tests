@@ -11,6 +11,7 @@ import ./tracks { Frame, Track }
 import ./writer
 
 pub type SmallRate = u32 where 100_000 <= it <= 400_000
+pub type SmallMargin = Int where 0 <= it <= 60_000
 type SmallSize = u32 where it <= 700
 type SpareRoom = Int where -20 <= it <= 900
 type Gap = Int where 0 <= it <= 12

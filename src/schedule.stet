@@ -1,8 +1,9 @@
 // Decides what goes in each slot of a stream.
 //
-// A packet can't go until its buffer has room, and has to go before its frame is due. Neither time
-// depends on the other tracks, and all packets take equally long. For such a problem, sending the
-// most urgent packet that can go (earliest deadline first) succeeds whenever any order would.
+// A packet can't go until its buffer has room, and has to arrive at least the margin before its
+// frame is due. Neither time depends on the other tracks, and all packets take equally long. For
+// such a problem, sending the most urgent packet that can go (earliest deadline first) succeeds
+// whenever any order would.
 
 must only panic explicitly
 
@@ -11,7 +12,7 @@ part proofs/schedule
 import ./attempts { Attempt, Goal }
 import ./packets
 import ./rules
-import ./timing { Rate }
+import ./timing { Margin, Rate }
 import ./tracks { Frame, Track }
 
 // Some packets that one frame owns, which go in consecutive slots.
@@ -23,8 +24,8 @@ pub data Burst {
   count: Size,
 }
 
-// The frame that would be late, and how many of its packets would be missing when it's due. It owns
-// them all, since one that it shares has gone with an earlier frame.
+// The frame that would be late, and how many of its packets would miss the margin. It owns them
+// all, since one that it shares has gone with an earlier frame.
 pub data Late { track: Size, frame: Size, missing: Size }
 
 // One track's progress, and the player's buffer for it. Slots count from when the player's clock
@@ -101,10 +102,10 @@ fn Lane.unsent(self) -> Int {
 }
 
 // Returns the first slot that's too late for the frame that's being sent.
-fn Lane.deadline(self) -> Int {
+fn Lane.deadline(self, margin: Margin) -> Int {
   require not @is_finished()
 
-  timing.slots_ended(@frames[@next].due, @rate)
+  timing.slots_ended(@frames[@next].due - margin, @rate)
 }
 
 spec fn Lane.is_for(self, track: Track, rate: Rate) -> Bool {
@@ -167,28 +168,28 @@ fn Lane.send(edit self, count: Size) {
 
 // Returns the bursts in order, for a player whose clock starts `delay` slots into the stream. The
 // slots between bursts are padding.
-pub fn bursts(all: [Track], rate: Rate, delay: Size) -> List<Burst> fails Late {
-  claim if succeeds { rules.is_playable(result, all, rate, delay) }
-  spec longest = attempts.as_good_as(all, rate, delay)
-  claim if fails late { attempts.is_first_late(late, all, rate, longest) }
+pub fn bursts(all: [Track], rate: Rate, margin: Margin, delay: Size) -> List<Burst> fails Late {
+  claim if succeeds { rules.is_playable(result, all, rate, margin, delay) }
+  spec longest = attempts.as_good_as(all, rate, margin, delay)
+  claim if fails late { attempts.is_first_late(late, all, rate, margin, longest) }
   claim terminates
 
   var planned = List<Burst>(), now = packets.in_header(all.size) - delay
   var lanes = all.map(track => Lane(track.frames, track.buffer, rate, now))
-  proof attempts.nothing_is_lost_at_first(all, rate, delay)
+  proof attempts.nothing_is_lost_at_first(all, rate, margin, delay)
   loop {
     invariant every t, lane in lanes { lane.is_for(all[t], rate) and lane.now <= now }
-    invariant every burst in planned { rules.is_safe(burst, all, rate, delay) }
+    invariant every burst in planned { rules.is_safe(burst, all, rate, margin, delay) }
     invariant rules.take_turns(planned, 1 + all.size) and rules.are_in_order(planned, all)
     invariant delay + now
       >= if planned.last() is some(last) { last.slot + last.count } else { 1 + all.size }
     invariant every t, lane in lanes { rules.packets_sent(planned, t) == lane.progress() }
-    invariant attempts.has_lost_nothing(planned, now, all, rate, longest)
+    invariant attempts.has_lost_nothing(planned, now, all, rate, margin, longest)
     decreases Int.max_value() - now
 
     play_all_until(edit lanes, now)
     urgent = most_urgent(lanes, _ => true) else return planned
-    if lanes[urgent].deadline() <= now {
+    if lanes[urgent].deadline(margin) <= now {
       late = Late { track: urgent, frame: lanes[urgent].next, missing: lanes[urgent].unsent() }
       proof earlier_frames_have_gone(lanes, all, rate, attempts.goal_of(late))
       proof attempts.the_best_order_is_late(
@@ -197,25 +198,26 @@ pub fn bursts(all: [Track], rate: Rate, delay: Size) -> List<Burst> fails Late {
         late,
         all,
         rate,
+        margin,
       )
       fail late
     }
 
     // The choice stands until a frame is due or a full buffer gets room, so it's made once for all
     // of the slots before then.
-    until = first_vacancy(lanes, now, lanes[urgent].deadline())
+    until = first_vacancy(lanes, now, lanes[urgent].deadline(margin))
     if most_urgent(lanes, lane => lane.room > 0) is some(track) {
       edit lane = lanes[track]
       count = min(lane.room, until - now)
       slot = Size.of(delay + now) else too_many_packets()
       burst = Burst { slot, track, frame: lane.next, first: lane.sent, count }
       proof room_is_real(lane, burst, delay)
-      proof urgency_loses_nothing(lanes, planned, burst, now, all, rate, longest)
+      proof urgency_loses_nothing(lanes, planned, burst, now, all, rate, margin, longest)
       planned.push(burst)
       lane.send(count)
       now += count
     } else {
-      proof padding_loses_nothing(lanes, planned, until, all, rate, longest)
+      proof padding_loses_nothing(lanes, planned, until, all, rate, margin, longest)
       now = until
     }
   }

@@ -49,7 +49,7 @@ pub fn check<E>(take input: io.Reader, visit: fn(Event) fails E) -> Summary {
 // what that reads is compared with the tracks. So not even a bug in the scheduler or the writer
 // could leave a file that a player would fail on, or that separates into something else.
 pub fn save(out: Path, all: [Track], plan: Plan, edit sources: Sources) -> Summary {
-  proved require rules.is_playable(plan.bursts, all, plan.rate, plan.delay)
+  proved require rules.is_playable(plan.bursts, all, plan.rate, plan.margin, plan.delay)
 
   var player = Checker.new()
   {
@@ -73,7 +73,7 @@ fn write_checked(
   edit player: Checker,
   add: fn([u8]) fails io.Error,
 ) {
-  proved require rules.is_playable(plan.bursts, all, plan.rate, plan.delay)
+  proved require rules.is_playable(plan.bursts, all, plan.rate, plan.margin, plan.delay)
   claim if succeeds { Checker.finish returned _ and Originals.finish returned _ }
 
   var expected = Originals(all)

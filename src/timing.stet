@@ -9,6 +9,12 @@ import ./tracks { Micros }
 
 pub type Rate = u32 where it > 0  // in bits a second
 
+// How long before it's due each frame has to be complete, in microseconds. It's up to an hour.
+pub type Margin = Int where 0 <= it <= 3_600_000_000
+
+// A due time less a margin, which may be before the player's clock starts.
+pub type SignedMicros = Int where -(1 << 48) < it < 1 << 48
+
 // A slot lasts this many microseconds, divided by the rate.
 pub const slot_scale = packets.size * 8 * 1_000_000
 
@@ -19,11 +25,12 @@ claim slots_ended(1_000_000, 1504) == 1 and slots_begun(1_000_000, 1504) == 1
 // Reads a rate such as 64000, 64k or 1.5M.
 pub fn parse_rate(text: Str) -> Rate? { Rate.of(try decimals.parse_with_suffix(text)) }
 
-// Returns how many slots have ended by a time. A frame that's due then has to be sent in those.
-pub fn slots_ended(time: Micros, rate: Rate) -> Size {
+// Returns how many slots have ended by a time. A frame that's needed then has to be sent in those.
+// Before the clock starts, it's negative.
+pub fn slots_ended(time: SignedMicros, rate: Rate) -> Int {
   claim result * slot_scale <= time * rate < (result + 1) * slot_scale
 
-  Int(i128(time) * rate / slot_scale)
+  Int((i128(time) * rate).floor_div(slot_scale))
 }
 
 // Returns how many slots began before a time. A frame that's due then is in its buffer for those.

@@ -2,6 +2,8 @@ const slot_each_ms: Rate = 1_504_000
 
 expect [999, 1000, 1001].map(time => slots_ended(time, slot_each_ms)) == [0, 1, 1]
 expect [999, 1000, 1001].map(time => slots_begun(time, slot_each_ms)) == [1, 1, 2]
+expect [-1001, -1000, -1, 0].map(time => slots_ended(time, slot_each_ms)) == [-2, -1, -1, 0]
+expect slots_ended(-3_600_000_000, 4294967295) == -10_280_506_824
 expect slots_ended((1 << 48) - 1, 4294967295) == 803_807_060_726_828
 expect slots_within(300_000_000h, 4294967295) == Size.largest()
 expect seconds(25, slot_each_ms) == "0.025000"

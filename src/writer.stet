@@ -12,7 +12,7 @@ import ./rules
 import ./schedule { Burst }
 import ./sizes
 import ./streams { Packet, Received }
-import ./timing { Rate }
+import ./timing { Margin, Rate }
 import ./tracks { Frame, Track }
 
 const block_size = 1024 * packets.size
@@ -196,7 +196,7 @@ pub fn write<E>(
   add: fn([u8]) fails E,
 ) -> ProofOnly<Written> fails E {
   require all.size <= tracks.max_tracks
-  proved require rules.is_playable(plan.bursts, all, plan.rate, plan.delay)
+  proved require rules.is_playable(plan.bursts, all, plan.rate, plan.margin, plan.delay)
 
   // The stream reads back as the very tracks and bytes that went into it, and the checker passes
   // it.
@@ -238,7 +238,16 @@ pub fn write<E>(
 
       spec earlier = block.stream
       block.put_padding(add)
-      proof after_padding(earlier, block.stream[empty], all, header, bursts, burst, given)
+      proof after_padding(
+        earlier,
+        block.stream[empty],
+        all,
+        header,
+        plan.margin,
+        bursts,
+        burst,
+        given,
+      )
     }
 
     track = all[burst.track]
@@ -255,6 +264,7 @@ pub fn write<E>(
         block.stream[earlier.size],
         all,
         header,
+        plan.margin,
         bursts,
         burst,
         given,
@@ -268,7 +278,7 @@ pub fn write<E>(
   }
 
   block.flush(add)
-  proof after_last_burst(block.stream, all, header, plan.bursts, given)
+  proof after_last_burst(block.stream, all, header, plan.margin, plan.bursts, given)
   proof_only(Written { bytes: block.passed_on, given })
 }
 

@@ -70,31 +70,39 @@ proof fn sent_in_time(
   bursts: [Burst],
   all: [Track],
   rate: Rate,
+  margin: Margin,
   delay: Size,
   track: Size,
   due: Size,
 ) {
   require track < all.size, rules.are_in_order(bursts, all)
-  require every burst in bursts { rules.is_safe(burst, all, rate, delay) }
-  claim sent_before(bursts, track, delay + deadline(due, rate))
+  require every burst in bursts { rules.is_safe(burst, all, rate, margin, delay) }
+  claim sent_before(bursts, track, delay + deadline(due, rate, margin))
     >= min(rules.packets_sent(bursts, track), packets_due_by(all[track].frames, due))
 
   last = bursts.last() else return
-  sent_in_time(bursts[..bursts.size - 1], all, rate, delay, track, due)
+  sent_in_time(bursts[..bursts.size - 1], all, rate, margin, delay, track, due)
   if last.track == track { due_packets_come_first(all[track], last.frame, due) }
 }
 
-proof fn needs_the_delay_for(attempt: Attempt, all: [Track], rate: Rate, track: Size, frame: Size) {
-  require attempt.works(all, rate), track < all.size, frame < all[track].frames.size
+proof fn needs_the_delay_for(
+  attempt: Attempt,
+  all: [Track],
+  rate: Rate,
+  margin: Margin,
+  track: Size,
+  frame: Size,
+) {
+  require attempt.works(all, rate, margin), track < all.size, frame < all[track].frames.size
 
   spec due = all[track].frames[frame].due
-  claim delay_for(all, rate, due) <= attempt.delay
+  claim delay_for(all, rate, margin, due) <= attempt.delay
 
-  (bursts, start, end) = (attempt.bursts, 1 + all.size, attempt.delay + deadline(due, rate))
+  (bursts, start, end) = (attempt.bursts, 1 + all.size, attempt.delay + deadline(due, rate, margin))
   prove every t in 0..all.size {
     packets_due_by(all[t].frames, due) <= sent_before(bursts, t, end)
   } by {
-    sent_in_time(bursts, all, rate, attempt.delay, t, due)
+    sent_in_time(bursts, all, rate, margin, attempt.delay, t, due)
   }
 
   prove every t in 0..all.size { sent_before(bursts, t, start) == 0 } by {
@@ -114,14 +122,14 @@ proof fn needs_the_delay_for(attempt: Attempt, all: [Track], rate: Rate, track: 
   one_packet_a_slot(bursts, all.size, start, end)
 }
 
-pub proof fn what_works_leaves_time(attempt: Attempt, all: [Track], rate: Rate) {
-  require attempt.works(all, rate)
-  claim leaves_time(all, rate, attempt.delay)
+pub proof fn what_works_leaves_time(attempt: Attempt, all: [Track], rate: Rate, margin: Margin) {
+  require attempt.works(all, rate, margin)
+  claim leaves_time(all, rate, margin, attempt.delay)
 
   prove every t, track in all {
-    every i, frame in track.frames { delay_for(all, rate, frame.due) <= attempt.delay }
+    every i, frame in track.frames { delay_for(all, rate, margin, frame.due) <= attempt.delay }
   } by {
-    needs_the_delay_for(attempt, all, rate, t, i)
+    needs_the_delay_for(attempt, all, rate, margin, t, i)
   }
 }
 
@@ -130,12 +138,13 @@ proof fn sent_frames_fit(
   bursts: [Burst],
   all: [Track],
   rate: Rate,
+  margin: Margin,
   delay: Size,
   track: Size,
   frame: Size,
 ) {
   require track < all.size, frame < all[track].frames.size, rules.are_in_order(bursts, all)
-  require every burst in bursts { rules.is_safe(burst, all, rate, delay) }
+  require every burst in bursts { rules.is_safe(burst, all, rate, margin, delay) }
 
   spec frames = all[track].frames
   claim if rules.packets_sent(bursts, track) >= rules.packets_in(frames[..frame + 1]) {
@@ -144,7 +153,7 @@ proof fn sent_frames_fit(
 
   first_frames_have_fewer(frames, 1, frame + 1)  // The first frame owns a packet.
   last = bursts.last() else return
-  sent_frames_fit(bursts[..bursts.size - 1], all, rate, delay, track, frame)
+  sent_frames_fit(bursts[..bursts.size - 1], all, rate, margin, delay, track, frame)
   if last.track != track { return }
   if last.frame > frame {
     first_frames_have_fewer(frames, frame + 1, last.frame)
@@ -178,37 +187,43 @@ proof fn first_frames_fit(
   attempt: Attempt,
   all: [Track],
   rate: Rate,
+  margin: Margin,
   track: Size,
   due: Int,
   count: Size,
 ) {
-  require attempt.works(all, rate), track < all.size, count <= all[track].frames.size
+  require attempt.works(all, rate, margin), track < all.size, count <= all[track].frames.size
   claim rules.bytes_due_at(all[track].frames[..count], due) <= all[track].buffer
 
   if count == 0 { return }
-  first_frames_fit(attempt, all, rate, track, due, count - 1)
-  sent_frames_fit(attempt.bursts, all, rate, attempt.delay, track, count - 1)
+  first_frames_fit(attempt, all, rate, margin, track, due, count - 1)
+  sent_frames_fit(attempt.bursts, all, rate, margin, attempt.delay, track, count - 1)
 }
 
 // If the frames that are due with some frame don't fit in their buffer, no rate or delay helps.
-pub proof fn what_is_due_together_has_to_fit(all: [Track], track: Size, frame: Size) {
+pub proof fn what_is_due_together_has_to_fit(
+  all: [Track],
+  margin: Margin,
+  track: Size,
+  frame: Size,
+) {
   require track < all.size, frame < all[track].frames.size
 
   spec frames = all[track].frames
   claim frames[frame].size <= rules.bytes_due_at(frames, frames[frame].due)
   claim if rules.bytes_due_at(frames, frames[frame].due) > all[track].buffer {
-    every rate: Rate { nothing_works(all, rate, none) }
+    every rate: Rate { nothing_works(all, rate, margin, none) }
   }
 
   prove every rate: Rate {
     every attempt: Attempt {
-      if attempt.works(all, rate) {
+      if attempt.works(all, rate, margin) {
         rules.bytes_due_at(frames, frames[frame].due) <= all[track].buffer
       }
     }
   } by {
-    if attempt.works(all, rate) {
-      first_frames_fit(attempt, all, rate, track, frames[frame].due, frames.size)
+    if attempt.works(all, rate, margin) {
+      first_frames_fit(attempt, all, rate, margin, track, frames[frame].due, frames.size)
     }
   }
 }
@@ -252,19 +267,20 @@ pub proof fn what_works_beats_a_refusal(
   late: Late,
   all: [Track],
   rate: Rate,
+  margin: Margin,
   max_delay: Size?,
 ) {
-  about is_first_late(late, all, rate, max_delay), attempt.works(all, rate)
-  claim if is_first_late(late, all, rate, max_delay) and attempt.works(all, rate) {
+  about is_first_late(late, all, rate, margin, max_delay), attempt.works(all, rate, margin)
+  claim if is_first_late(late, all, rate, margin, max_delay) and attempt.works(all, rate, margin) {
     not attempt.is_within(max_delay)
   }
 
   goal = goal_of(late)
-  if not goal.is_in(all) or not attempt.works(all, rate) { return }
-  end = attempt.delay + deadline(goal.due(all), rate)
+  if not goal.is_in(all) or not attempt.works(all, rate, margin) { return }
+  end = attempt.delay + deadline(goal.due(all), rate, margin)
   prove every t in 0..all.size { goal.needs(all, t) <= sent_before(attempt.bursts, t, end) } by {
     needs_only_what_is_due(goal, all, t)
-    sent_in_time(attempt.bursts, all, rate, attempt.delay, t, goal.due(all))
+    sent_in_time(attempt.bursts, all, rate, margin, attempt.delay, t, goal.due(all))
   }
 
   prove attempt.is_possible(all, rate)
@@ -331,11 +347,12 @@ pub spec fn can_match(
   goal: Goal,
   all: [Track],
   rate: Rate,
+  margin: Margin,
 ) -> Bool {
   require goal.is_in(all)
 
-  backlog(planned, goal, all) - max(deadline(goal.due(all), rate) - now, 0)
-    <= rival.shortfall(goal, all, rate)
+  backlog(planned, goal, all) - max(deadline(goal.due(all), rate, margin) - now, 0)
+    <= rival.shortfall(goal, all, rate, margin)
 }
 
 // The scheduler's invariant: the choices so far have given up on nothing that any order achieves.
@@ -344,6 +361,7 @@ pub spec fn has_lost_nothing(
   now: Int,
   all: [Track],
   rate: Rate,
+  margin: Margin,
   max_delay: Size?,
 ) -> Bool {
   opaque
@@ -351,7 +369,7 @@ pub spec fn has_lost_nothing(
   every rival: Attempt {
     every goal: Goal {
       if rival.is_within(max_delay) and rival.is_possible(all, rate) and goal.is_in(all) {
-        can_match(planned, now, rival, goal, all, rate)
+        can_match(planned, now, rival, goal, all, rate, margin)
       }
     }
   }
@@ -365,6 +383,7 @@ pub proof fn level_is_enough(
   goal: Goal,
   all: [Track],
   rate: Rate,
+  margin: Margin,
 ) {
   require rival.is_possible(all, rate), goal.is_in(all)
   require every t in 0..all.size {
@@ -372,9 +391,9 @@ pub proof fn level_is_enough(
       >= min(goal.needs(all, t), sent_before(rival.bursts, t, rival.delay + now))
   }
 
-  claim can_match(planned, now, rival, goal, all, rate)
+  claim can_match(planned, now, rival, goal, all, rate, margin)
 
-  (bursts, end) = (rival.bursts, rival.delay + deadline(goal.due(all), rate))
+  (bursts, end) = (rival.bursts, rival.delay + deadline(goal.due(all), rate, margin))
   start = min(rival.delay + now, end)
   prove every t in 0..all.size {
     sent_before(bursts, t, start) <= sent_before(bursts, t, rival.delay + now)
@@ -382,33 +401,33 @@ pub proof fn level_is_enough(
 
   prove every t in 0..all.size { sent_before(bursts, t, start) <= sent_before(bursts, t, end) }
   prove backlog(planned, goal, all)
-    <= rival.shortfall(goal, all, rate)
+    <= rival.shortfall(goal, all, rate, margin)
       + all_sent_before(bursts, all.size, end)
       - all_sent_before(bursts, all.size, start)
   one_packet_a_slot(bursts, all.size, start, end)
 }
 
-pub proof fn nothing_is_lost_at_first(all: [Track], rate: Rate, delay: Size) {
+pub proof fn nothing_is_lost_at_first(all: [Track], rate: Rate, margin: Margin, delay: Size) {
   spec now = 1 + all.size - delay
-  claim has_lost_nothing([], now, all, rate, as_good_as(all, rate, delay))
+  claim has_lost_nothing([], now, all, rate, margin, as_good_as(all, rate, margin, delay))
 
   prove every rival: Attempt {
     every goal: Goal {
-      if rival.is_within(as_good_as(all, rate, delay))
+      if rival.is_within(as_good_as(all, rate, margin, delay))
           and rival.is_possible(all, rate)
           and goal.is_in(all) {
-        can_match([], now, rival, goal, all, rate)
+        can_match([], now, rival, goal, all, rate, margin)
       }
     }
   } by {
-    if goal.is_in(all) and leaves_time(all, rate, delay) {
+    if goal.is_in(all) and leaves_time(all, rate, margin, delay) {
       all_of_a_goal_is_due(goal, all)
     } else if goal.is_in(all) and rival.is_possible(all, rate) and rival.delay <= delay {
       prove every t in 0..all.size { sent_before(rival.bursts, t, rival.delay + now) == 0 } by {
         sent_at_the_ends(rival.bursts, 1 + all.size, t, rival.delay + now)
       }
 
-      level_is_enough([], now, rival, goal, all, rate)
+      level_is_enough([], now, rival, goal, all, rate, margin)
     }
   }
 }
@@ -440,13 +459,21 @@ pub proof fn a_burst_cuts_the_backlog(planned: [Burst], burst: Burst, goal: Goal
 }
 
 // If choices that lost nothing still leave a frame late, then so would any others.
-pub proof fn the_best_order_is_late(best: Attempt, now: Int, late: Late, all: [Track], rate: Rate) {
-  spec longest = as_good_as(all, rate, best.delay)
+pub proof fn the_best_order_is_late(
+  best: Attempt,
+  now: Int,
+  late: Late,
+  all: [Track],
+  rate: Rate,
+  margin: Margin,
+) {
+  spec longest = as_good_as(all, rate, margin, best.delay)
 
-  require best.stops_at(late, all, rate), deadline(goal_of(late).due(all), rate) <= now
-  require has_lost_nothing(best.bursts, now, all, rate, longest)
+  require best.stops_at(late, all, rate, margin),
+    deadline(goal_of(late).due(all), rate, margin) <= now
+  require has_lost_nothing(best.bursts, now, all, rate, margin, longest)
 
-  claim is_first_late(late, all, rate, longest)
+  claim is_first_late(late, all, rate, margin, longest)
 
   prove range_list(0, all.size)[late.track] == late.track
   prove backlog(best.bursts, goal_of(late), all) >= late.missing

@@ -9,52 +9,65 @@ spec fn is_merge_of(merged: [Frame], all: [Track]) -> Bool {
 }
 
 // Returns the delay that it takes to send a frame after all of those before it.
-spec fn delay_up_to(merged: [Frame], at: Int, track_count: Int, rate: Rate) -> Int {
+spec fn delay_up_to(merged: [Frame], at: Int, track_count: Int, rate: Rate, margin: Margin) -> Int {
   require 0 <= at < merged.size
 
-  1 + track_count + rules.packets_in(merged[..at + 1]) - attempts.deadline(merged[at].due, rate)
+  1
+    + track_count
+    + rules.packets_in(merged[..at + 1])
+    - attempts.deadline(merged[at].due, rate, margin)
 }
 
-proof fn one_list_will_do(all: [Track], merged: [Frame], rate: Rate, delay: Int) {
+proof fn one_list_will_do(all: [Track], merged: [Frame], rate: Rate, margin: Margin, delay: Int) {
   require is_merge_of(merged, all)
-  claim attempts.leaves_time(all, rate, delay)
-    == every i in 0..merged.size { delay_up_to(merged, i, all.size, rate) <= delay }
+  claim attempts.leaves_time(all, rate, margin, delay)
+    == every i in 0..merged.size { delay_up_to(merged, i, all.size, rate, margin) <= delay }
 
   joined = all.flat_map(track => track.frames)
-  if attempts.leaves_time(all, rate, delay) {
-    prove every frame in joined { attempts.delay_for(all, rate, frame.due) <= delay }
-    prove every i in 0..merged.size { delay_up_to(merged, i, all.size, rate) <= delay } by {
-      all_but_ties(all, merged, rate, i)
+  if attempts.leaves_time(all, rate, margin, delay) {
+    prove every frame in joined { attempts.delay_for(all, rate, margin, frame.due) <= delay }
+    prove every i in 0..merged.size { delay_up_to(merged, i, all.size, rate, margin) <= delay } by {
+      all_but_ties(all, merged, rate, margin, i)
     }
-  } else if every i in 0..merged.size { delay_up_to(merged, i, all.size, rate) <= delay } {
-    prove every i in 0..merged.size { attempts.delay_for(all, rate, merged[i].due) <= delay } by {
-      last_tie_decides(all, merged, rate, i, delay)
+  } else if every i in 0..merged.size { delay_up_to(merged, i, all.size, rate, margin) <= delay } {
+    prove every i in 0..merged.size {
+      attempts.delay_for(all, rate, margin, merged[i].due) <= delay
+    } by {
+      last_tie_decides(all, merged, rate, margin, i, delay)
     }
   }
 }
 
 // Counting up to a frame only leaves out the later ones that are due at the same time.
-proof fn all_but_ties(all: [Track], merged: [Frame], rate: Rate, at: Int) {
+proof fn all_but_ties(all: [Track], merged: [Frame], rate: Rate, margin: Margin, at: Int) {
   require is_merge_of(merged, all), 0 <= at < merged.size
 
   spec due = merged[at].due
-  claim delay_up_to(merged, at, all.size, rate) <= attempts.delay_for(all, rate, due)
+  claim delay_up_to(merged, at, all.size, rate, margin)
+    <= attempts.delay_for(all, rate, margin, due)
   claim if at + 1 == merged.size or merged[at + 1].due > due {
-    delay_up_to(merged, at, all.size, rate) == attempts.delay_for(all, rate, due)
+    delay_up_to(merged, at, all.size, rate, margin) == attempts.delay_for(all, rate, margin, due)
   }
 
   joining_keeps_the_total(all, due)
   prove attempts.packets_due_by(merged[..at + 1], due) == rules.packets_in(merged[..at + 1])
 }
 
-proof fn last_tie_decides(all: [Track], merged: [Frame], rate: Rate, at: Int, delay: Int) {
+proof fn last_tie_decides(
+  all: [Track],
+  merged: [Frame],
+  rate: Rate,
+  margin: Margin,
+  at: Int,
+  delay: Int,
+) {
   require is_merge_of(merged, all), 0 <= at < merged.size
-  require every i in 0..merged.size { delay_up_to(merged, i, all.size, rate) <= delay }
+  require every i in 0..merged.size { delay_up_to(merged, i, all.size, rate, margin) <= delay }
   decreases merged.size - at
-  claim attempts.delay_for(all, rate, merged[at].due) <= delay
+  claim attempts.delay_for(all, rate, margin, merged[at].due) <= delay
 
-  all_but_ties(all, merged, rate, at)
-  if at + 1 < merged.size { last_tie_decides(all, merged, rate, at + 1, delay) }
+  all_but_ties(all, merged, rate, margin, at)
+  if at + 1 < merged.size { last_tie_decides(all, merged, rate, margin, at + 1, delay) }
 }
 
 proof fn joining_keeps_the_total(all: [Track], due: Int) {

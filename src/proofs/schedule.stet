@@ -56,11 +56,12 @@ proof fn stuck_for_everyone(
   goal: Goal,
   all: [Track],
   rate: Rate,
+  margin: Margin,
 ) {
   require are_for(lanes, all, rate), have_sent(lanes, planned), no_room_comes_before(lanes, until)
   require rival.is_possible(all, rate), goal.is_in(all)
   require every t, lane in lanes { lane.room == 0 or not goal.includes(all, t, lane.next) }
-  claim attempts.can_match(planned, until, rival, goal, all, rate)
+  claim attempts.can_match(planned, until, rival, goal, all, rate, margin)
 
   prove every t in 0..all.size {
     rules.packets_sent(planned, t)
@@ -81,7 +82,7 @@ proof fn stuck_for_everyone(
     }
   }
 
-  attempts.level_is_enough(planned, until, rival, goal, all, rate)
+  attempts.level_is_enough(planned, until, rival, goal, all, rate, margin)
 }
 
 proof fn padding_loses_nothing(
@@ -90,21 +91,22 @@ proof fn padding_loses_nothing(
   until: Int,
   all: [Track],
   rate: Rate,
+  margin: Margin,
   max_delay: Size?,
 ) {
   require are_for(lanes, all, rate), have_sent(lanes, planned), no_room_comes_before(lanes, until)
   require every lane in lanes { lane.room == 0 }
-  claim attempts.has_lost_nothing(planned, until, all, rate, max_delay)
+  claim attempts.has_lost_nothing(planned, until, all, rate, margin, max_delay)
 
   prove every rival: Attempt {
     every goal: Goal {
       if rival.is_possible(all, rate) and goal.is_in(all) {
-        attempts.can_match(planned, until, rival, goal, all, rate)
+        attempts.can_match(planned, until, rival, goal, all, rate, margin)
       }
     }
   } by {
     if rival.is_possible(all, rate) and goal.is_in(all) {
-      stuck_for_everyone(lanes, planned, until, rival, goal, all, rate)
+      stuck_for_everyone(lanes, planned, until, rival, goal, all, rate, margin)
     }
   }
 }
@@ -117,22 +119,23 @@ proof fn urgency_loses_nothing(
   now: Int,
   all: [Track],
   rate: Rate,
+  margin: Margin,
   max_delay: Size?,
 ) {
   spec end = now + burst.count
 
   require are_for(lanes, all, rate), have_sent(lanes, planned), no_room_comes_before(lanes, end)
   require burst.track < lanes.size, 0 < burst.count <= lanes[burst.track].room
-  require end <= lanes[burst.track].deadline()
+  require end <= lanes[burst.track].deadline(margin)
   require every t, lane in lanes { lane.room == 0 or is_as_urgent(lanes, burst.track, t) }
-  require attempts.has_lost_nothing(planned, now, all, rate, max_delay)
+  require attempts.has_lost_nothing(planned, now, all, rate, margin, max_delay)
 
-  claim attempts.has_lost_nothing(planned + [burst], end, all, rate, max_delay)
+  claim attempts.has_lost_nothing(planned + [burst], end, all, rate, margin, max_delay)
 
   prove every rival: Attempt {
     every goal: Goal {
       if rival.is_within(max_delay) and rival.is_possible(all, rate) and goal.is_in(all) {
-        attempts.can_match(planned + [burst], end, rival, goal, all, rate)
+        attempts.can_match(planned + [burst], end, rival, goal, all, rate, margin)
       }
     }
   } by {
@@ -140,7 +143,7 @@ proof fn urgency_loses_nothing(
     if goal.includes(all, burst.track, lanes[burst.track].next) {
       attempts.needs_whole_frames(goal, all, burst.track, lanes[burst.track].next)
     } else if rival.is_possible(all, rate) and goal.is_in(all) {
-      stuck_for_everyone(lanes, planned, end, rival, goal, all, rate)
+      stuck_for_everyone(lanes, planned, end, rival, goal, all, rate, margin)
     }
   }
 }

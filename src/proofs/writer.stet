@@ -151,12 +151,14 @@ proof fn after_padding(
   packet: Packet,
   all: [Track],
   header: StreamHeader,
+  margin: Margin,
   bursts: [Burst],
   next: Burst,
   given: [List<u8>],
 ) {
   require is_start(earlier, all, header), carries(earlier, bursts, all, given)
-  require rules.carries_on(next, bursts, all), rules.is_safe(next, all, header.rate, header.delay)
+  require rules.carries_on(next, bursts, all),
+    rules.is_safe(next, all, header.rate, margin, header.delay)
   require container.verify(packet, streams.last_checksum(earlier)) is not none
   require packet[0] == container.padding
   claim is_start(earlier + [packet], all, header)
@@ -287,6 +289,7 @@ proof fn after_piece(
   packet: Packet,
   all: [Track],
   header: StreamHeader,
+  margin: Margin,
   bursts: [Burst],
   burst: Burst,
   given: [List<u8>],
@@ -297,7 +300,8 @@ proof fn after_piece(
 
   require is_start(earlier, all, header),
     carries_more(earlier, bursts, all, given, burst.track, sent)
-  require rules.carries_on(burst, bursts, all), rules.is_safe(burst, all, header.rate, header.delay)
+  require rules.carries_on(burst, bursts, all),
+    rules.is_safe(burst, all, header.rate, margin, header.delay)
   require 0 <= sent < burst.count, earlier.size == burst.slot + sent
   require container.verify(packet, streams.last_checksum(earlier)) is not none
   require packet[0] == burst.track,
@@ -331,11 +335,12 @@ proof fn after_last_burst(
   stream: [Packet],
   all: [Track],
   header: StreamHeader,
+  margin: Margin,
   bursts: [Burst],
   given: [List<u8>],
 ) {
   require is_start(stream, all, header), carries(stream, bursts, all, given)
-  require rules.is_playable(bursts, all, header.rate, header.delay)
+  require rules.is_playable(bursts, all, header.rate, margin, header.delay)
   claim streams.holds(stream, all, given) and streams.header_of(stream) == header
   claim streams.is_sound(stream) or not have_different_names(all)
 
