@@ -9,7 +9,7 @@ import ./reports
 import ./sizes
 import ./splitter
 import ./stream_files
-import ./timing
+import ./timing { Margin }
 
 // Weaves tracks into one steady stream that a player with small buffers can keep up with.
 type Command =
@@ -20,6 +20,7 @@ type Command =
 data Join {
   rate: Text,               // bits a second, such as 64000, 64k or 1.5M
   out: cli.File,            // where to write the stream
+  margin: Duration = 0s,    // have each frame complete this long before it's due, as in 40ms
   max_delay: Duration?,     // fail if the startup delay would be longer, as in 500ms
   max_size: Text = "100G",  // fail if the stream would have more bytes, as in 1.5M
   pack: List<Text>,         // let this track's frames share packets
@@ -54,6 +55,8 @@ fn join(folder: Path, out: Path, options: Join) -> Summary {
 
   rate = timing.parse_rate(options.rate)
     else fail Unusable { message: "--rate has to be from 1 to 4294967295, as in 64k or 1.5M" }
+  margin = Margin.of(options.margin.micros())
+    else fail Unusable { message: "--margin has to be from 0 to 1h, as in 40ms" }
   max_delay = options.max_delay.map(delay => timing.slots_within(delay, rate))
   max_size = sizes.parse_limit(options.max_size) else fail Unusable {
     message: "--max-size has to be a whole number from 1 to 1000000000G, as in 2068 or 1.5M",
@@ -65,8 +68,8 @@ fn join(folder: Path, out: Path, options: Join) -> Summary {
     fail Unusable { message: "--pack has to name a track, and none is named \"{unknown.name}\"" }
   }
 
-  plan = plans.plan(all, rate, max_delay) catch refusal {
-    fail Unschedulable { message: reports.refusal(refusal, all, rate) }
+  plan = plans.plan(all, rate, max_delay, margin) catch refusal {
+    fail Unschedulable { message: reports.refusal(refusal, all, rate, margin) }
   }
 
   sizes.fail_if_too_large(all, plan, max_size) catch excess {

@@ -7,7 +7,9 @@ import sim
 import ./checker { Checker }
 import ./decimals
 import ./plans
-import ./samples { Sample, SmallRate, data_of, slot_each_ms, some_packed, stream_of, track }
+import ./samples {
+  Sample, SmallMargin, SmallRate, data_of, slot_each_ms, some_packed, stream_of, track,
+}
 import ./tracks { Track }
 
 fn example_tracks() -> List<Track> {
@@ -69,7 +71,12 @@ test "check says where a stream goes wrong" with scenarios {
 
 test "join writes the stream, and reports the startup delay" with scenarios {
   with_tool(() => {
-    options = each("--rate 1504k", "-r 1.504M --max-delay 5ms", "-r 1504k --max-delay 78188h")
+    options = each(
+      "--rate 1504k",
+      "-r 1.504M --max-delay 5ms",
+      "-r 1504k --max-delay 78188h",
+      "-r 1504k --margin 0",
+    )
     expect run_command("join in -o out {options}") == CommandResult { stdout: example_report }
     expect read_file_bytes("out") == example_stream()
   })
@@ -373,6 +380,120 @@ test "a stream has version 2 just if a track is packed, even one with no frames"
   })
 }
 
+test "join waits just long enough to give the margin, and check needs no option" with scenarios {
+  (margin, delay, least) = each(("2s", 8, 2), ("2000001us", 9, 3))
+  report = """
+    startup delay: {delay}.000000 s ({delay} packets)
+    stream: 8.000000 s (8 packets) at 1504 bit/s, 0.0% padding
+    track    frames  bytes  buffer  fullest  least margin
+    picture       2    220    1000      220    {least}.000000 s
+    sound         2     20     100       20    {least}.500000 s
+
+    """
+
+  picture = track("picture", 1000, [(200, 0), (20, 1000)])
+  with_tracks([picture, track("sound", 100, [(10, 500), (10, 6000)])], () => {
+    expect run_command("join in -r 1504 -o out --margin {margin}")
+      == CommandResult { stdout: report }
+    expect run_command("check out") == CommandResult { stdout: report }
+  })
+}
+
+test "the longest margin needs no delay if the frames are due late enough" with scenarios {
+  report = """
+    startup delay: 0.000000 s (0 packets)
+    stream: 4.000000 s (4 packets) at 1504 bit/s, 0.0% padding
+    track  frames  bytes  buffer  fullest   least margin
+    a           2     20     100       20  3600.000000 s
+
+    """
+
+  with_tracks([track("a", 100, [(10, 3_603_000), (10, 3_610_000)])], () => {
+    expect run_command("join in -r 1504 -o out --margin 1h --max-delay 0s")
+      == CommandResult { stdout: report }
+  })
+}
+
+test "a packed track gets the margin too" with scenarios {
+  report = """
+    startup delay: 0.188000 s (8 packets)
+    stream: 0.164500 s (7 packets) at 64000 bit/s, 0.0% padding
+    track    frames  bytes  buffer  fullest  least margin
+    picture       1    200    1000      200    0.070500 s
+    sound         5    200    1000      200    0.047000 s
+    packed sound: 2 packets instead of 5
+
+    """
+
+  sound = track("sound", 1000, List.filled_by(5, n => (u32(40), 20 * n)))
+  with_tracks([track("picture", 1000, [(200, 0)]), sound], () => {
+    expect run_command("join in -r 64000 -o out --margin 40ms --pack sound")
+      == CommandResult { stdout: report }
+  })
+}
+
+test "a refusal begins with a margin that isn't 0, and suggests a delay that gives it"
+    with scenarios {
+  (margin, ceiling, opening, missing, needed): (Str, Int, Str, Str, Int) =
+    each(("2s", 4, "with a margin of 2.000000 s, ", "2 packets", 6), ("0s", 3, "", "1 packet", 4))
+
+  join = "join in -r 1504 -o out --margin {margin}"
+  with_tracks([track("a", 1000, [(400, 1000)])], () => {
+    expect run_command("{join} --max-delay {ceiling}s") == complaint(
+      1,
+      "{opening}frame 1 of a would be late: it's due at 1.000000 s, with {missing} still to come. "
+        + "A startup delay of {needed}.000000 s would do.",
+    )
+    expect read_file_bytes("out") is none
+    expect run_command("{join} --max-delay {needed}s").exit_code == 0
+  })
+}
+
+test "so does a refusal that no delay would help" with scenarios {
+  (second, reason): ((u32, Int), Str) = each(
+    ((11, 2000), "Its 11 bytes don't fit in a buffer of 10."),
+    (
+      (6, 1000),
+      "2 frames of this track are due then, and their 12 bytes don't fit in a buffer of 10.",
+    ),
+    ((6, 1020), "No startup delay would help: it takes a higher rate or larger buffers."),
+  )
+
+  with_tracks([track("a", 10, [(6, 1000), second])], () => {
+    expect run_command("join in -r 1M -o out --margin 40ms") == complaint(
+      1,
+      "with a margin of 0.040000 s, frame 2 of a would be late: "
+        + "it's due at {decimals.seconds(second.1 * 1000)} s, with 1 packet still to come. {reason}",
+    )
+  })
+}
+
+test "--max-size counts the padding that a margin adds, and its refusal is worded as ever"
+    with scenarios {
+  with_tracks([track("a", 10, [(10, 0), (10, 5000)])], () => {
+    expect run_command("join in -r 1504 -o out --max-size 752").exit_code == 0
+    expect run_command("join in -r 1504 -o out --max-size 752 --margin 2s") == complaint(
+      2,
+      "the stream would be 1128 bytes, and --max-size allows 752. "
+        + "It ends with frame 2 of a, due at 5.000000 s.",
+    )
+  })
+}
+
+test "--margin has to be a time from 0 to 1h, and only join takes it" with scenarios {
+  with_tool(() => {
+    expect run_command("join in -r 2M -o out --margin {each("3600000001us", "300000000h")}")
+      == complaint(2, "--margin has to be from 0 to 1h, as in 40ms")
+    expect run_command("join in -r 2M -o out --margin={each("-1us", "40", "0.5us", "")}")
+      == complaint(
+        2,
+        "--margin has to be a length of time, such as 250ms, 30s or 1h30m (see --help)",
+      )
+    expect run_command("check good --margin 0s").exit_code == 2
+    expect run_command("split good -o back --margin 0s").exit_code == 2
+  })
+}
+
 test "join reads a list that begins with a byte-order mark" with scenarios {
   report = """
     startup delay: 0.070500 s (3 packets)
@@ -473,9 +594,9 @@ test "split gives back the files that were joined" with scenarios {
 }
 
 // Runs join and then split, and expects the same files back.
-fn expect_round_trip(all: [Track], rate: u32) {
+fn expect_round_trip(all: [Track], rate: u32, options: Str = "") {
   with_tracks(all, () => {
-    joined = run_command("join in -r {rate} -o out{pack_options(all)}")
+    joined = run_command("join in -r {rate} -o out{pack_options(all)}{options}")
     expect joined.exit_code == 0
     expect run_command("check out") == joined and run_command("split out -o back") == joined
     for number, original in all {
@@ -490,6 +611,16 @@ test "any tracks that can be joined come back from split" (samples: List<Sample>
   all = some_packed(samples, each(false, true)) + [track("without frames", 0, [])]
   _ = plans.plan(all, rate, none) catch _ { return }
   expect_round_trip(all, rate)
+}
+
+test "so do any that can be joined with a margin" (
+  samples: List<Sample>,
+  rate: SmallRate,
+  margin: SmallMargin,
+) with scenarios {
+  all = some_packed(samples, each(false, true)) + [track("without frames", 0, [])]
+  _ = plans.plan(all, rate, none, margin) catch _ { return }
+  expect_round_trip(all, rate, " --margin {margin}us")
 }
 
 test "a frame comes back if it ends at the edge of a packet, a block or a flush" with scenarios {

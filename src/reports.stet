@@ -6,7 +6,7 @@ import ./decimals
 import ./packets
 import ./plans { Refusal }
 import ./sizes { TooLarge }
-import ./timing { Rate }
+import ./timing { Margin, Rate }
 import ./tracks { Track }
 
 pub fn summary(stream: Summary) -> Text {
@@ -38,7 +38,7 @@ fn savings(receiver: Receiver) -> Text {
     + "instead of {receiver.unpacked.text().with_commas()}\n"
 }
 
-pub fn refusal(refused: Refusal, all: [Track], rate: Rate) -> Text {
+pub fn refusal(refused: Refusal, all: [Track], rate: Rate, margin: Margin) -> Text {
   late = refused.late
   track = all[late.track]
   frame = track.frames[late.frame]
@@ -50,8 +50,9 @@ pub fn refusal(refused: Refusal, all: [Track], rate: Rate) -> Text {
     :delay_too_short(needed) => "A startup delay of {timing.seconds(needed, rate)} s would do."
   }
 
-  "{frame_name(FrameName { track: track.name, index: late.frame })} would be late: it's due at "
-    + "{decimals.seconds(frame.due)} s, "
+  opening = if margin == 0 { "" } else { "with a margin of {decimals.seconds(margin)} s, " }
+  "{opening}{frame_name(FrameName { track: track.name, index: late.frame })} would be late: "
+    + "it's due at {decimals.seconds(frame.due)} s, "
     + "with {late.missing.with_noun("packet", "packets")} still to come. {reason}"
 }
 
