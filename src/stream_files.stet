@@ -45,9 +45,12 @@ pub fn check<E>(take input: io.Reader, visit: fn(Event) fails E) -> Summary {
   player.finish()
 }
 
+data MissedMargin {}
+
 // Saves a stream, all or nothing. Its bytes go through the checker on their way to the disk, and
 // what that reads is compared with the tracks. So not even a bug in the scheduler or the writer
-// could leave a file that a player would fail on, or that separates into something else.
+// could leave a file that a player would fail on, that misses the margin, or that separates into
+// something else.
 pub fn save(out: Path, all: [Track], plan: Plan, edit sources: Sources) -> Summary {
   proved require rules.is_playable(plan.bursts, all, plan.rate, plan.margin, plan.delay)
 
@@ -60,6 +63,7 @@ pub fn save(out: Path, all: [Track], plan: Plan, edit sources: Sources) -> Summa
       checker.Fault(fault) => panic("a bad stream was nearly saved: {reports.fault(fault)}")
       Mismatch(mismatch) =>
         panic("a stream that differs from its tracks was nearly saved: {mismatch}")
+      MissedMargin(_) => panic("a stream that misses its margin was nearly saved")
       io.Error(error) => fail error
     }
   }
@@ -88,6 +92,10 @@ fn write_checked(
   )
 
   sources.fail_if_changed()
-  _ = player.finish()
+  needed = i128(plan.margin) * plan.rate  // in the checker's ticks
+  for receiver in player.finish().receivers {
+    if receiver.least_margin is some(least) and least < needed { fail MissedMargin {} }
+  }
+
   expected.finish(sources.checksums())
 }

@@ -27,3 +27,19 @@ test "a sound stream that has lost a byte of its track isn't saved" {
   expect runtime.last_stop() is some(stop) and stop.message.contains("differs from its tracks")
   expect not io.exists("out")
 }
+
+fn save_a_microsecond_short() {
+  var (all, sources) = folders.open("in")
+  plan = plans.plan(all, slot_each_ms, none, margin: 2000)
+  _ = save("out", all, Plan { ..plan, margin: 2001 }, edit sources)
+}
+
+test "a sound stream that misses its margin isn't saved" {
+  sim.allow_panics(1)
+  io.make_folders("in")
+  io.save("in/a.frames", "buffer 9\n3 0")
+  io.save("in/a.data", "abc")
+  expect tasks.isolated(() => save_a_microsecond_short()) fails tasks.StopReport { .. }
+  expect runtime.last_stop() is some(stop) and stop.message.contains("misses its margin")
+  expect not io.exists("out")
+}

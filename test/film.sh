@@ -42,3 +42,10 @@ test ! -e late.weave
 cmp joined separated
 diff -r film packed
 test "$(tr -d , < joined | awk '/^packed/ && $3 < $7' | wc -l)" = 3
+
+# With a margin of 40 ms, every track has at least that, packed or not.
+"$PROGRAM" join film --rate 4.5M --out film.weave --margin 40ms --pack sound > joined
+"$PROGRAM" split film.weave --out early > separated
+cmp joined separated
+diff -r film early
+test "$(awk '$NF == "s" && $(NF - 1) >= 0.04' joined | wc -l)" = 3

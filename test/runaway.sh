@@ -3,11 +3,11 @@
 # them without working through that. It runs in an empty folder.
 set -eu
 
-# Takes a rate, a list of two 10-byte frames, and the message.
+# Takes a rate, a list of two 10-byte frames, the message, and perhaps another option.
 expect_refusal() {
   printf "$2" > in/a.frames
   code=0
-  (ulimit -t 3; exec "$PROGRAM" join in --rate "$1" --out /dev/null) > out 2> err || code=$?
+  (ulimit -t 3; exec "$PROGRAM" join in --rate "$1" --out /dev/null ${4-}) > out 2> err || code=$?
   test "$code" = 2
   test ! -s out
   test "$(cat err)" = "weave: $3"
@@ -24,3 +24,8 @@ It ends with frame 2 of a, due at 36000001.000000 s."
 expect_refusal 4294967295 'buffer 10\n10 281474976.710654\n10 281474976.710655\n' \
   "the stream would be 151115727416643476 bytes, and --max-size allows 100000000000. \
 It ends with frame 2 of a, due at 281474976.710655 s."
+
+# The longest margin, at the highest rate. The second frame waits an hour for the first to leave.
+expect_refusal 4294967295 'buffer 10\n10 0\n10 3601\n' \
+  "the stream would be 1932735283664 bytes, and --max-size allows 100000000000. \
+It ends with frame 2 of a, due at 3601.000000 s." --margin=1h
