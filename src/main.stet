@@ -53,6 +53,9 @@ fn join(folder: Path, out: Path, options: Join) -> Summary {
     sizes.parse_limit(options.max_size) is some(limit) and sizes.of_stream(woven, planned) <= limit
   }
 
+  // The stream is written with just the margin that was asked for.
+  claim before stream_files.save(_, _, planned, _) { planned.margin == options.margin.micros() }
+
   rate = timing.parse_rate(options.rate)
     else fail Unusable { message: "--rate has to be from 1 to 4294967295, as in 64k or 1.5M" }
   margin = Margin.of(options.margin.micros())

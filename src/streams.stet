@@ -192,6 +192,20 @@ pub spec fn has_no_fault(stream: [Packet]) -> Bool {
 // Whether a stream is whole, undamaged, and never overflows a buffer or brings a frame late.
 pub spec fn is_sound(stream: [Packet]) -> Bool { has_no_fault(stream) and is_whole(stream) }
 
+// Whether each packet ends at least `margin` microseconds before every frame that it completes is
+// due. A stream doesn't record its margin, so this is no part of being sound.
+pub spec fn keeps_margin(stream: [Packet], margin: Int) -> Bool {
+  if stream.size <= header_size(stream) { return true }
+  header = header_of(stream) else return false
+  (earlier, track) = (stream[..stream.size - 1], stream[stream.size - 1][0])
+  if track == container.padding { return keeps_margin(earlier, margin) }
+  keeps_margin(earlier, margin) and every i, frame in received(stream, track).frames {
+    if i >= received(earlier, track).frames.size {
+      (stream.size - header.delay) * slot_scale <= (frame.due - margin) * header.rate
+    }
+  }
+}
+
 // Whether a stream has just these tracks, with the same names, buffers, packing, frames and bytes.
 pub spec fn holds(stream: [Packet], all: [Track], contents: [List<u8>]) -> Bool {
   header_size(stream) == 1 + all.size and contents.size == all.size and every t, track in all {

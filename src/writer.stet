@@ -209,6 +209,10 @@ pub fn write<E>(
   }
 
   claim if succeeds and have_different_names(all) { streams.is_sound_file(result.bytes) }
+  claim if succeeds {
+    streams.keeps_margin(streams.packets_in(result.bytes), plan.margin)
+  }
+
   claim if succeeds { result.bytes.size == sizes.of_stream(all, plan) }
 
   var block = Block { bytes: List.filled(block_size, u8(0)) }
@@ -230,11 +234,13 @@ pub fn write<E>(
       and slot == attempts.end_of(plan.bursts[..done], 1 + all.size)
     invariant is_start(block.stream, all, header)  // The stream so far is sound.
     invariant carries(block.stream, plan.bursts[..done], all, given)
+    invariant streams.keeps_margin(block.stream, plan.margin)
 
     spec bursts = plan.bursts[..done]
     for empty in slot..burst.slot {
       invariant block.stream.size == empty and is_start(block.stream, all, header)
       invariant carries(block.stream, bursts, all, given)  // Padding adds to no track.
+      invariant streams.keeps_margin(block.stream, plan.margin)
 
       spec earlier = block.stream
       block.put_padding(add)
@@ -256,6 +262,7 @@ pub fn write<E>(
       invariant block.stream.size == burst.slot + index - burst.first
         and is_start(block.stream, all, header)
       invariant carries_more(block.stream, bursts, all, given, burst.track, index - burst.first)
+      invariant streams.keeps_margin(block.stream, plan.margin)
 
       spec earlier = block.stream
       _pieces = block.put_piece(u8(burst.track), track, burst.frame, index, read_next, add)

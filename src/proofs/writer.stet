@@ -163,6 +163,9 @@ proof fn after_padding(
   require packet[0] == container.padding
   claim is_start(earlier + [packet], all, header)
     and carries(earlier + [packet], bursts, all, given)
+  claim if streams.keeps_margin(earlier, margin) {
+    streams.keeps_margin(earlier + [packet], margin)
+  }
 
   streams.one_more(earlier, packet)
   position_in(streams.received(earlier, next.track), all[next.track].frames, next.frame, next.first)
@@ -316,6 +319,9 @@ proof fn after_piece(
     burst.track,
     sent + 1,
   )
+  claim if streams.keeps_margin(earlier, margin) {
+    streams.keeps_margin(earlier + [packet], margin)
+  }
 
   (got, track) = (streams.received(earlier, burst.track), all[burst.track])
   streams.one_more(earlier, packet)
