@@ -94,6 +94,8 @@ pub fn pack(track: Track) -> Track {
     held += frame.size
     shares = body_size - used >= shared_label_size and held <= track.buffer
     placed = Frame { ..frame, offset: if shares { Offset(used) } else { 0 } }
+
+    // The running totals put the frame just where the rule does.
     prove placed.offset == offset_after(frames, frame.size, track.buffer)
     frames.push(placed)
     used = packets.end_of(placed)

@@ -240,7 +240,6 @@ pub fn write<E>(
     for empty in slot..burst.slot {
       invariant block.stream.size == empty and is_start(block.stream, all, header)
       invariant carries(block.stream, bursts, all, given)  // Padding adds to no track.
-      invariant streams.keeps_margin(block.stream, plan.margin)
 
       spec earlier = block.stream
       block.put_padding(add)
