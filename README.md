@@ -30,6 +30,26 @@ the same report, and read standard input if the file is `-`.
     $ tmp/weave join demo --rate 24k --max-delay 200ms --out tmp/slow.weave
     weave: frame 1 of picture would be late: it's due at 0.000000 s, with 2 packets still to come. A startup delay of 0.438667 s would do.
 
+`--margin TIME` leaves room for jitter on the line: every frame is complete at least that long before
+it's due, and the startup delay is the shortest that gives that. It's from 0 to 1h, and 0 by default.
+The stream doesn't record it, so `check` and `split` need no option.
+
+    $ tmp/weave join demo --rate 64k --margin 40ms --out tmp/early.weave
+    startup delay: 0.211500 s (9 packets)
+    stream: 1.339500 s (57 packets) at 64000 bit/s, 45.6% padding
+    track      frames  bytes  buffer  fullest  least margin
+    picture        16   1161     400      330    0.070500 s
+    sound           4     26      64       20    0.047000 s
+    subtitles       3     34      32       18    0.226500 s
+
+A frame that would miss the margin counts as late, and `--max-delay` is a ceiling on the whole delay.
+
+    $ tmp/weave join demo --rate 64k --margin 40ms --max-delay 200ms --out tmp/early.weave
+    weave: with a margin of 0.040000 s, frame 1 of sound would be late: it's due at 0.000000 s, with 1 packet still to come. A startup delay of 0.211500 s would do.
+
+A frame still keeps its room until it's due, so a buffer has to hold at once all of the frames that
+are due within the margin of each other. If it can't, no rate or delay helps.
+
 `--max-size` is the most bytes that the stream may take, header included, and is 100G by default. A
 wait for room in a buffer is all padding, so without it a mistyped due time could fill the disk. It's
 written like a rate (2068, 2.068k, 1.5M, 100G), and is a whole number from 1 to 1000000000G. For a
@@ -91,9 +111,11 @@ src/attempts.stet (the best one) and src/streams.stet (a sound stream).
 - It takes no more packets than it would unpacked.
 
 *Planning,* from the tracks, as they're cut, and the options to a schedule or a refusal. "No order"
-means none of those packets, and says nothing of another packing:
-- In any schedule that's accepted, no buffer overflows, and every frame is complete by its due time.
-  It has every packet of every track once, in order, and never two at the same time.
+means none of those packets, and says nothing of another packing. A frame that misses the margin is
+late:
+- In any schedule that's accepted, no buffer overflows, and every frame is complete at least the
+  margin before it's due. It has every packet of every track once, in order, and never two at the same
+  time.
 - Tracks are refused only if no order of their packets would work within the ceiling on the delay.
   No order works with a shorter delay than the one that's chosen, or suggested, and that one does.
 - The frame that's named as late is the first that can't be on time along with those before it. Some
@@ -109,6 +131,7 @@ means none of those packets, and says nothing of another packing:
 - The stream reads back as the same names, buffer sizes, packing, frame sizes, due times and bytes,
   with the plan's rate and delay.
 - It's sound, as long as no two tracks have the same name.
+- The packet that completes a frame ends at least the plan's margin before that frame is due.
 - It has just the size that's worked out beforehand from the plan.
 - The writer's own code can't index out of range or overflow.
 
@@ -125,13 +148,15 @@ means none of those packets, and says nothing of another packing:
 *The commands:*
 - `join` writes no file for tracks that are refused, or whose stream is larger than the `--max-size`
   that was read. The test of that limit refuses no other stream, and gives the exact size.
+- The plan that `join` writes has just the `--margin` that was read.
 - `check` and `split` exit with 0 only if the checker has passed the stream, apart from `--help`.
 - `split` creates its files in a subfolder of drafts, moves none into place until the whole stream has
   passed, and never moves one over another file.
 
 **Checked on every run:** before `join`'s file gets its name, its bytes go through the checker, which
 shares none of the scheduler's logic. What that reads is compared with the tracks: names, buffer
-sizes, packing, frame sizes and due times exactly, and the bytes by a CRC-32C of each data file.
+sizes, packing, frame sizes and due times exactly, and the bytes by a CRC-32C of each data file. Each
+track's least margin has to be at least `--margin`.
 
 **Only tested:**
 - The round trip's files: reading the tracks, passing the writer's packets on to `join`'s output, and
@@ -144,6 +169,7 @@ sizes, packing, frame sizes and due times exactly, and the bytes by a CRC-32C of
 - Where each field is in a packet. The proofs only show that the reader undoes the writer.
 - That the version is 2 just if a track is packed, and that unpacked tracks give the same bytes as
   they did before `--pack`.
+- That a margin of 0 gives the same streams and refusals as there were before `--margin`.
 - That damage, or a lost or repeated packet, makes a checksum wrong.
 - That each packet is the most urgent one that fits, by comparing with a plain scheduler.
 - That `split` tells its own drafts from other people's files, and deletes none of those.
