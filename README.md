@@ -100,32 +100,43 @@ of memory, packed or not.
 
 ## How sure it is
 
-**Proved,** for every input. The exact terms are in src/rules.stet (a playable schedule),
-src/attempts.stet (the best one) and src/streams.stet (a sound stream).
+**Proved,** for every input. The exact terms are in src/packing.stet (the cut), src/rules.stet (a
+playable schedule), src/attempts.stet (the best one) and src/streams.stet (a sound stream).
 
-*Packing,* from the parsed tracks and the names that were read (src/packing.stet has the terms):
-- Just the named tracks are packed, and the names are refused just if one is no track's.
-- A packed track keeps its frames' sizes and due times. Each frame shares a packet exactly when 11
-  bytes are left there, and the buffer can hold it with the earlier frames that are due no sooner
-  than that packet.
+*Packing,* once the tracks and the names have been read:
+- Only the named tracks are packed, and a name is refused exactly when no track has it.
+- A packed track keeps its frames' sizes and due times. A frame begins in the packet where the one
+  before it ends exactly when at least 11 bytes are left there, and the buffer can hold it along with
+  the earlier frames that are due no sooner than that packet.
 - It takes no more packets than it would unpacked.
 
-*Planning,* from the tracks, as they're cut, and the options to a schedule or a refusal. "No order"
-means none of those packets, and says nothing of another packing. A frame that misses the margin is
-late:
+*Planning,* from the tracks' packets to a schedule or a refusal. Here a frame that misses the margin
+is late. "No order" means no order of those packets, and another packing may do better:
 - In any schedule that's accepted, no buffer overflows, and every frame is complete at least the
   margin before it's due. It has every packet of every track once, in order, and never two at the same
   time.
-- Tracks are refused only if no order of their packets would work within the ceiling on the delay.
-  No order works with a shorter delay than the one that's chosen, or suggested, and that one does.
-- The frame that's named as late is the first that can't be on time along with those before it. Some
-  order leaves just the reported number of its packets missing, and none leaves those frames with
-  fewer. If the report says that it's larger than its buffer, or that no delay would help, that's so.
-- If it says that the frames due with that one don't fit together, that's so, and their number and
-  bytes are exact. It only suggests a rate or a delay if they do fit, and only blames the buffer
-  alone if no rate would work.
-- The ceiling allows every delay up to the `--max-delay` that was read, and no other.
-- Planning always ends, and can't crash short of running out of memory or past 2^56 packets.
+- The startup delay that's chosen, or suggested, works, and no order works with a shorter one.
+- Tracks are refused as late exactly when no order works within the planner's ceiling on the delay.
+  Turning a time into that ceiling is exact. That `join` passes `--max-delay` on is only tested.
+- The late frame is the first that can't be on time along with those before it, and its count of
+  missing packets is the fewest that any order leaves. If no delay would work, that frame is found as
+  if there were no ceiling.
+- If a refusal finds that no delay would help, that's so.
+- If it finds that the late frame doesn't fit in its buffer, alone or with its track's frames that are
+  due at the same time, that's so, its figures are exact, and no rate would work.
+- It suggests a rate or a delay only if those frames do fit. That doesn't mean that a higher rate will
+  work: with a margin or packing, it may be that none does.
+- Planning always ends, and can't crash unless it runs out of memory or goes past 2^56 packets.
+
+*Checking,* of a file that's read from its start and doesn't change meanwhile:
+- A file passes only if it's sound, and no fault is found in one that is. Sound means that its
+  headers are valid and its checksums match, it has every frame that its header lists and nothing
+  after them, each frame is in order and complete by its due time, and no buffer overflows. That goes
+  for every frame of a shared packet. It says nothing of a margin.
+- From each packet, the checker takes just the bytes that it carries, and the sizes and due times of
+  the frames that it completes.
+- No file can make the checker index out of range or overflow, short of being so long that a counter
+  runs out.
 
 *Writing,* from the bytes that the writer is handed to the packets that it builds:
 - The stream reads back as the same names, buffer sizes, packing, frame sizes, due times and bytes,
@@ -134,16 +145,6 @@ late:
 - The packet that completes a frame ends at least the plan's margin before that frame is due.
 - It has just the size that's worked out beforehand from the plan.
 - The writer's own code can't index out of range or overflow.
-
-*Checking,* of a file that's read from its start and doesn't change meanwhile:
-- A file passes only if it's sound, and no fault is found in one that is. Sound means that its
-  headers are valid and its checksums match, it has every frame that its header lists and nothing
-  after them, no frame is late or out of order, and no buffer overflows. That goes for every frame
-  of a shared packet.
-- From each packet, the checker takes just the bytes that it carries, and the sizes and due times of
-  the frames that it completes.
-- No file can make the checker index out of range or overflow, short of being so long that a counter
-  runs out.
 
 *The commands:*
 - `join` writes no file for tracks that are refused, or whose stream is larger than the `--max-size`
@@ -155,16 +156,18 @@ late:
 
 **Checked on every run:** before `join`'s file gets its name, its bytes go through the checker, which
 shares none of the scheduler's logic. What that reads is compared with the tracks: names, buffer
-sizes, packing, frame sizes and due times exactly, and the bytes by a CRC-32C of each data file. Each
-track's least margin has to be at least `--margin`.
+sizes, packing, frame sizes and due times exactly, and the bytes by a CRC-32C of what was read from
+each data file. Each track's least margin has to be at least `--margin`. A data file that has changed
+during the run is refused, but an edit that keeps its size and modification time isn't noticed.
 
 **Only tested:**
 - The round trip's files: reading the tracks, passing the writer's packets on to `join`'s output, and
   passing what the checker takes from each packet on to `split`'s files. Generated tracks and a film
   go through both commands.
 - Reading the options, and passing them to the packing and the planner.
-- The wording of the reports, their times, totals, `fullest`, `least margin` and counts of packets,
-  and that making one doesn't crash.
+- All that's printed: putting a refusal into words, with its frame's name and its figures, and the
+  reports' times, totals, `fullest`, `least margin` and counts of packets.
+- That making a report or a message doesn't crash.
 - Which frame a refusal for size names, by comparing with what the checker reads from the stream.
 - Where each field is in a packet. The proofs only show that the reader undoes the writer.
 - That the version is 2 just if a track is packed, and that unpacked tracks give the same bytes as
@@ -172,5 +175,6 @@ track's least margin has to be at least `--margin`.
 - That a margin of 0 gives the same streams and refusals as there were before `--margin`.
 - That damage, or a lost or repeated packet, makes a checksum wrong.
 - That each packet is the most urgent one that fits, by comparing with a plain scheduler.
-- That `split` tells its own drafts from other people's files, and deletes none of those.
+- That `split` tells its own drafts from other people's files, and deletes none of those. It takes
+  any .data or .frames file in the subfolder .weave-drafts for its own.
 - A crash or a failing disk leaves `join`'s output old or new, and never half written.
