@@ -1,8 +1,9 @@
 // These tests run the real main on a simulated machine.
 import server/scenarios {
-  CommandResult, check_all_or_nothing, check_concurrent, read_file, read_file_bytes, run_command,
-  write_file,
+  CommandResult, check_all_or_nothing, check_concurrent, main_host, read_file, read_file_bytes,
+  run_command, write_file,
 }
+import io
 import sim
 import ./checker { Checker }
 import ./decimals
@@ -577,6 +578,33 @@ test "whatever fails, join leaves the old stream or the new one" with scenarios 
 test "join beside another command acts as if one ran after the other" with scenarios {
   other = each("check good", "join in -r 3M -o good")
   with_tool(() => check_concurrent("join in -r 2M -o good", other))
+}
+
+test "join doesn't weave a track's old list with its new data" with scenarios {
+  (old_track, new_track) = (track("a", 9, [(2, 1), (2, 1)]), track("a", 9, [(4, 2)]))
+  with_tracks([old_track], () => {
+    write_file("next/a.frames", list_of(new_track))
+    write_file("next/a.data", "WXYZ")
+    operation = each(1..=60)
+    (joined, replaced) = sim.pause_at_file_operation(
+      operation,
+      1m,
+      () => run_command("join in -r 2M -o out"),
+      _ => main_host().run_function(() => {
+        io.rename("next/a.frames", "in/a.frames")
+        io.rename("next/a.data", "in/a.data")
+      }),
+    )
+    if operation == 60 { expect replaced is none }  // So no operation was left out.
+
+    if joined.exit_code == 0 {
+      expect run_command("split out -o back").exit_code == 0
+      expect read_file("back/a.frames")
+        == list_of(if read_file("back/a.data") == "WXYZ" { new_track } else { old_track })
+    } else {
+      expect joined.exit_code == 2 and read_file_bytes("out") is none
+    }
+  })
 }
 
 const example_files: List<Text> = ["a.data", "a.frames", "b.data", "b.frames"]
