@@ -80,6 +80,10 @@ fn write_checked(
   proved require rules.is_playable(plan.bursts, all, plan.rate, plan.margin, plan.delay)
   claim if succeeds { Checker.finish returned _ and Originals.finish returned _ }
 
+  // The tracks' files are looked at once the whole stream has been written.
+  claim if succeeds { Sources.fail_if_changed returned _ }
+  claim before Sources.fail_if_changed { writer.write returned _ }
+
   var expected = Originals(all)
   _ = writer.write(
     all,
