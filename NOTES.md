@@ -25,6 +25,8 @@
 11. Without `--pack`, a stream has version 1, and is byte for byte what it was before that option.
 12. With no `--margin`, or with 0, every stream and refusal is byte for byte what it was before that
     option.
+13. `join` never saves a stream if it can see that a list or data file has changed since it was read.
+    An edit in place that keeps both size and modification time may go unnoticed.
 
 ## Other rules
 - A packet takes its room in a buffer from the moment that it starts, and has only arrived once it
@@ -69,8 +71,12 @@
 - A refusal for size is made without working through the padding. It names the last frame in the
   stream's last packet, if there are any frames, and that needn't be the one that's due last.
 - A stream over 1000000000G is refused with its exact size, and no limit admits it.
-- `join` refuses a .data file that has no list or isn't as long as its frames, one that changes while
-  it's read, and a link that leads out of the folder. It ignores other files.
+- `join` refuses a .data file that has no list or isn't as long as its frames, and a link that leads
+  out of the folder. It ignores other files.
+- `join` looks for changes once it has written the whole stream, just before that's synced and named.
+  A later change doesn't stop it, and the stream has the tracks as they were read. It names the first
+  track's file that has changed, the list before the data, or else the folder if that was swapped.
+- Like `split`, `join` keeps two files open for each track.
 - `join` replaces an existing output, unless that's one of its inputs. `--out /dev/null` just reports,
   and `--max-size` holds for it too.
 - A stream ends with its last frame's last packet, and the checker refuses anything after that.

@@ -91,6 +91,11 @@ order that they're due:
 
 A list may begin with a UTF-8 byte-order mark.
 
+If a list or a data file is replaced, edited or removed after `join` has read it, or the folder is
+swapped, `join` names what changed, exits with 2 and writes nothing. It looks just before it syncs and
+names the finished stream. An edit in place that keeps both the file's size and its modification time
+may go unnoticed.
+
 Due times count from the end of the startup delay. A packet's bytes take up room from when it starts
 to be sent, and a frame leaves its buffer whole at its due time. src/container.stet describes the
 stream's format.
@@ -157,13 +162,15 @@ is late. "No order" means no order of those packets, and another packing may do 
 **Checked on every run:** before `join`'s file gets its name, its bytes go through the checker, which
 shares none of the scheduler's logic. What that reads is compared with the tracks: names, buffer
 sizes, packing, frame sizes and due times exactly, and the bytes by a CRC-32C of what was read from
-each data file. Each track's least margin has to be at least `--margin`. A data file that has changed
-during the run is refused, but an edit that keeps its size and modification time isn't noticed.
+each data file. Each track's least margin has to be at least `--margin`. Each list and data file has to
+be the same file as when it was opened, with the same size and modification time.
 
 **Only tested:**
 - The round trip's files: reading the tracks, passing the writer's packets on to `join`'s output, and
   passing what the checker takes from each packet on to `split`'s files. Generated tracks and a film
   go through both commands.
+- That `join` notices a changed list, data file or folder, by making each kind of change before each
+  of its file operations.
 - Reading the options, and passing them to the packing and the planner.
 - All that's printed: putting a refusal into words, with its frame's name and its figures, and the
   reports' times, totals, `fullest`, `least margin` and counts of packets.

@@ -2,6 +2,7 @@
 // has their bytes end to end.
 
 import crc
+import file_details
 import io
 import ./tracks { Name, Track }
 
@@ -11,25 +12,45 @@ pub const data_suffix = ".data"
 // A message about something that the user has to put right.
 pub data Unusable { message: Text }
 
-// A track's data file, how it looked when it was opened, and the CRC-32C of all that's been read.
-type Source { path: Path, stat: io.Stat, reader: io.Reader, checksum: u32 = 0 }
+// A file or a folder, and how it looked before anything was read from it. It's kept open, or else
+// one that replaced it could be given its inode, and pass for it.
+type Watched { path: Path, stat: io.Stat, file: io.File }
 
-pub type Sources { by_track: List<Source> }
+fn Watched.new(path: Path, take file: io.File) -> Watched {
+  Watched { path, stat: file.stat(), file }
+}
+
+fn open_file(path: Path) -> Watched { Watched(path, file_details.open_regular_file(path)) }
+
+// A folder only has to be the same one, since other files may come and go, as the output does.
+fn Watched.fail_if_changed(self) {
+  now = io.stat(@path) else fail io.error(@path, :changed)
+  is_unchanged = if @stat.kind is :folder { now.is_same_file(@stat) } else { now == @stat }
+  if not is_unchanged { fail io.error(@path, :changed) }
+}
+
+// A track's two files, and the CRC-32C of all that's been read of its data.
+type Source { list: Watched, data: Watched, reader: io.Reader, checksum: u32 = 0 }
+
+pub type Sources { folder: Watched, by_track: List<Source> }
 
 // Returns a folder's tracks, in order of their lists' names, and opens their data.
 pub fn open(folder: Path) -> (List<Track>, Sources) {
-  var all = List<Track>(), by_track = List<Source>()
+  var all = List<Track>()
+  var sources = Sources { folder: Watched(folder, io.open(folder)), by_track: [] }
   for name in track_names(folder) {
-    list: Path = "{folder}/{name}{list_suffix}"
-    track = tracks.parse(name, io.read(list)) catch tracks.BadList(bad) {
+    list = open_file("{folder}/{name}{list_suffix}")
+    track = tracks.parse(name, list.file.read_all()) catch tracks.BadList(bad) {
       fail Unusable { message: "{name}{list_suffix}, line {bad.line}: {bad.mistake.message}" }
     }
 
-    by_track.push(open_data(folder, track))
+    data = open_data(folder, track)
+    reader = data.file.reader()
+    sources.by_track.push(Source { list, data, reader })
     all.push(track)
   }
 
-  (all, Sources { by_track })
+  (all, sources)
 }
 
 fn track_names(folder: Path) -> List<Name> {
@@ -55,18 +76,18 @@ fn track_names(folder: Path) -> List<Name> {
   names
 }
 
-fn open_data(folder: Path, track: Track) -> Source {
+fn open_data(folder: Path, track: Track) -> Watched {
   path: Path = "{folder}/{track.name}{data_suffix}"
-  stat = io.stat(path) else fail io.error(path, :missing)
-  if stat.kind is not :file { fail io.error(path, :not_file) }
-  listed = track.frames.sum(frame => Int(frame.size))
-  if stat.size != listed {
+  if io.stat(path) is some(stat) and stat.kind is not :file { fail io.error(path, :not_file) }
+  data = open_file(path)
+  (size, listed) = (data.stat.size, track.frames.sum(frame => Int(frame.size)))
+  if size != listed {
     fail Unusable {
-      message: "{track.name}{data_suffix} has {stat.size} bytes, but its frames add up to {listed}",
+      message: "{track.name}{data_suffix} has {size} bytes, but its frames add up to {listed}",
     }
   }
 
-  Source { path, stat, reader: io.reader(path) }
+  data
 }
 
 // Fills `into` with a track's next bytes.
@@ -82,22 +103,24 @@ pub inline fn Sources.read_next(edit self, track: Size, edit into: [u8]) {
 fn Source.refill(edit self, wanted: Size) {
   left_over = @reader.buffered().size
   buffered = @reader.fill(wanted) catch error {
-    @fail_if_changed()  // A reader only says that a file which has shrunk is busy.
+    @data.fail_if_changed()  // A reader only says that a file which has shrunk is busy.
     fail error
   }
 
-  if buffered < wanted { fail io.error(@path, :changed) }
+  if buffered < wanted { fail io.error(@data.path, :changed) }
   @checksum = crc.crc32c(@checksum, @reader.buffered()[left_over..])
 }
 
 pub fn Sources.checksums(self) -> List<u32> { @by_track.map(source => source.checksum) }
 
 pub fn Sources.fail_if_changed(self) {
-  for source in @by_track { source.fail_if_changed() }
-}
+  for source in @by_track {
+    source.list.fail_if_changed()
+    source.data.fail_if_changed()
+  }
 
-fn Source.fail_if_changed(self) {
-  if io.stat(@path) != @stat { fail io.error(@path, :changed) }
+  // If it was swapped just after it was listed, the files are the new ones but the names are old.
+  @folder.fail_if_changed()
 }
 
 // Returns whether a path leads to one of the files that the tracks came from.

@@ -22,3 +22,16 @@ test "data that grows after it's opened is noticed" {
   io.open_to_write("in/a.data").add("d")
   expect sources.fail_if_changed() fails io.Error { reason: :changed, .. }
 }
+
+test "other files may come and go" {
+  (_, sources) = open("in")
+  io.save("in/notes.txt", "new")
+  sources.fail_if_changed()
+}
+
+test "a pipe isn't read as a list or as data" {
+  path: Path = "in/a.{each("frames", "data")}"
+  io.remove(path)
+  file_details.make_pipe(path, 0o600)
+  expect open("in") fails io.Error { reason: :not_file, .. }
+}
