@@ -538,6 +538,19 @@ test "join refuses a folder whose files don't agree" with scenarios {
   })
 }
 
+fn needs_small_letters(file: Str) -> CommandResult {
+  complaint(2, "{file}: the endings .frames and .data have to be in small letters")
+}
+
+test "join doesn't leave out a track whose files' endings are in capitals" with scenarios {
+  with_tracks([track("picture", 100, [(10, 0)])], () => {
+    write_file("in/sound.FRAMES", "buffer 10\n3 0\n")
+    write_file("in/sound.DATA", "xxx")
+    expect run_command("join in --rate 64000 --out out") == needs_small_letters("sound.DATA")
+    expect read_file_bytes("out") is none
+  })
+}
+
 test "join says what's wrong with a track's name" with scenarios {
   (name, reason) = each(
     ("a\\b", "backslash"),
