@@ -551,6 +551,43 @@ test "join doesn't leave out a track whose files' endings are in capitals" with 
   })
 }
 
+// Puts in capitals the letters whose bits are set.
+fn with_capitals(word: Str, bits: u8) -> Text {
+  var spelled = ""
+  for at, letter in word.char_list() {
+    spelled.add(if ((bits >> at) & 1) == 1 { "{letter}".upper_ascii() } else { "{letter}" })
+  }
+
+  spelled
+}
+
+test "however its endings are spelled, a track is woven or the folder is refused" with scenarios {
+  name = each("sound", "Sound.DATA")
+  list = "{name}.{with_capitals("frames", u8(each(0..64)))}"
+  data = "{name}.{with_capitals("data", u8(each(0..16)))}"
+  with_tracks([track("picture", 100, [(10, 0)])], () => {
+    for other in ["NOTES.TXT", "DATA", "a.DATA.bak", "METADATA"] { write_file("in/{other}", "") }
+    write_file("in/{list}", "buffer 10\n3 0\n")
+    write_file("in/{data}", "xxx")
+    outcome = run_command("join in -r 64k -o out")
+    misspelled = [list, data].filter(file => file != "{name}.frames" and file != "{name}.data")
+    if misspelled.min() is some(first) {
+      expect outcome == needs_small_letters(first) and read_file_bytes("out") is none
+    } else {
+      expect outcome.exit_code == 0 and outcome.stdout.contains("\n{name} ")
+    }
+  })
+}
+
+test "an ending in capitals is reported before any other mistake in the folder" with scenarios {
+  (file, contents) = each(("a.frames", "buffer 1\n2 0"), ("a.frames", "?"), ("b.data", ""))
+  with_tracks([track("a", 9, [(2, 0)])], () => {
+    write_file("in/{file}", contents)
+    write_file("in/z.Data", "")
+    expect run_command("join in -r 64k -o out") == needs_small_letters("z.Data")
+  })
+}
+
 test "join says what's wrong with a track's name" with scenarios {
   (name, reason) = each(
     ("a\\b", "backslash"),
