@@ -72,7 +72,9 @@
   stream's last packet, if there are any frames, and that needn't be the one that's due last.
 - A stream over 1000000000G is refused with its exact size, and no limit admits it.
 - `join` refuses a .data file that has no list or isn't as long as its frames, and a link that leads
-  out of the folder. It ignores other files.
+  out of the folder. It ignores other files, unless an ending has capitals.
+- The first name whose ending has capitals, in order of bytes, is reported before any other mistake in
+  the folder, even if it's a hidden file or a subfolder.
 - `join` looks for changes once it has written the whole stream, just before that's synced and named.
   A later change doesn't stop it, and the stream has the tracks as they were read. It names the first
   track's file that has changed, the list before the data, or else the folder if that was swapped.

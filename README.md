@@ -89,7 +89,8 @@ order that they're due:
     252 0         # a frame's size in bytes, and its due time in seconds
     12 0.125
 
-A list may begin with a UTF-8 byte-order mark.
+A list may begin with a UTF-8 byte-order mark. NAME may have capitals, but the endings may not: a
+folder with a name such as sound.DATA is refused, so that no track is left out.
 
 If a list or a data file is replaced, edited or removed after `join` has read it, or the folder is
 swapped, `join` names what changed, exits with 2 and writes nothing. It looks just before it syncs and

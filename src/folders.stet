@@ -9,6 +9,10 @@ import ./tracks { Name, Track }
 pub const list_suffix = ".frames"
 pub const data_suffix = ".data"
 
+pub fn has_track_suffix(file: Str) -> Bool {
+  file.ends_with(list_suffix) or file.ends_with(data_suffix)
+}
+
 // A message about something that the user has to put right.
 pub data Unusable { message: Text }
 
@@ -55,6 +59,14 @@ pub fn open(folder: Path) -> (List<Track>, Sources) {
 
 fn track_names(folder: Path) -> List<Name> {
   files = Set.of(io.list_names(folder))
+  for file in files {
+    if has_track_suffix(file.lower_ascii()) and not has_track_suffix(file) {
+      fail Unusable {
+        message: "{file}: the endings {list_suffix} and {data_suffix} have to be in small letters",
+      }
+    }
+  }
+
   var names = List<Name>()
   for file in files {
     if file.strip_suffix(list_suffix) is some(stem) {

@@ -84,8 +84,7 @@ fn is_unused(folder: io.Folder) -> Bool {
 }
 
 fn is_draft(entry: io.Entry) -> Bool {
-  entry.stat.kind is :file
-    and (entry.name.ends_with(data_suffix) or entry.name.ends_with(list_suffix))
+  entry.stat.kind is :file and folders.has_track_suffix(entry.name)
 }
 
 fn fill(folder: io.Folder, take input: io.Reader) -> Summary {
