@@ -458,7 +458,12 @@ test "so does a refusal that no delay would help" with scenarios {
       (6, 1000),
       "2 frames of this track are due then, and their 12 bytes don't fit in a buffer of 10.",
     ),
-    ((6, 1020), "No startup delay would help: it takes a higher rate or larger buffers."),
+    (
+      (6, 1020),
+      "2 frames of this track are due within the margin, and their 12 bytes don't fit in a buffer "
+        + "of 10. Try a larger buffer or a smaller margin.",
+    ),
+    ((6, 1041), "No startup delay would help: it takes a higher rate or larger buffers."),
   )
 
   with_tracks([track("a", 10, [(6, 1000), second])], () => {
@@ -466,6 +471,64 @@ test "so does a refusal that no delay would help" with scenarios {
       1,
       "with a margin of 0.040000 s, frame 2 of a would be late: "
         + "it's due at {decimals.seconds(second.1 * 1000)} s, with 1 packet still to come. {reason}",
+    )
+  })
+}
+
+// Sound frames of 60 bytes, 20 ms apart.
+fn steady(buffer: u32) -> Track {
+  track("a", buffer, List.filled_by(8, n => (u32(60), 20 * n)))
+}
+
+fn uneven() -> Track {
+  track("a", 1000, [(1, 500), (400, 1000), (0, 1020), (700, 1040), (200, 1040), (500, 1050)])
+}
+
+test "join blames the margin for frames that are due within it and don't fit" with scenarios {
+  (original, options, late, count, bytes): (Track, Str, Int, Int, Int) = each(
+    (track("Sound", 10, [(6, 1000), (6, 1020)]), "-r 4294967", 2, 2, 12),
+    (track("a", 10, [(6, 1000), (6, 1020)]), "-r 4294967295 --max-delay 0s", 2, 2, 12),
+    (uneven(), "-r 1M", 4, 4, 1300),
+    (steady(179), "-r 128k --pack a", 3, 3, 180),
+    (
+      track("a", 999, List.filled(1000, (u32(0), 0)) + [(999, 0), (1, 40)]),
+      "-r 1M",
+      1002,
+      1002,
+      1000,
+    ),
+  )
+
+  with_tracks([original], () => {
+    expect run_command("join in -o out --margin 40ms {options}") == complaint(
+      1,
+      "with a margin of 0.040000 s, frame {late} of {original.name} would be late: "
+        + "it's due at {decimals.seconds(original.frames[late - 1].due)} s, "
+        + "with 1 packet still to come. {count} frames of this track are due within the margin, "
+        + "and their {bytes} bytes don't fit in a buffer of {original.buffer}. "
+        + "Try a larger buffer or a smaller margin.",
+    )
+  })
+}
+
+test "it doesn't count a frame that's due a microsecond too early" with scenarios {
+  with_tracks([uneven()], () => {
+    expect run_command("join in -r 1M -o out --margin 39999us") == complaint(
+      1,
+      "with a margin of 0.039999 s, frame 4 of a would be late: it's due at 1.040000 s, "
+        + "with 1 packet still to come. "
+        + "No startup delay would help: it takes a higher rate or larger buffers.",
+    )
+  })
+}
+
+test "it doesn't blame the margin if the frames that are due together don't fit" with scenarios {
+  with_tracks([track("a", 10, [(3, 990), (6, 1000), (6, 1000)])], () => {
+    expect run_command("join in -r 64000 -o out --margin 40ms --pack a") == complaint(
+      1,
+      "with a margin of 0.040000 s, frame 3 of a would be late: it's due at 1.000000 s, "
+        + "with 1 packet still to come. "
+        + "2 frames of this track are due then, and their 12 bytes don't fit in a buffer of 10.",
     )
   })
 }
