@@ -58,10 +58,12 @@ pub fn plan(all: [Track], rate: Rate, max_delay: Size?, margin: Margin = 0) -> P
   }
 
   // A rate or a delay is only suggested if the late frame fits along with those that are due with
-  // it.
+  // it, or within the margin before it.
   claim if fails refusal and refusal.cause is :rate_too_low | :delay_too_short(_) {
     track = all[refusal.late.track]
-    rules.bytes_due_at(track.frames, track.frames[refusal.late.frame].due) <= track.buffer
+    due = track.frames[refusal.late.frame].due
+    rules.bytes_due_at(track.frames, due) <= track.buffer
+      and rules.bytes_due_within(track.frames, due, margin) <= track.buffer
   }
 
   // Nobody is told to get a larger buffer if another rate would have done.

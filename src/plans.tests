@@ -100,6 +100,26 @@ test "a higher rate is suggested just if the late frame's track could get past i
   }
 }
 
+// A margin of whole milliseconds leaves the highest rate time enough too.
+type MarginInMs = Int where 0 <= it <= 60
+
+test "with any margin, a higher rate is only suggested if one gets the late frame there in time" (
+  samples: List<Sample>,
+  rate: SmallRate,
+  margin: MarginInMs,
+) {
+  all = some_packed(samples, false)
+  _ = plan(all, rate, none, margin * 1000) catch refusal {
+    if refusal.cause is not :rate_too_low { return }
+    _ = plan([all[refusal.late.track]], 4294967295, none, margin * 1000) catch at_best {
+      expect at_best.late.frame > refusal.late.frame
+      return
+    }
+
+    return
+  }
+}
+
 fn can_be_planned(all: [Track], rate: Rate) -> Bool {
   _ = plan(all, rate, none) catch _ { return false }
   true

@@ -28,6 +28,12 @@ pub spec fn bytes_due_at(frames: [Frame], due: Int) -> Int {
   frames.sum(frame => if frame.due == due { Int(frame.size) } else { 0 })
 }
 
+// So do those that are due within the margin, since a frame has to be complete while any that's due
+// up to that long before it still has its room.
+pub spec fn bytes_due_within(frames: [Frame], due: Int, margin: Int) -> Int {
+  frames.sum(frame => if due - margin <= frame.due <= due { Int(frame.size) } else { 0 })
+}
+
 // Returns the bytes that the frames from `next` on have in the packet where the one before ends.
 pub spec fn bytes_sharing(frames: [Frame], next: Int) -> Int {
   claim result >= 0
