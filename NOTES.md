@@ -1,10 +1,7 @@
 # Notes
 
 ## Open questions
-- Should a refusal say so when the margin itself is too long for a buffer? With `buffer 10`, `6 1` and
-  `6 1.02`, a margin of 40ms needs both frames in the buffer at once, so no rate helps. The ticket gives
-  no new ending, so it still says "it takes a higher rate or larger buffers". Larger buffers do work,
-  but so might a smaller margin, which it doesn't mention.
+None.
 
 ## Rules that must always hold
 1. No buffer overflows in a stream that the program writes, packed or not.
@@ -62,7 +59,10 @@
 - If the late frame fits in its buffer alone, but not with all of its track's frames that share its due
   time (before it or after, empty or not), the report gives their number and their bytes, without
   commas, and suggests no rate.
-- "A higher rate or larger buffers" is suggested at every rate, even the highest.
+- If those do fit, the report counts all of that track's frames, empty or not, that are due from one
+  margin before the late frame's due time up to that time, both included. If they don't fit, it gives
+  their number and their bytes, without commas, and suggests a larger buffer or a smaller margin.
+- Otherwise "a higher rate or larger buffers" is suggested at every rate, even the highest.
 - A margin that isn't 0 begins every refusal for a late frame, even one that's larger than its buffer,
   and no refusal for size. A wrong `--margin` is refused before the tracks are read.
 - `--max-delay` can be up to 36,000 years. If no delay would work, the report says so, whatever it is.

@@ -48,7 +48,9 @@ A frame that would miss the margin counts as late, and `--max-delay` is a ceilin
     weave: with a margin of 0.040000 s, frame 1 of sound would be late: it's due at 0.000000 s, with 1 packet still to come. A startup delay of 0.211500 s would do.
 
 A frame still keeps its room until it's due, so a buffer has to hold at once all of the frames that
-are due within the margin of each other. If it can't, no rate or delay helps.
+are due within the margin of each other. If it can't, no rate or delay helps, and the refusal ends:
+
+    2 frames of this track are due within the margin, and their 12 bytes don't fit in a buffer of 10. Try a larger buffer or a smaller margin.
 
 `--max-size` is the most bytes that the stream may take, header included, and is 100G by default. A
 wait for room in a buffer is all padding, so without it a mistyped due time could fill the disk. It's
@@ -128,8 +130,9 @@ is late. "No order" means no order of those packets, and another packing may do 
   missing packets is the fewest that any order leaves. If no delay would work, that frame is found as
   if there were no ceiling.
 - If a refusal finds that no delay would help, that's so.
-- If it finds that the late frame doesn't fit in its buffer, alone or with its track's frames that are
-  due at the same time, that's so, its figures are exact, and no rate would work.
+- If it finds that the late frame doesn't fit in its buffer, alone, with its track's frames that are
+  due at the same time, or with those that are due within the margin before it too, that's so, its
+  figures are exact, and no rate would work. It gives the first of those reasons that applies.
 - It suggests a rate or a delay only if those frames do fit. That doesn't mean that a higher rate will
   work: with a margin or packing, it may be that none does.
 - Planning always ends, and can't crash unless it runs out of memory or goes past 2^56 packets.

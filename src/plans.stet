@@ -9,7 +9,7 @@ import ./packets
 import ./rules
 import ./schedule { Burst, Late }
 import ./timing { Margin, Rate }
-import ./tracks { Frame, Track }
+import ./tracks { Frame, Micros, Track }
 
 // The player's clock starts `delay` slots into the stream.
 pub data Plan { rate: Rate, margin: Margin, delay: Size, bursts: List<Burst> }
@@ -17,7 +17,8 @@ pub data Plan { rate: Rate, margin: Margin, delay: Size, bursts: List<Burst> }
 pub type Cause =
   | larger_than_buffer
   | larger_together(count: Size, bytes: i128)  // with its track's frames that are due at that time
-  | rate_too_low                               // for these buffers, whatever the delay
+  | larger_within_margin(count: Size, bytes: i128)  // with those up to the margin earlier too
+  | rate_too_low  // for these buffers, whatever the delay
   | delay_too_short(needed: Size)
 
 pub data Refusal { late: Late, cause: Cause }
@@ -57,6 +58,15 @@ pub fn plan(all: [Track], rate: Rate, max_delay: Size?, margin: Margin = 0) -> P
       and bytes > track.buffer
   }
 
+  // The margin is only blamed if those frames do fit.
+  claim if fails refusal and refusal.cause is :larger_within_margin(count, bytes) {
+    track = all[refusal.late.track]
+    due = track.frames[refusal.late.frame].due
+    count == track.frames.count(frame => due - margin <= frame.due <= due)
+      and bytes == rules.bytes_due_within(track.frames, due, margin)
+      and rules.bytes_due_at(track.frames, due) <= track.buffer < bytes
+  }
+
   // A rate or a delay is only suggested if the late frame fits along with those that are due with
   // it, or within the margin before it.
   claim if fails refusal and refusal.cause is :rate_too_low | :delay_too_short(_) {
@@ -67,7 +77,7 @@ pub fn plan(all: [Track], rate: Rate, max_delay: Size?, margin: Margin = 0) -> P
   }
 
   // Nobody is told to get a larger buffer if another rate would have done.
-  claim if fails refusal and refusal.cause is :larger_than_buffer | :larger_together(_, _) {
+  claim if fails refusal and refusal.cause is not :rate_too_low | :delay_too_short(_) {
     every other: Rate { attempts.nothing_works(all, other, margin, none) }
   }
 
@@ -87,7 +97,7 @@ pub fn plan(all: [Track], rate: Rate, max_delay: Size?, margin: Margin = 0) -> P
 
   bursts = schedule.bursts(all, rate, margin, delay) catch late {
     proof attempts.what_is_due_together_has_to_fit(all, margin, late.track, late.frame)
-    fail Refusal { late, cause: cause_of(all[late.track], late.frame) }
+    fail Refusal { late, cause: cause_of(all[late.track], late.frame, margin) }
   }
 
   if max_delay is some(allowed) and allowed < delay {
@@ -100,14 +110,26 @@ pub fn plan(all: [Track], rate: Rate, max_delay: Size?, margin: Margin = 0) -> P
 }
 
 // Says why a frame is late whatever the delay.
-fn cause_of(track: Track, index: Size) -> Cause {
+fn cause_of(track: Track, index: Size, margin: Margin) -> Cause {
   require index < track.frames.size
 
   late = track.frames[index]
   if late.size > track.buffer { return :larger_than_buffer }
-  count = track.frames.count(frame => frame.due == late.due)
-  bytes = track.frames.sum(frame => if frame.due == late.due { i128(frame.size) } else { 0 })
-  if bytes > track.buffer { :larger_together(count, bytes) } else { :rate_too_low }
+  together = due_within(track.frames, late.due, 0)
+  if together.bytes > track.buffer { return :larger_together(together.count, together.bytes) }
+  near = due_within(track.frames, late.due, margin)
+  if near.bytes > track.buffer { return :larger_within_margin(near.count, near.bytes) }
+  :rate_too_low
+}
+
+data Tally { count: Size, bytes: i128 }
+
+// Adds up the frames that are due at some time, or no more than `margin` before it.
+fn due_within(frames: [Frame], due: Micros, margin: Margin) -> Tally {
+  Tally {
+    count: frames.count(frame => due - margin <= frame.due <= due),
+    bytes: frames.sum(frame => if due - margin <= frame.due <= due { i128(frame.size) } else { 0 }),
+  }
 }
 
 // Returns the frame that would be late with a delay that's too short.

@@ -133,7 +133,8 @@ pub proof fn what_works_leaves_time(attempt: Attempt, all: [Track], rate: Rate, 
   }
 }
 
-// As a frame's last packet begins, the earlier frames that are due with it are still in the buffer.
+// As a frame's last packet begins, the earlier frames that are due within the margin are still in
+// the buffer. So are those within the margin of any later time.
 proof fn sent_frames_fit(
   bursts: [Burst],
   all: [Track],
@@ -142,18 +143,20 @@ proof fn sent_frames_fit(
   delay: Size,
   track: Size,
   frame: Size,
+  due: Int,
 ) {
   require track < all.size, frame < all[track].frames.size, rules.are_in_order(bursts, all)
+  require all[track].frames[frame].due <= due
   require every burst in bursts { rules.is_safe(burst, all, rate, margin, delay) }
 
   spec frames = all[track].frames
   claim if rules.packets_sent(bursts, track) >= rules.packets_in(frames[..frame + 1]) {
-    rules.bytes_due_at(frames[..frame + 1], frames[frame].due) <= all[track].buffer
+    rules.bytes_due_within(frames[..frame + 1], due, margin) <= all[track].buffer
   }
 
   first_frames_have_fewer(frames, 1, frame + 1)  // The first frame owns a packet.
   last = bursts.last() else return
-  sent_frames_fit(bursts[..bursts.size - 1], all, rate, margin, delay, track, frame)
+  sent_frames_fit(bursts[..bursts.size - 1], all, rate, margin, delay, track, frame, due)
   if last.track != track { return }
   if last.frame > frame {
     first_frames_have_fewer(frames, frame + 1, last.frame)
@@ -164,23 +167,22 @@ proof fn sent_frames_fit(
   if rules.packets_sent(bursts, track) < rules.packets_in(frames[..frame + 1]) { return }
 
   // The burst completes the frame, though an earlier one may own it.
-  due = frames[frame].due
-  frames_that_own_nothing(frames, last.frame + 1, frame + 1, due)
+  frames_that_own_nothing(frames, last.frame + 1, frame + 1, due, margin)
   prove frames[last.frame].due <= due
-  prove rules.bytes_due_at(frames[..last.frame], due)
+  prove rules.bytes_due_within(frames[..last.frame], due, margin)
     <= rules.bytes_waiting(frames[..last.frame], rate, last.slot - delay)
 }
 
 // Frames that own no packets are wholly in the one where the frame before them ends.
-proof fn frames_that_own_nothing(frames: [Frame], start: Int, end: Int, due: Int) {
+proof fn frames_that_own_nothing(frames: [Frame], start: Int, end: Int, due: Int, margin: Int) {
   require 0 <= start <= end <= frames.size
   require rules.packets_in(frames[..end]) <= rules.packets_in(frames[..start])
   decreases end - start
-  claim rules.bytes_due_at(frames[..end], due)
-    <= rules.bytes_due_at(frames[..start], due) + rules.bytes_sharing(frames, start)
+  claim rules.bytes_due_within(frames[..end], due, margin)
+    <= rules.bytes_due_within(frames[..start], due, margin) + rules.bytes_sharing(frames, start)
 
   if start == end { return }
-  frames_that_own_nothing(frames, start + 1, end, due)
+  frames_that_own_nothing(frames, start + 1, end, due, margin)
 }
 
 proof fn first_frames_fit(
@@ -193,14 +195,16 @@ proof fn first_frames_fit(
   count: Size,
 ) {
   require attempt.works(all, rate, margin), track < all.size, count <= all[track].frames.size
-  claim rules.bytes_due_at(all[track].frames[..count], due) <= all[track].buffer
+  claim rules.bytes_due_within(all[track].frames[..count], due, margin) <= all[track].buffer
 
   if count == 0 { return }
   first_frames_fit(attempt, all, rate, margin, track, due, count - 1)
-  sent_frames_fit(attempt.bursts, all, rate, margin, attempt.delay, track, count - 1)
+  if all[track].frames[count - 1].due <= due {
+    sent_frames_fit(attempt.bursts, all, rate, margin, attempt.delay, track, count - 1, due)
+  }
 }
 
-// If the frames that are due with some frame don't fit in their buffer, no rate or delay helps.
+// If the frames that are due within the margin of a frame don't fit, no rate or delay helps.
 pub proof fn what_is_due_together_has_to_fit(
   all: [Track],
   margin: Margin,
@@ -210,20 +214,23 @@ pub proof fn what_is_due_together_has_to_fit(
   require track < all.size, frame < all[track].frames.size
 
   spec frames = all[track].frames
-  claim frames[frame].size <= rules.bytes_due_at(frames, frames[frame].due)
-  claim if rules.bytes_due_at(frames, frames[frame].due) > all[track].buffer {
+  spec due = frames[frame].due
+  claim frames[frame].size
+    <= rules.bytes_due_at(frames, due)
+    <= rules.bytes_due_within(frames, due, margin)
+  claim if rules.bytes_due_within(frames, due, margin) > all[track].buffer {
     every rate: Rate { nothing_works(all, rate, margin, none) }
   }
 
   prove every rate: Rate {
     every attempt: Attempt {
       if attempt.works(all, rate, margin) {
-        rules.bytes_due_at(frames, frames[frame].due) <= all[track].buffer
+        rules.bytes_due_within(frames, due, margin) <= all[track].buffer
       }
     }
   } by {
     if attempt.works(all, rate, margin) {
-      first_frames_fit(attempt, all, rate, margin, track, frames[frame].due, frames.size)
+      first_frames_fit(attempt, all, rate, margin, track, due, frames.size)
     }
   }
 }
