@@ -533,6 +533,29 @@ test "it doesn't blame the margin if the frames that are due together don't fit"
   })
 }
 
+test "join blames the packing if a shared packet doesn't fit beside the frames within the margin"
+    with scenarios {
+  (original, rate, late, bytes): (Track, Str, Int, Int) = each(
+    (steady(300), "128k", 3, 301),
+    (steady(300), "4294967295", 3, 301),
+    (track("a", 195, [(170, 1000), (10, 1020), (185, 2000)]), "1M", 2, 332),
+    (track("a", 1100, [(1000, 1000), (100, 1020), (500, 2000)]), "1M", 2, 1249),
+  )
+
+  with_tracks([original], () => {
+    join = "join in -r {rate} -o out"
+    expect run_command("{join} {each("--pack a", "--margin 40ms")}").exit_code == 0
+    expect run_command("{join} --pack a --margin 40ms") == complaint(
+      1,
+      "with a margin of 0.040000 s, frame {late} of a would be late: "
+        + "it's due at {decimals.seconds(original.frames[late - 1].due)} s, "
+        + "with 1 packet still to come. Packed, this track needs room for {bytes} bytes at once, "
+        + "in a buffer of {original.buffer}. "
+        + "Try a larger buffer, a smaller margin or leaving it unpacked.",
+    )
+  })
+}
+
 test "--max-size counts the padding that a margin adds, and its refusal is worded as ever"
     with scenarios {
   with_tracks([track("a", 10, [(10, 0), (10, 5000)])], () => {
