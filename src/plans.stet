@@ -68,12 +68,13 @@ pub fn plan(all: [Track], rate: Rate, max_delay: Size?, margin: Margin = 0) -> P
   }
 
   // A rate or a delay is only suggested if the late frame fits along with those that are due with
-  // it, or within the margin before it.
+  // it or within the margin before it, and with all that's in its last packet.
   claim if fails refusal and refusal.cause is :rate_too_low | :delay_too_short(_) {
     track = all[refusal.late.track]
     due = track.frames[refusal.late.frame].due
     rules.bytes_due_at(track.frames, due) <= track.buffer
       and rules.bytes_due_within(track.frames, due, margin) <= track.buffer
+      and rules.bytes_at_once(track.frames, refusal.late.frame, margin) <= track.buffer
   }
 
   // Nobody is told to get a larger buffer if another rate would have done.

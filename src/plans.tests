@@ -108,7 +108,7 @@ test "with any margin, a higher rate is only suggested if one gets the late fram
   rate: SmallRate,
   margin: MarginInMs,
 ) {
-  all = some_packed(samples, false)
+  all = some_packed(samples, each(false, true))
   _ = plan(all, rate, none, margin * 1000) catch refusal {
     if refusal.cause is not :rate_too_low { return }
     _ = plan([all[refusal.late.track]], 4294967295, none, margin * 1000) catch at_best {

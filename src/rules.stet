@@ -47,6 +47,13 @@ pub spec fn bytes_sharing(frames: [Frame], next: Int) -> Int {
   }
 }
 
+// Returns what the buffer has to hold as the packet that completes a frame begins, at any rate: the
+// frames up to that one that are due within the margin, and the parts of later ones in that packet.
+pub spec fn bytes_at_once(frames: [Frame], index: Int, margin: Int) -> Int {
+  frame = frames.get(index) else return 0
+  bytes_due_within(frames[..index + 1], frame.due, margin) + bytes_sharing(frames, index + 1)
+}
+
 // Returns the bytes of a frame, and of later ones, that have gone with the first packets it owns.
 pub spec fn bytes_sent(frames: [Frame], index: Int, count: Int) -> Int {
   frame = frames.get(index) else return 0
