@@ -24,6 +24,8 @@ None.
     option.
 13. `join` never saves a stream if it can see that a list or data file has changed since it was read.
     An edit in place that keeps both size and modification time may go unnoticed.
+14. A refusal suggests a higher rate only if the buffer can hold the frames that are due within the
+    margin before the late one, and the bytes from the first of them to the end of its last packet.
 
 ## Other rules
 - A packet takes its room in a buffer from the moment that it starts, and has only arrived once it
@@ -62,6 +64,10 @@ None.
 - If those do fit, the report counts all of that track's frames, empty or not, that are due from one
   margin before the late frame's due time up to that time, both included. If they don't fit, it gives
   their number and their bytes, without commas, and suggests a larger buffer or a smaller margin.
+- If those fit too, it counts the track's own bytes from the start of the first of them to the end of
+  the packet that completes the late frame, with just the parts of later frames that are in that
+  packet. If they don't fit, it gives that number, without commas, and suggests a larger buffer, a
+  smaller margin or no packing.
 - Otherwise "a higher rate or larger buffers" is suggested at every rate, even the highest.
 - A margin that isn't 0 begins every refusal for a late frame, even one that's larger than its buffer,
   and no refusal for size. A wrong `--margin` is refused before the tracks are read.

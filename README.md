@@ -76,7 +76,10 @@ what that saved.
 
 `check` and `split` need no option for such a stream. It has version 2 of the format, which older
 programs refuse. A shared packet needs room for all of its frames' bytes at once, so a track with a
-tight buffer can be refused packed though it works unpacked.
+tight buffer can be refused packed though it works unpacked. With a margin, that can
+happen at every rate, and then the refusal ends:
+
+    Packed, this track needs room for 301 bytes at once, in a buffer of 300. Try a larger buffer, a smaller margin or leaving it unpacked.
 
 It exits with 1 if tracks can't be scheduled or a stream fails the check, and with 2 for a wrong
 option, a mistake in the tracks' files, a stream over `--max-size`, or a file that can't be read or
@@ -133,8 +136,11 @@ is late. "No order" means no order of those packets, and another packing may do 
 - If it finds that the late frame doesn't fit in its buffer, alone, with its track's frames that are
   due at the same time, or with those that are due within the margin before it too, that's so, its
   figures are exact, and no rate would work. It gives the first of those reasons that applies.
-- It suggests a rate or a delay only if those frames do fit. That doesn't mean that a higher rate will
-  work: with a margin or packing, it may be that none does.
+- It blames the packing only if the track is packed and those frames do fit, but the bytes from the
+  first of them to the end of the late frame's last packet don't. That count is exact, and no rate
+  would work.
+- It suggests a rate or a delay only if all of those fit. That doesn't mean that a higher rate will
+  work: another frame may not fit, or even the highest rate may be too low.
 - Planning always ends, and can't crash unless it runs out of memory or goes past 2^56 packets.
 
 *Checking,* of a file that's read from its start and doesn't change meanwhile:
@@ -183,6 +189,7 @@ be the same file as when it was opened, with the same size and modification time
 - Where each field is in a packet. The proofs only show that the reader undoes the writer.
 - That the version is 2 just if a track is packed, and that unpacked tracks give the same bytes as
   they did before `--pack`.
+- That a suggested higher rate can get the late frame there in time, on small tracks.
 - That a margin of 0 gives the same streams and refusals as there were before `--margin`.
 - That damage, or a lost or repeated packet, makes a checksum wrong.
 - That each packet is the most urgent one that fits, by comparing with a plain scheduler.

@@ -18,6 +18,7 @@ pub type Cause =
   | larger_than_buffer
   | larger_together(count: Size, bytes: i128)  // with its track's frames that are due at that time
   | larger_within_margin(count: Size, bytes: i128)  // with those up to the margin earlier too
+  | larger_packed(bytes: i128)  // with the parts of later ones that are in its last packet
   | rate_too_low  // for these buffers, whatever the delay
   | delay_too_short(needed: Size)
 
@@ -65,6 +66,15 @@ pub fn plan(all: [Track], rate: Rate, max_delay: Size?, margin: Margin = 0) -> P
     count == track.frames.count(frame => due - margin <= frame.due <= due)
       and bytes == rules.bytes_due_within(track.frames, due, margin)
       and rules.bytes_due_at(track.frames, due) <= track.buffer < bytes
+  }
+
+  // The packing is only blamed if there is any, and the frames within the margin do fit.
+  claim if fails refusal and refusal.cause is :larger_packed(bytes) {
+    track = all[refusal.late.track]
+    due = track.frames[refusal.late.frame].due
+    track.is_packed
+      and bytes == rules.bytes_at_once(track.frames, refusal.late.frame, margin)
+      and rules.bytes_due_within(track.frames, due, margin) <= track.buffer < bytes
   }
 
   // A rate or a delay is only suggested if the late frame fits along with those that are due with
@@ -120,7 +130,9 @@ fn cause_of(track: Track, index: Size, margin: Margin) -> Cause {
   if together.bytes > track.buffer { return :larger_together(together.count, together.bytes) }
   near = due_within(track.frames, late.due, margin)
   if near.bytes > track.buffer { return :larger_within_margin(near.count, near.bytes) }
-  :rate_too_low
+  at_once = due_within(track.frames[..index + 1], late.due, margin).bytes
+    + schedule.bytes_shared(track.frames, index)
+  if at_once > track.buffer { :larger_packed(at_once) } else { :rate_too_low }
 }
 
 data Tally { count: Size, bytes: i128 }

@@ -50,6 +50,9 @@ pub fn refusal(refused: Refusal, all: [Track], rate: Rate, margin: Margin) -> Te
       "{count} frames of this track are due within the margin, "
         + "and their {bytes} bytes don't fit in a buffer of {track.buffer}. "
         + "Try a larger buffer or a smaller margin."
+    :larger_packed(bytes) =>
+      "Packed, this track needs room for {bytes} bytes at once, in a buffer of {track.buffer}. "
+        + "Try a larger buffer, a smaller margin or leaving it unpacked."
     :rate_too_low => "No startup delay would help: it takes a higher rate or larger buffers."
     :delay_too_short(needed) => "A startup delay of {timing.seconds(needed, rate)} s would do."
   }

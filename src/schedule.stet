@@ -69,9 +69,17 @@ fn fitting(frames: [Frame], index: Size, free: u32) -> Size {
   claim is_most_that_fit(result, frames, index, free)
 
   if index >= frames.size { return 0 }
+  packets.that_fit(frames[index], bytes_shared(frames, index), free)
+}
+
+// Returns the bytes that later frames have in the packet where a frame ends.
+pub fn bytes_shared(frames: [Frame], index: Size) -> Size {
+  require index < frames.size
+  claim result == rules.bytes_sharing(frames, index + 1)
+
   sharers = packets.sharing_with(frames, index)
   proof sharers_add_up(frames, index + 1, index + 1 + sharers.size)
-  packets.that_fit(frames[index], sharers.sum(other => packets.bytes_in_first(0, other)), free)
+  sharers.sum(other => packets.bytes_in_first(0, other))
 }
 
 spec fn is_most_that_fit(count: Int, frames: [Frame], index: Size, free: Int) -> Bool {

@@ -151,7 +151,9 @@ proof fn sent_frames_fit(
 
   spec frames = all[track].frames
   claim if rules.packets_sent(bursts, track) >= rules.packets_in(frames[..frame + 1]) {
-    rules.bytes_due_within(frames[..frame + 1], due, margin) <= all[track].buffer
+    rules.bytes_due_within(frames[..frame + 1], due, margin)
+        + rules.bytes_sharing(frames, frame + 1)
+      <= all[track].buffer
   }
 
   first_frames_have_fewer(frames, 1, frame + 1)  // The first frame owns a packet.
@@ -178,7 +180,7 @@ proof fn frames_that_own_nothing(frames: [Frame], start: Int, end: Int, due: Int
   require 0 <= start <= end <= frames.size
   require rules.packets_in(frames[..end]) <= rules.packets_in(frames[..start])
   decreases end - start
-  claim rules.bytes_due_within(frames[..end], due, margin)
+  claim rules.bytes_due_within(frames[..end], due, margin) + rules.bytes_sharing(frames, end)
     <= rules.bytes_due_within(frames[..start], due, margin) + rules.bytes_sharing(frames, start)
 
   if start == end { return }
@@ -204,7 +206,7 @@ proof fn first_frames_fit(
   }
 }
 
-// If the frames that are due within the margin of a frame don't fit, no rate or delay helps.
+// If what has to be in the buffer along with a frame doesn't fit, no rate or delay helps.
 pub proof fn what_is_due_together_has_to_fit(
   all: [Track],
   margin: Margin,
@@ -215,22 +217,23 @@ pub proof fn what_is_due_together_has_to_fit(
 
   spec frames = all[track].frames
   spec due = frames[frame].due
+  spec most =
+    max(rules.bytes_due_within(frames, due, margin), rules.bytes_at_once(frames, frame, margin))
   claim frames[frame].size
     <= rules.bytes_due_at(frames, due)
     <= rules.bytes_due_within(frames, due, margin)
-  claim if rules.bytes_due_within(frames, due, margin) > all[track].buffer {
+  claim if most > all[track].buffer {
     every rate: Rate { nothing_works(all, rate, margin, none) }
   }
 
   prove every rate: Rate {
     every attempt: Attempt {
-      if attempt.works(all, rate, margin) {
-        rules.bytes_due_within(frames, due, margin) <= all[track].buffer
-      }
+      if attempt.works(all, rate, margin) { most <= all[track].buffer }
     }
   } by {
     if attempt.works(all, rate, margin) {
       first_frames_fit(attempt, all, rate, margin, track, due, frames.size)
+      sent_frames_fit(attempt.bursts, all, rate, margin, attempt.delay, track, frame, due)
     }
   }
 }
