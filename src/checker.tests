@@ -1,3 +1,5 @@
+import tasks
+import ./packing
 import ./plans { Plan }
 import ./samples {
   Sample, SmallRate, data_of, forged, some_packed, packed_by_hand, plain_cut, slot_each_ms,
@@ -178,4 +180,17 @@ test "a checker that has refused part of a packet goes no further" {
   expect checker.feed(stream, _ => {}) fails Fault { packet: 3, .. }
   expect checker.feed(packed_by_hand()[3 * packets.size..], _ => {}) fails Fault { packet: 3, .. }
   expect checker.finish() fails Fault { packet: 3, problem: :unlisted(_) }
+}
+
+test "empty frames take no memory while they wait, even behind one that has bytes" {
+  (first, gap): (u32, Int) = each((0, 0), (1, 1))
+  frames = List.filled_by(200_000, n => (if n == 0 { first } else { 0 }, 3_600_000 + gap * n))
+  all = [packing.pack(track("a", first, frames))]
+  stream = stream_of(all, plans.plan(all, 1_000_000_000, none))
+  unpacked = tasks.isolated(
+    limits: tasks.Limits { memory: 1 << 20 },
+    () => check(stream).receivers[0].unpacked,
+  )
+
+  expect unpacked == frames.size
 }
