@@ -20,6 +20,9 @@ pub type Buffer {
   claim every later, frame in @complete.items() {
     every earlier in 0..later { @complete.items()[earlier].due <= frame.due }
   }
+  // Memory is only spent on frames that take up room, so no stream makes it grow beyond that.
+  claim every frame in @complete.items() { frame.size > 0 }
+  claim @complete.size <= @level
 
 pub type Violation = late | overflow(excess: Int)
 
