@@ -12,7 +12,9 @@ None.
    the report names the frame that would be late, and nothing is written.
 5. The startup delay is no longer than it has to be for those packets and that margin.
 6. The checker passes a file only if it's whole, undamaged and keeps rules 1 and 2 with a margin of 0,
-   and no file can crash it.
+   and no file can crash it, short of using up its memory. The memory of `check` and `split` doesn't
+   grow with the number of empty frames, whatever their due times. It may grow with the other frames
+   that the buffers hold at once.
 7. `join` never writes a stream larger than `--max-size`, and the size that it reports in refusing
    works as the limit, up to 1000000000G.
 8. The limit never changes a stream: tracks that are within it give the same bytes, whatever it is.

@@ -109,6 +109,11 @@ stream's format.
 A two-hour film of 4 GB takes about 2 seconds to weave and 1 to check, plus the disk's time, in 50 MB
 of memory, packed or not.
 
+The memory that `check` and `split` use doesn't grow with the number of empty frames, whatever their
+due times. It does grow with the other frames that the buffers hold at once: ten million of those take
+about 400 MB. So a stream with large buffers and tiny frames can still run them out of memory, and then
+they exit with 102.
+
 ## How sure it is
 
 **Proved,** for every input. The exact terms are in src/packing.stet (the cut), src/rules.stet (a
@@ -152,6 +157,7 @@ is late. "No order" means no order of those packets, and another packing may do 
   the frames that it completes.
 - No file can make the checker index out of range or overflow, short of being so long that a counter
   runs out.
+- It keeps no record of an empty frame in a buffer, and so never more records than that holds bytes.
 
 *Writing,* from the bytes that the writer is handed to the packets that it builds:
 - The stream reads back as the same names, buffer sizes, packing, frame sizes, due times and bytes,
@@ -185,6 +191,7 @@ be the same file as when it was opened, with the same size and modification time
 - All that's printed: putting a refusal into words, with its frame's name and its figures, and the
   reports' times, totals, `fullest`, `least margin` and counts of packets.
 - That making a report or a message doesn't crash.
+- That nothing else in the checker uses memory for each empty frame. `split`'s was measured by hand.
 - Which frame a refusal for size names, by comparing with what the checker reads from the stream.
 - Where each field is in a packet. The proofs only show that the reader undoes the writer.
 - That the version is 2 just if a track is packed, and that unpacked tracks give the same bytes as

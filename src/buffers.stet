@@ -75,15 +75,18 @@ pub fn Buffer.receive(edit self, size: u8, due: Ticks, start: Ticks, end: Ticks)
   @arriving += size
 }
 
-// Makes a frame of the bytes that have arrived since the last one.
+// Makes a frame of the bytes that have arrived since the last one. An empty one has no room to give
+// back, so it isn't kept.
 pub fn Buffer.complete_frame(edit self, due: Ticks) {
   proved require @has_none_due_after(due)
-  claim @complete.items() == old @complete.items() + [Stored { size: old @arriving, due }]
+  claim @complete.items()
+    == old @complete.items()
+      + if old @arriving > 0 { [Stored { size: old @arriving, due }] } else { [] }
   claim @arriving == 0 and @has_none_due_after(due)
   claim every time: Ticks {
     @not_due_by(time) == (old self).not_due_by(time) - if due > time { 0 } else { old @arriving }
   }
 
-  @complete.push_back(Stored { size: @arriving, due })
+  if @arriving > 0 { @complete.push_back(Stored { size: @arriving, due }) }
   @arriving = 0
 }
