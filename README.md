@@ -48,7 +48,8 @@ A frame that would miss the margin counts as late, and `--max-delay` is a ceilin
     weave: with a margin of 0.040000 s, frame 1 of sound would be late: it's due at 0.000000 s, with 1 packet still to come. A startup delay of 0.211500 s would do.
 
 A frame still keeps its room until it's due, so a buffer has to hold at once all of the frames that
-are due within the margin of each other. If it can't, no rate or delay helps, and the refusal ends:
+are due within the margin of each other. If it can't, no rate or delay helps, and a refusal for that
+ends like this:
 
     2 frames of this track are due within the margin, and their 12 bytes don't fit in a buffer of 10. Try a larger buffer or a smaller margin.
 
@@ -76,8 +77,8 @@ what that saved.
 
 `check` and `split` need no option for such a stream. It has version 2 of the format, which older
 programs refuse. A shared packet needs room for all of its frames' bytes at once, so a track with a
-tight buffer can be refused packed though it works unpacked. With a margin, that can
-happen at every rate, and then the refusal ends:
+tight buffer can be refused packed though it works unpacked. With a margin, that can happen at every
+rate, and a refusal for that ends like this:
 
     Packed, this track needs room for 301 bytes at once, in a buffer of 300. Try a larger buffer, a smaller margin or leaving it unpacked.
 
@@ -157,7 +158,7 @@ is late. "No order" means no order of those packets, and another packing may do 
   the frames that it completes.
 - No file can make the checker index out of range or overflow, short of being so long that a counter
   runs out.
-- It keeps no record of an empty frame in a buffer, and so never more records than that holds bytes.
+- The checker's model of a buffer keeps no empty frames, and never more frames than it holds bytes.
 
 *Writing,* from the bytes that the writer is handed to the packets that it builds:
 - The stream reads back as the same names, buffer sizes, packing, frame sizes, due times and bytes,
@@ -185,8 +186,9 @@ be the same file as when it was opened, with the same size and modification time
 - The round trip's files: reading the tracks, passing the writer's packets on to `join`'s output, and
   passing what the checker takes from each packet on to `split`'s files. Generated tracks and a film
   go through both commands.
-- That `join` notices a changed list, data file or folder, by making each kind of change before each
-  of its file operations.
+- That `join` notices a changed list, data file or folder, by replacing, editing, removing or
+  swapping it before each of `join`'s file operations.
+- That a folder is refused if an ending has capitals, for every spelling.
 - Reading the options, and passing them to the packing and the planner.
 - All that's printed: putting a refusal into words, with its frame's name and its figures, and the
   reports' times, totals, `fullest`, `least margin` and counts of packets.
