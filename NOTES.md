@@ -15,26 +15,27 @@ None.
    and no file can crash it, short of using up its memory. The memory of `check` and `split` doesn't
    grow with the number of empty frames, whatever their due times. It may grow with the other frames
    that the buffers hold at once.
-7. `join` never writes a stream larger than `--max-size`, and the size that it reports in refusing
-   works as the limit, up to 1000000000G.
-8. The limit never changes a stream: tracks that are within it give the same bytes, whatever it is.
-9. All that a refusal says is true of the packing and margin that were asked for, even if others would
-   work.
-10. A packed track never takes more packets than it would unpacked.
-11. Without `--pack`, a stream has version 1, and is byte for byte what it was before that option.
-12. With no `--margin`, or with 0, every stream and refusal is byte for byte what it was before that
-    option.
-13. `join` never saves a stream if it can see that a list or data file has changed since it was read.
-    An edit in place that keeps both size and modification time may go unnoticed.
-14. A refusal suggests a higher rate only if the buffer can hold the frames that are due within the
-    margin before the late one, and the bytes from the first of them to the end of its last packet.
+7. `join` never writes a stream larger than `--max-size`, and that limit never changes a stream that's
+   within it. A refusal gives the exact size, which works as the limit unless it's over 1000000000G.
+8. A packed track never takes more packets than it would unpacked.
+9. A stream has version 2 if any track is packed, even one that has no frames or shares no packet, and
+   otherwise version 1.
+10. `join` never saves a stream if it can see that a list or data file has changed since it was read.
+11. All that a refusal says is true of the packing and margin that were asked for, even if others would
+    work. It blames the first of these that doesn't fit in the late frame's buffer, and suggests a
+    delay or a higher rate only if all of them fit:
+    - The late frame alone.
+    - All of its track's frames that share its due time, before it or after.
+    - All of its track's frames that are due from one margin before that time up to it, both included.
+    - The track's own bytes, from the start of the first of those frames to the end of the packet that
+      completes the late one. Of later frames, only the parts in that packet count.
 
 ## Other rules
 - A packet takes its room in a buffer from the moment that it starts, and has only arrived once it
   ends.
-- A buffer holds only the frames' own bytes, and a frame leaves it whole, at its due time. A player is
-  assumed to keep the frames' sizes and due times elsewhere.
-- A margin only changes when a frame has to be complete. The frame still keeps its room until its
+- A buffer holds only the frames' own bytes. A player is assumed to keep their sizes and due times
+  elsewhere.
+- A margin only changes when a frame has to be complete. The frame still leaves its buffer whole at its
   listed due time, and the cut goes by the listed times too.
 - Each frame starts a new packet, unless its track is packed. Then it begins in the packet where the
   one before it ends, if 11 bytes are left there for its label, and the buffer can hold it whole along
@@ -43,10 +44,8 @@ None.
   "Still to come" counts the missing packets that have a part of the late frame.
 - `--pack` takes a track's exact name, and a repeat changes nothing. The first name that's no track's
   is refused with 2, after the tracks are read and before any scheduling.
-- A stream has version 2 if any track is packed, even one that has no frames or shares no packet.
 - The checker holds each frame of a shared packet to the same rules as any other, and doesn't ask
   whether `join` would have cut the track that way.
-- The program chooses the startup delay, and takes the shortest that works. The user can set a ceiling.
 - The startup delay is a whole number of packets, counted from the stream's first byte, so it
   includes the header. It's printed rounded up to a microsecond.
 - Tracks are numbered in the order of their .frames files' names, and the first wins a tie.
@@ -60,17 +59,10 @@ None.
 - Messages number frames from 1. Only the first late frame, or a stream's first fault, is reported.
 - The first late frame is the earliest that can't be on time along with all that are due before it.
   Frames that share a due time count in the order of their tracks, and then of their list.
-- If the late frame fits in its buffer alone, but not with all of its track's frames that share its due
-  time (before it or after, empty or not), the report gives their number and their bytes, without
-  commas, and suggests no rate.
-- If those do fit, the report counts all of that track's frames, empty or not, that are due from one
-  margin before the late frame's due time up to that time, both included. If they don't fit, it gives
-  their number and their bytes, without commas, and suggests a larger buffer or a smaller margin.
-- If those fit too, it counts the track's own bytes from the start of the first of them to the end of
-  the packet that completes the late frame, with just the parts of later frames that are in that
-  packet. If they don't fit, it gives that number, without commas, and suggests a larger buffer, a
-  smaller margin or no packing.
-- Otherwise "a higher rate or larger buffers" is suggested at every rate, even the highest.
+- A refusal that blames several frames gives their number, empty ones included. That number and all
+  counts of bytes are written without commas.
+- If all that rule 11 lists fits and no delay would work, the refusal suggests "a higher rate or larger
+  buffers", even at the highest rate.
 - A margin that isn't 0 begins every refusal for a late frame, even one that's larger than its buffer,
   and no refusal for size. A wrong `--margin` is refused before the tracks are read.
 - `--max-delay` can be up to 36,000 years. If no delay would work, the report says so, whatever it is.
@@ -78,7 +70,6 @@ None.
   that's suggested may still be over `--max-size`.
 - A refusal for size is made without working through the padding. It names the last frame in the
   stream's last packet, if there are any frames, and that needn't be the one that's due last.
-- A stream over 1000000000G is refused with its exact size, and no limit admits it.
 - `join` refuses a .data file that has no list or isn't as long as its frames, and a link that leads
   out of the folder. It ignores other files, unless an ending has capitals.
 - The first name whose ending has capitals, in order of bytes, is reported before any other mistake in
@@ -94,10 +85,10 @@ None.
   checksums are right. So a stream that passes can carry hidden data. In a packed track, a 1 straight
   after a frame isn't unused if there's room for a label: it begins the next frame.
 - A run that's stopped leaves a hidden, unfinished file or folder, which the next run with that `--out`
-  removes. If `split` had begun to move its files into place, the folder has to be emptied by hand.
+  removes. For `split` that's the subfolder .weave-drafts, which is only removed if it has nothing but
+  .data and .frames files. If `split` had begun to move its files into place, the folder has to be
+  emptied by hand.
 - `split` needs a new or empty folder, and leaves no files there if the stream fails the check.
 - If a file takes one of the tracks' names while `split` runs, it's kept, and `split` stops with 2.
-- `split` works in the subfolder .weave-drafts. If a stopped run left that behind, the next one clears
-  it away, unless it has anything but .data and .frames files.
 - `split` writes the lists afresh, with six decimal places and without the originals' comments or
   byte-order mark.
