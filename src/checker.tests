@@ -1,9 +1,8 @@
 import tasks
 import ./packing
-import ./plans { Plan }
 import ./samples {
-  Sample, SmallRate, data_of, forged, some_packed, packed_by_hand, plain_cut, slot_each_ms,
-  stream_of, track, tracks_of,
+  Sample, SmallRate, data_of, example_stream, forged, packed_by_hand, plain_cut, slot_each_ms,
+  some_packed, track, tracks_of, woven,
 }
 import ./tracks { Track }
 
@@ -21,14 +20,8 @@ fn fault_in(stream: [u8]) -> Fault? {
 fn fault(packet: Size, problem: Problem) -> Fault? { Fault { packet, problem } }
 fn frame(name: Str, index: Size) -> FrameName { FrameName { track: name, index } }
 
-// Its packets are three of header, a, a, a, b, padding, a and a. The clock starts at packet 5.
-fn example() -> List<u8> {
-  all = [track("a", 300, [(300, 0), (150, 3), (300, 5)]), track("b", 9, [(0, 9)])]
-  stream_of(all, plans.plan(all, slot_each_ms, none))
-}
-
 test "a summary says how close the stream came to its limits" {
-  summary = check(example())
+  summary = check(example_stream())
   expect summary.header == StreamHeader { track_count: 2, rate: slot_each_ms, delay: 5 }
   expect summary.packets == 10 and summary.padding == 1
   expect summary.receivers.map(each => (each.bytes, each.fullest)) == [(750, 300), (0, 0)]
@@ -40,10 +33,10 @@ test "every written stream passes, and gives back its frames" (
   rate: SmallRate,
 ) {
   all = some_packed(samples, each(false, true))
-  plan = plans.plan(all, rate, none) catch _ { return }
+  stream = woven(all, rate) catch _ { return }
   var checker = Checker.new()
   var contents = List.filled(all.size, List<u8>()), frames = List.filled(all.size, List<Frame>())
-  checker.feed(stream_of(all, plan), event => {
+  checker.feed(stream, event => {
     :piece(piece) = event else return
     contents[piece.track].extend(piece.bytes)
     if piece.is_last { frames[piece.track].push(piece.frame) }
@@ -62,36 +55,42 @@ test "every written stream passes, and gives back its frames" (
 }
 
 test "a frame that's late by a microsecond is named" {
-  expect fault_in(forged(example(), 8, 9, [0x13, 0x87])) == fault(9, :late(frame("a", 2), 4999))
+  expect fault_in(forged(example_stream(), 8, 9, [0x13, 0x87]))
+    == fault(9, :late(frame("a", 2), 4999))
 }
 
 test "a delay that's a packet too short makes a frame late" {
-  expect fault_in(forged(example(), 0, 17, [4])) == fault(4, :late(frame("a", 0), 0))
+  expect fault_in(forged(example_stream(), 0, 17, [4])) == fault(4, :late(frame("a", 0), 0))
 }
 
 test "a buffer that's a byte too small overflows" {
-  expect fault_in(forged(example(), 1, 3, [43])) == fault(4, :overflow(frame("a", 0), 1))
+  expect fault_in(forged(example_stream(), 1, 3, [43])) == fault(4, :overflow(frame("a", 0), 1))
 }
 
 test "a frame that stays a microsecond longer causes an overflow" {
-  expect fault_in(forged(example(), 5, 9, [0x0b, 0xb9])) == fault(8, :overflow(frame("a", 2), 23))
+  expect fault_in(forged(example_stream(), 5, 9, [0x0b, 0xb9]))
+    == fault(8, :overflow(frame("a", 2), 23))
 }
 
 test "impossible contents are refused" {
   expect fault_in("RIFF") == fault(0, :not_a_stream)
-  expect fault_in(forged(example(), 0, 4, [3])) == fault(0, :unknown_version(3))
-  expect fault_in(forged(example(), 0, 6, [0, 0, 0, 0])) == fault(0, :bad_header)  // the rate
-  expect fault_in(forged(example(), 0, 10, [255])) == fault(0, :bad_header)  // the delay
-  expect fault_in(forged(example(), 2, 4, [255])) == fault(2, :bad_header)  // the frame count
-  expect fault_in(forged(example(), 2, 12, [each(0, 255)])) == fault(2, :bad_header)
-  expect fault_in(forged(example(), 2, 13, [each('a', '/', 0xff)])) == fault(2, :bad_header)
-  expect fault_in(forged(example(), 7, 0, [2])) == fault(7, :unknown_track(2))
-  expect fault_in(forged(example(), 7, 0, [1])) == fault(7, :unlisted(frame("b", 1)))
-  expect fault_in(forged(example(), 8, 9, [0, 0])) == fault(8, :out_of_order(frame("a", 2)))
+  expect fault_in(forged(example_stream(), 0, 4, [3])) == fault(0, :unknown_version(3))
+
+  // the rate
+  expect fault_in(forged(example_stream(), 0, 6, [0, 0, 0, 0])) == fault(0, :bad_header)
+  expect fault_in(forged(example_stream(), 0, 10, [255])) == fault(0, :bad_header)  // the delay
+
+  // the frame count
+  expect fault_in(forged(example_stream(), 2, 4, [255])) == fault(2, :bad_header)
+  expect fault_in(forged(example_stream(), 2, 12, [each(0, 255)])) == fault(2, :bad_header)
+  expect fault_in(forged(example_stream(), 2, 13, [each('a', '/', 0xff)])) == fault(2, :bad_header)
+  expect fault_in(forged(example_stream(), 7, 0, [2])) == fault(7, :unknown_track(2))
+  expect fault_in(forged(example_stream(), 7, 0, [1])) == fault(7, :unlisted(frame("b", 1)))
+  expect fault_in(forged(example_stream(), 8, 9, [0, 0])) == fault(8, :out_of_order(frame("a", 2)))
 }
 
 test "damage to any byte is found in its packet" {
-  stream = example()
+  stream = example_stream()
   for at in 5..stream.size {
     var damaged = copy stream
     damaged[at] ^= u8(1) << (at % 8)
@@ -100,14 +99,14 @@ test "damage to any byte is found in its packet" {
 }
 
 test "a packet that's lost or repeated is found" {
-  stream = example()
+  stream = example_stream()
   (start, end) = (7 * packets.size, 8 * packets.size)
   expect fault_in(stream[..start] + stream[end..]) == fault(7, :damaged)
   expect fault_in(stream[..end] + stream[start..]) == fault(8, :damaged)
 }
 
 test "a stream that's cut short anywhere, or goes on, is refused" {
-  stream = example()
+  stream = example_stream()
   for size in 0..stream.size {
     expected: Problem = if size < 4 {
       :not_a_stream
@@ -165,12 +164,12 @@ test "a stream may be cut in a way that join wouldn't choose" {
 
 test "a track's flag has to be 0 or 1, and only a packed track shares packets" {
   expect fault_in(forged(packed_by_hand(), 1, 173, [2])) == fault(1, :bad_header)
-  version_2 = forged(example(), 0, 4, [2])
+  version_2 = forged(example_stream(), 0, 4, [2])
   expect fault_in(forged(version_2, 6, 11, [1])) is none
 }
 
 test "in version 1, the bytes that version 2 uses are still ignored" {
-  stream = forged(forged(example(), 2, 173, [each(1, 2)]), 6, 11, [1])
+  stream = forged(forged(example_stream(), 2, 173, [each(1, 2)]), 6, 11, [1])
   expect not check(stream).receivers[1].header.is_packed
 }
 
@@ -185,8 +184,7 @@ test "a checker that has refused part of a packet goes no further" {
 test "empty frames take no memory while they wait, even behind one that has bytes" {
   (first, gap): (u32, Int) = each((0, 0), (1, 1))
   frames = List.filled_by(200_000, n => (if n == 0 { first } else { 0 }, 3_600_000 + gap * n))
-  all = [packing.pack(track("a", first, frames))]
-  stream = stream_of(all, plans.plan(all, 1_000_000_000, none))
+  stream = woven([packing.pack(track("a", first, frames))], 1_000_000_000)
   unpacked = tasks.isolated(
     limits: tasks.Limits { memory: 1 << 20 },
     () => check(stream).receivers[0].unpacked,

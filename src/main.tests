@@ -10,17 +10,10 @@ import ./checker { Checker }
 import ./decimals
 import ./plans
 import ./samples {
-  Sample, SmallMargin, SmallRate, data_of, slot_each_ms, some_packed, stream_of, track,
+  Sample, SmallMargin, SmallRate, data_of, example_stream, example_tracks, slot_each_ms,
+  some_packed, track, woven,
 }
 import ./tracks { Track }
-
-fn example_tracks() -> List<Track> {
-  [track("a", 300, [(300, 0), (150, 3), (300, 5)]), track("b", 9, [(0, 9)])]
-}
-
-fn example_stream() -> List<u8> {
-  stream_of(example_tracks(), plans.plan(example_tracks(), slot_each_ms, none))
-}
 
 const example_report = """
   startup delay: 0.005000 s (5 packets)
@@ -214,7 +207,7 @@ test "a refusal describes the stream that its size allows" (samples: List<Sample
     with scenarios {
   all = some_packed(samples, each(false, true)) + [track("without frames", 0, [])]
   join = "join in -r {rate} -o out{pack_options(all)}"
-  stream = stream_of(all, plans.plan(all, rate, none) catch _ { return })
+  stream = woven(all, rate) catch _ { return }
   with_tracks(all, () => {
     write_file("out", "mine")
     expect run_command("{join} --max-size {stream.size - 1}") == complaint(

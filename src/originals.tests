@@ -1,15 +1,12 @@
 import crc
 import ./checker { Checker }
 import ./packing
-import ./plans
-import ./samples { data_of, forged, slot_each_ms, stream_of, track }
+import ./samples { data_of, forged, track, woven }
 
+// Woven, its packets are three of header, a, a, a and b.
 fn example() -> List<Track> {
   [track("a", 400, [(300, 0), (5, 9)]), track("b", 9, [(5, 9)])]
 }
-
-// Its packets are three of header, a, a, a and b.
-fn woven(all: [Track]) -> List<u8> { stream_of(all, plans.plan(all, slot_each_ms, none)) }
 
 // Compares a stream with the example. A fault that the checker finds fails the test.
 fn mismatch_in(stream: [u8]) -> Mismatch? {

@@ -2,7 +2,7 @@ import random
 import ./checker { Checker, Problem }
 import ./packing
 import ./plans
-import ./samples { forged, packed_by_hand, plain_cut, slot_each_ms, stream_of, track }
+import ./samples { example_stream, forged, packed_by_hand, plain_cut, slot_each_ms, track }
 
 fn worded(problem: Problem) -> Text { fault(Fault { packet: 10, problem }) }
 
@@ -28,8 +28,7 @@ type PacketNumber = Size where it < 10
 type Offset = Size where it < 20
 
 test "a forged stream always gets a report" (edits: List<(PacketNumber, Offset, u8)>) {
-  all = [track("a", 300, [(300, 0), (150, 3), (300, 5)]), track("b", 9, [(0, 9)])]
-  var stream = stream_of(all, plans.plan(all, slot_each_ms, none))
+  var stream = example_stream()
   for (packet, offset, byte) in edits.first_items(3) {
     stream = forged(stream, packet, offset, [byte])
   }

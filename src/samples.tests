@@ -1,5 +1,4 @@
-// Small, crowded tracks for generated tests. A slot lasts about 10 ms at `rate`, and the frames are
-// a few slots apart, so that ties, full buffers, padding and late frames are all common.
+// The tracks, streams and plain models that several modules' tests share.
 
 import crc
 import ./timing { Rate }
@@ -16,6 +15,8 @@ type SmallSize = u32 where it <= 700
 type SpareRoom = Int where -20 <= it <= 900
 type Gap = Int where 0 <= it <= 12
 
+// A small, crowded track for generated tests. A slot lasts about 10 ms at a SmallRate, and the
+// frames are a few slots apart, so that ties, full buffers, padding and late frames are all common.
 // A tiny track's sizes are a tenth as large, so that several of its frames would fit in a packet.
 pub data Sample {
   spare_room: SpareRoom,
@@ -82,6 +83,18 @@ pub fn stream_of(all: [Track], plan: Plan) -> List<u8> {
   stream
 }
 
+// Returns the stream that join would write for some tracks, or fails if it would refuse them.
+pub fn woven(all: [Track], rate: Rate = slot_each_ms) -> List<u8> {
+  stream_of(all, plans.plan(all, rate, none))
+}
+
+pub fn example_tracks() -> List<Track> {
+  [track("a", 300, [(300, 0), (150, 3), (300, 5)]), track("b", 9, [(0, 9)])]
+}
+
+// Its packets are three of header, a, a, a, b, padding, a and a. The clock starts at packet 5.
+pub fn example_stream() -> List<u8> { woven(example_tracks()) }
+
 // Pads each packet with zeros, and adds its checksum.
 pub fn sealed(contents: [List<u8>]) -> List<u8> {
   var stream = List<u8>(), covered = List<u8>()
@@ -110,7 +123,8 @@ pub fn forged(take stream: List<u8>, packet: Size, offset: Size, bytes: [u8]) ->
 // The part of a frame that a packet has. It has no bytes if it's just the label.
 pub data PlainPart { frame: Int, due: Int, bytes: Int }
 
-// Cuts a track into packets by the ticket's words, a byte at a time, and ignores the offsets.
+// Cuts a track into packets a byte at a time, by the rule in NOTES.md on where a frame begins. It
+// ignores the frames' offsets, so that it can check the code that chose them.
 pub fn plain_cut(original: Track) -> List<List<PlainPart>> {
   var cut = List<List<PlainPart>>(), left = 0
   for index, frame in original.frames {

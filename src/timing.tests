@@ -1,4 +1,4 @@
-const slot_each_ms: Rate = 1_504_000
+import ./samples { slot_each_ms }
 
 expect [999, 1000, 1001].map(time => slots_ended(time, slot_each_ms)) == [0, 1, 1]
 expect [999, 1000, 1001].map(time => slots_begun(time, slot_each_ms)) == [1, 1, 2]

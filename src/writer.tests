@@ -1,10 +1,10 @@
 import ./packing
-import ./samples { data_of, packed_by_hand, sealed, slot_each_ms, stream_of, track }
+import ./samples { data_of, packed_by_hand, sealed, track, woven }
 
 test "the format, worked by hand" {
   all = [track("hi", 200, [(200, 0), (2, 2)]), track("z", 7, [(0, 4_294_968)])]
   bytes = data_of(all, 0)
-  expect stream_of(all, plans.plan(all, slot_each_ms, none)) == sealed([
+  expect woven(all) == sealed([
     ['W', 'E', 'A', 'V', 1, 2, 0, 0x16, 0xf3, 0, 0, 0, 0, 0, 0, 0, 0, 5],
     [0, 0, 0, 200, 0, 0, 0, 0, 0, 0, 0, 2, 2, 'h', 'i'],
     [0, 0, 0, 7, 0, 0, 0, 0, 0, 0, 0, 1, 1, 'z'],
@@ -17,12 +17,12 @@ test "the format, worked by hand" {
 
 test "a packed track, worked by hand" {
   all = [packing.pack(track("a", 145, [(3, 0), (0, 1), (137, 2), (5, 3), (2, 4)]))]
-  expect stream_of(all, plans.plan(all, slot_each_ms, none)) == packed_by_hand()
+  expect woven(all) == packed_by_hand()
 }
 
 test "padding has nothing left over from an earlier block" {
   all = [track("a", 400, [(400, 3000), (400, 4000)])]
-  stream = stream_of(all, plans.plan(all, slot_each_ms, none))
+  stream = woven(all)
   expect stream.size == 3003 * 188
   for slot in 5..3000 {
     expect stream[slot * 188] == 255
@@ -37,6 +37,6 @@ test "unpacked tracks give the stream that they always did" {
     track("b", 99, List.filled_by(500, n => (u32(n % 40), n * 8))),
   ]
 
-  stream = stream_of(all, plans.plan(all, slot_each_ms, none))
+  stream = woven(all)
   expect stream.be32(stream.size - 4) == 877_717_630
 }
