@@ -24,19 +24,37 @@ const example_report = """
 
   """
 
-fn with_tool(scene: fn()) {
-  stream = example_stream()
-  a_data = data_of(example_tracks(), 0)
-  files: [(Str, [u8])] = [
-    ("good", stream),
-    ("in/a.frames", "buffer 300\n300 0.000000\n150 0.003000\n300 0.005000\n"),
-    ("in/a.data", a_data),
-    ("in/b.frames", "buffer 9\n0 0.009000\n"),
-    ("in/b.data", ""),
-    ("in/notes.txt", "Other files are ignored."),
-  ]
+const example_files: List<Text> = ["a.data", "a.frames", "b.data", "b.frames"]
 
+// Returns the text of a track's .frames file. It shares no code with split, whose lists it checks.
+fn list_of(original: Track) -> Text {
+  var list = "buffer {original.buffer}\n"
+  for frame in original.frames {
+    list.add("{frame.size} {frame.due / 1_000_000}.{(frame.due % 1_000_000).zero_pad(6)}\n")
+  }
+
+  list
+}
+
+// Runs a scene on a machine that has just these tracks, in the folder "in", and these other files.
+fn with_tracks(all: [Track], others: [(Str, [u8])] = [], scene: fn()) {
+  var owned = List<(Text, List<u8>)>()
+  for number, original in all {
+    owned.push(("in/{original.name}.frames", list_of(original).into_bytes()))
+    owned.push(("in/{original.name}.data", data_of(all, number)))
+  }
+
+  var files = List<(Str, [u8])>()
+  files.extend(others)
+  for (path, contents) in owned { files.push((path, contents)) }
   scenarios.run(main, autostart: false, files: files, scene)
+}
+
+// Runs a scene with the example's tracks, and their stream in the file "good".
+fn with_example(scene: fn()) {
+  stream = example_stream()
+  others: [(Str, [u8])] = [("good", stream), ("in/notes.txt", "Other files are ignored.")]
+  with_tracks(example_tracks(), others, scene)
 }
 
 fn complaint(exit_code: Int, message: Str) -> CommandResult {
@@ -44,7 +62,7 @@ fn complaint(exit_code: Int, message: Str) -> CommandResult {
 }
 
 test "check reports on a file, or on standard input" with scenarios {
-  with_tool(() => {
+  with_example(() => {
     expect run_command("check good") == CommandResult { stdout: example_report }
     expect run_command("check -", input: example_stream())
       == CommandResult { stdout: example_report }
@@ -52,7 +70,7 @@ test "check reports on a file, or on standard input" with scenarios {
 }
 
 test "check says where a stream goes wrong" with scenarios {
-  with_tool(() => {
+  with_example(() => {
     var stream = example_stream()
     expect run_command("check -", input: stream[..1800])
       == complaint(1, "at byte 1692: the stream ends before frame 3 of a is complete")
@@ -65,7 +83,7 @@ test "check says where a stream goes wrong" with scenarios {
 }
 
 test "join writes the stream, and reports the startup delay" with scenarios {
-  with_tool(() => {
+  with_example(() => {
     options = each(
       "--rate 1504k",
       "-r 1.504M --max-delay 5ms",
@@ -78,7 +96,7 @@ test "join writes the stream, and reports the startup delay" with scenarios {
 }
 
 test "join names the frame that would be late, and leaves the output alone" with scenarios {
-  with_tool(() => {
+  with_example(() => {
     expect run_command("join in -o good -r 1504k --max-delay 4999us") == complaint(
       1,
       "frame 1 of a would be late: it's due at 0.000000 s, with 1 packet still to come. "
@@ -99,26 +117,9 @@ test "join names the frame that would be late, and leaves the output alone" with
   })
 }
 
-// Returns the text of a track's .frames file.
-fn list_of(original: Track) -> Text {
-  tracks.buffer_line(original.buffer) + original.frames.map(tracks.frame_line).join("")
-}
-
 // Returns the options that pack just the tracks which are packed here.
 fn pack_options(all: [Track]) -> Text {
   all.filter(original => original.is_packed).map(original => " --pack {original.name}").join("")
-}
-
-// Runs a scene on a machine that has just these tracks, in the folder "in".
-fn with_tracks(all: [Track], scene: fn()) {
-  scenarios.run(main, autostart: false, () => {
-    for number, original in all {
-      write_file("in/{original.name}.frames", list_of(original))
-      write_file("in/{original.name}.data", data_of(all, number))
-    }
-
-    scene()
-  })
 }
 
 test "join blames the buffer for frames that are due together and don't fit" with scenarios {
@@ -229,7 +230,7 @@ test "the header counts toward --max-size, even if there are no frames" with sce
 }
 
 test "tracks that can't be scheduled are refused for that, and not for their size" with scenarios {
-  with_tool(() => {
+  with_example(() => {
     command = "join in -o out {each("-r 1503999", "-r 1504k --max-delay 4999us")}"
     refusal = run_command(command)
     expect refusal.exit_code == 1 and run_command("{command} --max-size 1") == refusal
@@ -562,7 +563,7 @@ test "--max-size counts the padding that a margin adds, and its refusal is worde
 }
 
 test "--margin has to be a time from 0 to 1h, and only join takes it" with scenarios {
-  with_tool(() => {
+  with_example(() => {
     expect run_command("join in -r 2M -o out --margin {each("3600000001us", "300000000h")}")
       == complaint(2, "--margin has to be from 0 to 1h, as in 40ms")
     expect run_command("join in -r 2M -o out --margin={each("-1us", "40", "0.5us", "")}")
@@ -584,7 +585,7 @@ test "join reads a list that begins with a byte-order mark" with scenarios {
 
     """
 
-  scenarios.run(main, autostart: false, () => {
+  with_tracks([], () => {
     contents = each("xxx", "\u{feff}")  // In a .data file, a mark is three bytes like any others.
     write_file("in/a.frames", "\u{feff}buffer 10\n3 0\n")
     write_file("in/a.data", contents)
@@ -610,7 +611,7 @@ test "join refuses a folder whose files don't agree" with scenarios {
     ("in/.frames", "", ".frames: {tracks.name_rule}"),
   )
 
-  with_tool(() => {
+  with_example(() => {
     write_file(file, contents)
     expect run_command("join in -o out -r 2M") == complaint(2, message)
     expect read_file_bytes("out") is none
@@ -674,7 +675,7 @@ test "join says what's wrong with a track's name" with scenarios {
     ("a\u{200f}", "direction mark"),
   )
 
-  with_tool(() => {
+  with_example(() => {
     write_file("in/{name}.frames", "buffer 0")
     outcome = run_command("join in -o out -r 2M")
     expect outcome.exit_code == 2 and outcome.stderr.contains(reason)
@@ -682,7 +683,7 @@ test "join says what's wrong with a track's name" with scenarios {
 }
 
 test "join refuses wrong options" with scenarios {
-  with_tool(() => {
+  with_example(() => {
     expect run_command("join in -r 2M -o in/a.{each("data", "frames")}")
       == complaint(2, "--out is one of the inputs")
     expect run_command("join in -o out -r 0")
@@ -702,12 +703,12 @@ test "join refuses wrong options" with scenarios {
 }
 
 test "whatever fails, join leaves the old stream or the new one" with scenarios {
-  with_tool(() => check_all_or_nothing("join in -r 2M -o good", reads: ["check good"]))
+  with_example(() => check_all_or_nothing("join in -r 2M -o good", reads: ["check good"]))
 }
 
 test "join beside another command acts as if one ran after the other" with scenarios {
   other = each("check good", "join in -r 3M -o good")
-  with_tool(() => check_concurrent("join in -r 2M -o good", other))
+  with_example(() => check_concurrent("join in -r 2M -o good", other))
 }
 
 test "join doesn't weave a track's old list with its new data" with scenarios {
@@ -796,10 +797,8 @@ test "whenever a file changes before join saves, it weaves the new tracks or ref
   })
 }
 
-const example_files: List<Text> = ["a.data", "a.frames", "b.data", "b.frames"]
-
 test "split gives back the files that were joined" with scenarios {
-  with_tool(() => {
+  with_example(() => {
     write_file("back/{splitter.drafts_name}/a.data", "left by a run that was killed")
     expect run_command("split good -o back") == CommandResult { stdout: example_report }
     for name in example_files {
@@ -853,7 +852,7 @@ test "a frame comes back wherever in a shared packet it begins or ends" with sce
 }
 
 test "split leaves no files from a stream that's faulty at its very end" with scenarios {
-  with_tool(() => {
+  with_example(() => {
     expect run_command("split - -o back", input: example_stream() + [0])
       == complaint(1, "at byte 1880: there's more after the last frame")
     for name in example_files {
@@ -864,13 +863,13 @@ test "split leaves no files from a stream that's faulty at its very end" with sc
 }
 
 test "split doesn't overwrite tracks" with scenarios {
-  with_tool(() => {
+  with_example(() => {
     expect run_command("split good -o in") == complaint(2, "--out has to be a new or empty folder")
   })
 }
 
 test "split doesn't delete a download that's in a folder named .partial" with scenarios {
-  with_tool(() => {
+  with_example(() => {
     download = example_stream()[..1800]
     write_file("back/.partial/film.weave", download)
     outcome = run_command("split back/.partial/film.weave -o back")
@@ -894,7 +893,7 @@ test "split refuses a folder that has anyone else's file, and leaves that alone"
     "{drafts}/a.data/notes",
   )
 
-  with_tool(() => {
+  with_example(() => {
     write_file("back/{path}", "mine")
     outcome = run_command("split {each("good", "in/notes.txt")} -o back")
     expect read_file("back/{path}") == "mine"
@@ -903,7 +902,7 @@ test "split refuses a folder that has anyone else's file, and leaves that alone"
 }
 
 test "split doesn't replace a file that's saved in its folder while it runs" with scenarios {
-  with_tool(() => {
+  with_example(() => {
     path = "back/{each("a.data", "b.frames")}"
     operation = each(1..=120)
     (_, saved) = sim.pause_at_file_operation(
@@ -919,7 +918,7 @@ test "split doesn't replace a file that's saved in its folder while it runs" wit
 
 test "a split that's killed can be run again, unless it has moved a file into place"
     with scenarios {
-  with_tool(() => {
+  with_example(() => {
     operation = each(1..=120)
     (_, killed) = sim.pause_at_file_operation(
       operation,
@@ -940,12 +939,12 @@ test "a split that's killed can be run again, unless it has moved a file into pl
 }
 
 test "two splits into one folder act as if one ran after the other" with scenarios {
-  with_tool(() => check_concurrent("split good -o back", "split good -o back"))
+  with_example(() => check_concurrent("split good -o back", "split good -o back"))
 }
 
 test "whatever fails, split leaves no wrong file, and no folder that passes for complete"
     with scenarios {
-  with_tool(() => {
+  with_example(() => {
     exit_code = simulate(() => run_command("split good -o back").exit_code)
     present = example_files.filter(name => read_file_bytes("back/{name}") is not none)
     for name in present {
