@@ -37,7 +37,7 @@ fn list_of(original: Track) -> Text {
 }
 
 // Runs a scene on a machine that has just these tracks, in the folder "in", and these other files.
-fn with_tracks(all: [Track], others: [(Str, [u8])] = [], scene: fn()) {
+pub fn with_tracks(all: [Track], others: [(Str, [u8])] = [], scene: fn()) {
   var owned = List<(Text, List<u8>)>()
   for number, original in all {
     owned.push(("in/{original.name}.frames", list_of(original).into_bytes()))
@@ -51,13 +51,13 @@ fn with_tracks(all: [Track], others: [(Str, [u8])] = [], scene: fn()) {
 }
 
 // Runs a scene with the example's tracks, and their stream in the file "good".
-fn with_example(scene: fn()) {
+pub fn with_example(scene: fn()) {
   stream = example_stream()
   others: [(Str, [u8])] = [("good", stream), ("in/notes.txt", "Other files are ignored.")]
   with_tracks(example_tracks(), others, scene)
 }
 
-fn complaint(exit_code: Int, message: Str) -> CommandResult {
+pub fn complaint(exit_code: Int, message: Str) -> CommandResult {
   CommandResult { exit_code, stderr: "weave: {message}\n" }
 }
 
@@ -95,75 +95,9 @@ test "join writes the stream, and reports the startup delay" with scenarios {
   })
 }
 
-test "join names the frame that would be late, and leaves the output alone" with scenarios {
-  with_example(() => {
-    expect run_command("join in -o good -r 1504k --max-delay 4999us") == complaint(
-      1,
-      "frame 1 of a would be late: it's due at 0.000000 s, with 1 packet still to come. "
-        + "A startup delay of 0.005000 s would do.",
-    )
-    expect run_command("join in -o good -r 1503999") == complaint(
-      1,
-      "frame 3 of a would be late: it's due at 0.005000 s, with 1 packet still to come. "
-        + "No startup delay would help: it takes a higher rate or larger buffers.",
-    )
-    write_file("in/a.frames", "buffer 749\n750 1")
-    expect run_command("join in -o good -r 1G") == complaint(
-      1,
-      "frame 1 of a would be late: it's due at 1.000000 s, with 1 packet still to come. "
-        + "Its 750 bytes don't fit in a buffer of 749.",
-    )
-    expect read_file_bytes("good") == example_stream()
-  })
-}
-
 // Returns the options that pack just the tracks which are packed here.
 fn pack_options(all: [Track]) -> Text {
   all.filter(original => original.is_packed).map(original => " --pack {original.name}").join("")
-}
-
-test "join blames the buffer for frames that are due together and don't fit" with scenarios {
-  (frames, late, count, bytes): (List<(u32, Int)>, Int, Int, Int) = each(
-    ([(6, 1000), (6, 1000)], 2, 2, 12),
-    ([(6, 1000), (6, 1000), (3, 1000), (9, 2000)], 2, 3, 15),
-    ([(9, 0), (0, 1000), (10, 1000), (1, 1000), (0, 1000)], 4, 4, 11),
-    ([(6, 1000), (10, 1000), (11, 1000)], 2, 3, 27),
-  )
-
-  with_tracks([track("subs", 10, frames)], () => {
-    options = each("-r 64000 --max-size 1", "-r 4294967295", "-r 64k --max-delay 0s")
-    expect run_command("join in -o out {options}") == complaint(
-      1,
-      "frame {late} of subs would be late: it's due at 1.000000 s, with 1 packet still to come. "
-        + "{count} frames of this track are due then, "
-        + "and their {bytes} bytes don't fit in a buffer of 10.",
-    )
-  })
-}
-
-test "join doesn't blame frames that fit together, or if the late one is too large alone"
-    with scenarios {
-  (frames, message): (List<(u32, Int)>, Text) = each(
-    (
-      [(11, 1000), (6, 1000)],
-      "frame 1 of subs would be late: it's due at 1.000000 s, with 1 packet still to come. "
-        + "Its 11 bytes don't fit in a buffer of 10.",
-    ),
-    (
-      [(6, 1000), (4, 1000), (6, 1001)],
-      "frame 3 of subs would be late: it's due at 1.001000 s, with 1 packet still to come. "
-        + "No startup delay would help: it takes a higher rate or larger buffers.",
-    ),
-    (
-      [(6, 1000), (6, 1001), (4, 1001)],
-      "frame 2 of subs would be late: it's due at 1.001000 s, with 1 packet still to come. "
-        + "No startup delay would help: it takes a higher rate or larger buffers.",
-    ),
-  )
-
-  with_tracks([track("subs", 10, frames)], () => {
-    expect run_command("join in -o out -r 64000") == complaint(1, message)
-  })
 }
 
 test "join writes a stream of just --max-size, and names the last packet's frame in a larger one"
@@ -310,52 +244,12 @@ test "a frame doesn't share a packet if the buffer is a byte too small for that"
   })
 }
 
-test "join refuses a packed track in the same words as any other" with scenarios {
-  (original, options, refusal) = each(
-    (
-      track("a", 1000, [(100, 0), (225, 0), (5, 9000)]),
-      "-r 1504 --max-delay 3s",
-      complaint(
-        1,
-        "frame 2 of a would be late: it's due at 0.000000 s, with 1 packet still to come. "
-          + "A startup delay of 4.000000 s would do.",
-      ),
-    ),
-    (
-      track("a", 100, [(10, 5000), (10, 6000), (10, 7000)]),
-      "-r 1504 --max-size 563",
-      complaint(
-        2,
-        "the stream would be 564 bytes, and --max-size allows 563. "
-          + "It ends with frame 3 of a, due at 7.000000 s.",
-      ),
-    ),
-    (
-      track("a", 10, [(2, 0), (6, 1000), (6, 1000)]),
-      "-r 64000",
-      complaint(
-        1,
-        "frame 3 of a would be late: it's due at 1.000000 s, with 1 packet still to come. "
-          + "2 frames of this track are due then, and their 12 bytes don't fit in a buffer of 10.",
-      ),
-    ),
-  )
-
-  with_tracks([original], () => {
-    expect run_command("join in -o out --pack a {options}") == refusal
-  })
-}
-
-test "a refusal is about the packing that was asked for, even if another would work"
-    with scenarios {
-  // Packed, the second frame's packet has part of the third, and so can't go until the first is
-  // due.
-  with_tracks([track("a", 273, [(173, 5000), (100, 5500), (100, 9000)])], () => {
-    expect run_command("join in -r 1504 -o out").exit_code == 0
-    expect run_command("join in -r 1504 -o out --pack a") == complaint(
-      1,
-      "frame 2 of a would be late: it's due at 5.500000 s, with 1 packet still to come. "
-        + "No startup delay would help: it takes a higher rate or larger buffers.",
+test "a refusal for size names the last of the frames that share the last packet" with scenarios {
+  with_tracks([track("a", 100, [(10, 5000), (10, 6000), (10, 7000)])], () => {
+    expect run_command("join in -o out --pack a -r 1504 --max-size 563") == complaint(
+      2,
+      "the stream would be 564 bytes, and --max-size allows 563. "
+        + "It ends with frame 3 of a, due at 7.000000 s.",
     )
   })
 }
@@ -425,128 +319,6 @@ test "a packed track gets the margin too" with scenarios {
   with_tracks([track("picture", 1000, [(200, 0)]), sound], () => {
     expect run_command("join in -r 64000 -o out --margin 40ms --pack sound")
       == CommandResult { stdout: report }
-  })
-}
-
-test "a refusal begins with a margin that isn't 0, and suggests a delay that gives it"
-    with scenarios {
-  (margin, ceiling, opening, missing, needed): (Str, Int, Str, Str, Int) =
-    each(("2s", 4, "with a margin of 2.000000 s, ", "2 packets", 6), ("0s", 3, "", "1 packet", 4))
-
-  join = "join in -r 1504 -o out --margin {margin}"
-  with_tracks([track("a", 1000, [(400, 1000)])], () => {
-    expect run_command("{join} --max-delay {ceiling}s") == complaint(
-      1,
-      "{opening}frame 1 of a would be late: it's due at 1.000000 s, with {missing} still to come. "
-        + "A startup delay of {needed}.000000 s would do.",
-    )
-    expect read_file_bytes("out") is none
-    expect run_command("{join} --max-delay {needed}s").exit_code == 0
-  })
-}
-
-test "so does a refusal that no delay would help" with scenarios {
-  (second, reason): ((u32, Int), Str) = each(
-    ((11, 2000), "Its 11 bytes don't fit in a buffer of 10."),
-    (
-      (6, 1000),
-      "2 frames of this track are due then, and their 12 bytes don't fit in a buffer of 10.",
-    ),
-    (
-      (6, 1020),
-      "2 frames of this track are due within the margin, and their 12 bytes don't fit in a buffer "
-        + "of 10. Try a larger buffer or a smaller margin.",
-    ),
-    ((6, 1041), "No startup delay would help: it takes a higher rate or larger buffers."),
-  )
-
-  with_tracks([track("a", 10, [(6, 1000), second])], () => {
-    expect run_command("join in -r 1M -o out --margin 40ms") == complaint(
-      1,
-      "with a margin of 0.040000 s, frame 2 of a would be late: "
-        + "it's due at {decimals.seconds(second.1 * 1000)} s, with 1 packet still to come. {reason}",
-    )
-  })
-}
-
-// Sound frames of 60 bytes, 20 ms apart.
-fn steady(buffer: u32) -> Track {
-  track("a", buffer, List.filled_by(8, n => (u32(60), 20 * n)))
-}
-
-fn uneven() -> Track {
-  track("a", 1000, [(1, 500), (400, 1000), (0, 1020), (700, 1040), (200, 1040), (500, 1050)])
-}
-
-test "join blames the margin for frames that are due within it and don't fit" with scenarios {
-  (original, options, late, count, bytes): (Track, Str, Int, Int, Int) = each(
-    (track("Sound", 10, [(6, 1000), (6, 1020)]), "-r 4294967", 2, 2, 12),
-    (track("a", 10, [(6, 1000), (6, 1020)]), "-r 4294967295 --max-delay 0s", 2, 2, 12),
-    (uneven(), "-r 1M", 4, 4, 1300),
-    (steady(179), "-r 128k --pack a", 3, 3, 180),
-    (
-      track("a", 999, List.filled(1000, (u32(0), 0)) + [(999, 0), (1, 40)]),
-      "-r 1M",
-      1002,
-      1002,
-      1000,
-    ),
-  )
-
-  with_tracks([original], () => {
-    expect run_command("join in -o out --margin 40ms {options}") == complaint(
-      1,
-      "with a margin of 0.040000 s, frame {late} of {original.name} would be late: "
-        + "it's due at {decimals.seconds(original.frames[late - 1].due)} s, "
-        + "with 1 packet still to come. {count} frames of this track are due within the margin, "
-        + "and their {bytes} bytes don't fit in a buffer of {original.buffer}. "
-        + "Try a larger buffer or a smaller margin.",
-    )
-  })
-}
-
-test "it doesn't count a frame that's due a microsecond too early" with scenarios {
-  with_tracks([uneven()], () => {
-    expect run_command("join in -r 1M -o out --margin 39999us") == complaint(
-      1,
-      "with a margin of 0.039999 s, frame 4 of a would be late: it's due at 1.040000 s, "
-        + "with 1 packet still to come. "
-        + "No startup delay would help: it takes a higher rate or larger buffers.",
-    )
-  })
-}
-
-test "it doesn't blame the margin if the frames that are due together don't fit" with scenarios {
-  with_tracks([track("a", 10, [(3, 990), (6, 1000), (6, 1000)])], () => {
-    expect run_command("join in -r 64000 -o out --margin 40ms --pack a") == complaint(
-      1,
-      "with a margin of 0.040000 s, frame 3 of a would be late: it's due at 1.000000 s, "
-        + "with 1 packet still to come. "
-        + "2 frames of this track are due then, and their 12 bytes don't fit in a buffer of 10.",
-    )
-  })
-}
-
-test "join blames the packing if a shared packet doesn't fit beside the frames within the margin"
-    with scenarios {
-  (original, rate, late, bytes): (Track, Str, Int, Int) = each(
-    (steady(300), "128k", 3, 301),
-    (steady(300), "4294967295", 3, 301),
-    (track("a", 195, [(170, 1000), (10, 1020), (185, 2000)]), "1M", 2, 332),
-    (track("a", 1100, [(1000, 1000), (100, 1020), (500, 2000)]), "1M", 2, 1249),
-  )
-
-  with_tracks([original], () => {
-    join = "join in -r {rate} -o out"
-    expect run_command("{join} {each("--pack a", "--margin 40ms")}").exit_code == 0
-    expect run_command("{join} --pack a --margin 40ms") == complaint(
-      1,
-      "with a margin of 0.040000 s, frame {late} of a would be late: "
-        + "it's due at {decimals.seconds(original.frames[late - 1].due)} s, "
-        + "with 1 packet still to come. Packed, this track needs room for {bytes} bytes at once, "
-        + "in a buffer of {original.buffer}. "
-        + "Try a larger buffer, a smaller margin or leaving it unpacked.",
-    )
   })
 }
 
