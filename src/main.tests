@@ -1,21 +1,19 @@
 // These tests run the real main on a simulated machine.
+import file_details
+import io
+import sim
 import server/scenarios {
   CommandResult, check_all_or_nothing, check_concurrent, main_host, read_file, read_file_bytes,
   run_command, write_file,
 }
-import file_details
-import io
-import sim
 import ./checker { Checker }
 import ./decimals
-import ./plans
 import ./samples {
-  Sample, SmallMargin, SmallRate, data_of, example_stream, example_tracks, slot_each_ms,
-  some_packed, track, woven,
+  Sample, SmallRate, data_of, example_stream, example_tracks, some_packed, track, woven,
 }
 import ./tracks { Track }
 
-const example_report = """
+pub const example_report = """
   startup delay: 0.005000 s (5 packets)
   stream: 0.010000 s (10 packets) at 1504000 bit/s, 10.0% padding
   track  frames  bytes  buffer  fullest  least margin
@@ -24,10 +22,10 @@ const example_report = """
 
   """
 
-const example_files: List<Text> = ["a.data", "a.frames", "b.data", "b.frames"]
+pub const example_files: List<Text> = ["a.data", "a.frames", "b.data", "b.frames"]
 
 // Returns the text of a track's .frames file. It shares no code with split, whose lists it checks.
-fn list_of(original: Track) -> Text {
+pub fn list_of(original: Track) -> Text {
   var list = "buffer {original.buffer}\n"
   for frame in original.frames {
     list.add("{frame.size} {frame.due / 1_000_000}.{(frame.due % 1_000_000).zero_pad(6)}\n")
@@ -96,7 +94,7 @@ test "join writes the stream, and reports the startup delay" with scenarios {
 }
 
 // Returns the options that pack just the tracks which are packed here.
-fn pack_options(all: [Track]) -> Text {
+pub fn pack_options(all: [Track]) -> Text {
   all.filter(original => original.is_packed).map(original => " --pack {original.name}").join("")
 }
 
@@ -566,165 +564,5 @@ test "whenever a file changes before join saves, it weaves the new tracks or ref
       expect run_command("join in -r 2M -o after") == joined
       expect read_file_bytes("saved/out") == read_file_bytes("after")
     }
-  })
-}
-
-test "split gives back the files that were joined" with scenarios {
-  with_example(() => {
-    write_file("back/{splitter.drafts_name}/a.data", "left by a run that was killed")
-    expect run_command("split good -o back") == CommandResult { stdout: example_report }
-    for name in example_files {
-      expect read_file_bytes("back/{name}") is some(bytes) and read_file_bytes("in/{name}") == bytes
-    }
-
-    expect read_file_bytes("back/{splitter.drafts_name}/a.data") is none
-  })
-}
-
-// Runs join and then split, and expects the same files back.
-fn expect_round_trip(all: [Track], rate: u32, options: Str = "") {
-  with_tracks(all, () => {
-    joined = run_command("join in -r {rate} -o out{pack_options(all)}{options}")
-    expect joined.exit_code == 0
-    expect run_command("check out") == joined and run_command("split out -o back") == joined
-    for number, original in all {
-      expect read_file("back/{original.name}.frames") == list_of(original)
-      expect read_file_bytes("back/{original.name}.data") == data_of(all, number)
-    }
-  })
-}
-
-test "any tracks that can be joined come back from split" (samples: List<Sample>, rate: SmallRate)
-    with scenarios {
-  all = some_packed(samples, each(false, true)) + [track("without frames", 0, [])]
-  _ = plans.plan(all, rate, none) catch _ { return }
-  expect_round_trip(all, rate)
-}
-
-test "so do any that can be joined with a margin" (
-  samples: List<Sample>,
-  rate: SmallRate,
-  margin: SmallMargin,
-) with scenarios {
-  all = some_packed(samples, each(false, true)) + [track("without frames", 0, [])]
-  _ = plans.plan(all, rate, none, margin) catch _ { return }
-  expect_round_trip(all, rate, " --margin {margin}us")
-}
-
-test "a frame comes back if it ends at the edge of a packet, a block or a flush" with scenarios {
-  fills_a_block = 1022 * 183 - 10
-  size = u32(each(173, 356, fills_a_block, 1 << 18) + each(-1, 0, 1))
-  expect_round_trip([track("a", size, [(size, 0)])], slot_each_ms)
-}
-
-test "a frame comes back wherever in a shared packet it begins or ends" with scenarios {
-  (first, second) = (u32(each(0, 161, 162, 163, 173, 174)), u32(each(0, 1, 162, 183, 184)))
-  frames = [(first, 0), (second, 0)] + List.filled(20, (u32(0), 1)) + [(1, 1)]
-  expect_round_trip([packing.pack(track("a", 999, frames))], slot_each_ms)
-}
-
-test "split leaves no files from a stream that's faulty at its very end" with scenarios {
-  with_example(() => {
-    expect run_command("split - -o back", input: example_stream() + [0])
-      == complaint(1, "at byte 1880: there's more after the last frame")
-    for name in example_files {
-      expect read_file_bytes("back/{name}") is none
-      expect read_file_bytes("back/{splitter.drafts_name}/{name}") is none
-    }
-  })
-}
-
-test "split doesn't overwrite tracks" with scenarios {
-  with_example(() => {
-    expect run_command("split good -o in") == complaint(2, "--out has to be a new or empty folder")
-  })
-}
-
-test "split doesn't delete a download that's in a folder named .partial" with scenarios {
-  with_example(() => {
-    download = example_stream()[..1800]
-    write_file("back/.partial/film.weave", download)
-    outcome = run_command("split back/.partial/film.weave -o back")
-    expect read_file_bytes("back/.partial/film.weave") == download
-    expect outcome == complaint(2, "--out has to be a new or empty folder")
-  })
-}
-
-test "split refuses a folder that has anyone else's file, and leaves that alone" with scenarios {
-  drafts = splitter.drafts_name
-  path = each(
-    "notes",
-    ".hidden",
-    "a.data",
-    "old/a.data",
-    ".partial",
-    ".partial/a.data",
-    "{drafts}",
-    "{drafts}/notes",
-    "{drafts}/old/a.data",
-    "{drafts}/a.data/notes",
-  )
-
-  with_example(() => {
-    write_file("back/{path}", "mine")
-    outcome = run_command("split {each("good", "in/notes.txt")} -o back")
-    expect read_file("back/{path}") == "mine"
-    expect outcome == complaint(2, "--out has to be a new or empty folder")
-  })
-}
-
-test "split doesn't replace a file that's saved in its folder while it runs" with scenarios {
-  with_example(() => {
-    path = "back/{each("a.data", "b.frames")}"
-    operation = each(1..=120)
-    (_, saved) = sim.pause_at_file_operation(
-      operation,
-      1m,
-      () => run_command("split good -o back"),
-      _ => write_file(path, "mine"),
-    )
-    if saved is not none { expect read_file_bytes(path) == "mine".bytes }
-    if operation == 120 { expect saved is none }  // So no operation was left out.
-  })
-}
-
-test "a split that's killed can be run again, unless it has moved a file into place"
-    with scenarios {
-  with_example(() => {
-    operation = each(1..=120)
-    (_, killed) = sim.pause_at_file_operation(
-      operation,
-      1m,
-      () => run_command("split good -o back"),
-      caller => sim.kill(caller),
-    )
-    if operation == 120 { expect killed is none }  // So no operation was left out.
-
-    has_moved_any = example_files.any(name => read_file_bytes("back/{name}") is not none)
-    expect run_command("split good -o back")
-      == if has_moved_any {
-        complaint(2, "--out has to be a new or empty folder")
-      } else {
-        CommandResult { stdout: example_report }
-      }
-  })
-}
-
-test "two splits into one folder act as if one ran after the other" with scenarios {
-  with_example(() => check_concurrent("split good -o back", "split good -o back"))
-}
-
-test "whatever fails, split leaves no wrong file, and no folder that passes for complete"
-    with scenarios {
-  with_example(() => {
-    exit_code = simulate(() => run_command("split good -o back").exit_code)
-    present = example_files.filter(name => read_file_bytes("back/{name}") is not none)
-    for name in present {
-      expect read_file_bytes("back/{name}") == read_file_bytes("in/{name}")
-    }
-
-    is_complete = present.size == example_files.size
-    expect is_complete or exit_code != 0
-    expect run_command("join back -r 2M -o again").exit_code == if is_complete { 0 } else { 2 }
   })
 }
