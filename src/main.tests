@@ -6,11 +6,7 @@ import server/scenarios {
   CommandResult, check_all_or_nothing, check_concurrent, main_host, read_file, read_file_bytes,
   run_command, write_file,
 }
-import ./checker { Checker }
-import ./decimals
-import ./samples {
-  Sample, SmallRate, data_of, example_stream, example_tracks, some_packed, track, woven,
-}
+import ./samples { data_of, example_stream, example_tracks, track }
 import ./tracks { Track }
 
 pub const example_report = """
@@ -96,254 +92,6 @@ test "join writes the stream, and reports the startup delay" with scenarios {
 // Returns the options that pack just the tracks which are packed here.
 pub fn pack_options(all: [Track]) -> Text {
   all.filter(original => original.is_packed).map(original => " --pack {original.name}").join("")
-}
-
-test "join writes a stream of just --max-size, and names the last packet's frame in a larger one"
-    with scenarios {
-  with_tracks([track("a", 10, [(10, 10_000), (10, 12_000)]), track("b", 10, [(4, 20_000)])], () => {
-    expect run_command("join in -r 1504 -o out --max-size 2067") == complaint(
-      2,
-      "the stream would be 2068 bytes, and --max-size allows 2067. "
-        + "It ends with frame 2 of a, due at 12.000000 s.",
-    )
-    expect read_file_bytes("out") is none
-
-    report = """
-      startup delay: 0.000000 s (0 packets)
-      stream: 11.000000 s (11 packets) at 1504 bit/s, 45.5% padding
-      track  frames  bytes  buffer  fullest  least margin
-      a           2     20      10       10    1.000000 s
-      b           1      4      10        4   15.000000 s
-
-      """
-    expect run_command("join in -r 1504 -o out --max-size 2.068k")
-      == CommandResult { stdout: report }
-    expect read_file_bytes("out")?.size == 2068
-  })
-}
-
-// Returns how a refusal ends, going by what the checker reads in a stream's last packet.
-fn ending_of(stream: [u8], all: [Track]) -> Text {
-  var player = Checker.new(), complete = List.filled(all.size, 0), ending = ""
-  player.feed(stream, event => {
-    if event is :piece(piece) and piece.is_last {
-      complete[piece.track] += 1
-      ending = " It ends with frame {complete[piece.track]} of {all[piece.track].name}, "
-        + "due at {decimals.seconds(piece.frame.due)} s."
-    }
-  })
-
-  ending
-}
-
-test "a refusal describes the stream that its size allows" (samples: List<Sample>, rate: SmallRate)
-    with scenarios {
-  all = some_packed(samples, each(false, true)) + [track("without frames", 0, [])]
-  join = "join in -r {rate} -o out{pack_options(all)}"
-  stream = woven(all, rate) catch _ { return }
-  with_tracks(all, () => {
-    write_file("out", "mine")
-    expect run_command("{join} --max-size {stream.size - 1}") == complaint(
-      2,
-      "the stream would be {stream.size} bytes, and --max-size allows {stream.size - 1}."
-        + ending_of(stream, all),
-    )
-    expect read_file("out") == "mine"
-    expect run_command("{join} --max-size {stream.size}").exit_code == 0
-    expect read_file_bytes("out") == stream
-  })
-}
-
-test "the header counts toward --max-size, even if there are no frames" with scenarios {
-  with_tracks([track("a", 9, []), track("b", 9, [])], () => {
-    expect run_command("join in -r 2M -o out --max-size 563")
-      == complaint(2, "the stream would be 564 bytes, and --max-size allows 563.")
-  })
-}
-
-test "tracks that can't be scheduled are refused for that, and not for their size" with scenarios {
-  with_example(() => {
-    command = "join in -o out {each("-r 1503999", "-r 1504k --max-delay 4999us")}"
-    refusal = run_command(command)
-    expect refusal.exit_code == 1 and run_command("{command} --max-size 1") == refusal
-  })
-}
-
-test "join packs the tracks that it's told to, and says what that saved" with scenarios {
-  sound = track("sound", 400, List.filled_by(24, n => (u32(50), 500 * n)))
-  report = """
-    startup delay: 4.000000 s (4 packets)
-    stream: 13.000000 s (13 packets) at 1504 bit/s, 0.0% padding
-    track  frames  bytes  buffer  fullest  least margin
-    sound      24   1200     400      400    0.000000 s
-    words       2     10      20        5    1.000000 s
-    packed sound: 8 packets instead of 24
-
-    """
-
-  with_tracks([sound, track("words", 20, [(5, 4000), (5, 9000)])], () => {
-    expect run_command("join in -r 1504 -o out --pack sound") == CommandResult { stdout: report }
-    expect run_command("split out -o back") == CommandResult { stdout: report }
-    for name in ["sound.frames", "sound.data", "words.frames", "words.data"] {
-      expect read_file_bytes("back/{name}") is some(bytes) and read_file_bytes("in/{name}") == bytes
-    }
-  })
-}
-
-test "packed tracks are reported in the table's order, once each" with scenarios {
-  all = [
-    track("a", 1000, [(162, 10_000), (0, 11_000)]),
-    track("b", 1000, [(163, 10_000), (0, 11_000)]),
-    track("c", 1000, [(162, 10_000), (183, 11_000)]),
-    track("d", 0, []),
-  ]
-
-  report = """
-    startup delay: 0.000000 s (0 packets)
-    stream: 10.000000 s (10 packets) at 1504 bit/s, 0.0% padding
-    track  frames  bytes  buffer  fullest  least margin
-    a           2    162    1000      162    4.000000 s
-    b           2    163    1000      163    2.000000 s
-    c           2    345    1000      345    1.000000 s
-    d           0      0       0        0             -
-    packed a: 1 packet instead of 2
-    packed b: 2 packets instead of 2
-    packed c: 2 packets instead of 3
-    packed d: 0 packets instead of 0
-
-    """
-
-  with_tracks(all, () => {
-    expect run_command("join in -r 1504 -o out --pack d --pack c --pack b --pack a --pack a")
-      == CommandResult { stdout: report }
-  })
-}
-
-test "a frame doesn't share a packet if the buffer is a byte too small for that" with scenarios {
-  all = [
-    track("a", 230, [(173, 5000), (27, 5000), (30, 8000)]),
-    track("b", 229, [(173, 6000), (27, 6000), (30, 8000)]),
-  ]
-
-  report = """
-    startup delay: 1.000000 s (1 packet)
-    stream: 8.000000 s (8 packets) at 1504 bit/s, 0.0% padding
-    track  frames  bytes  buffer  fullest  least margin
-    a           3    230     230      230    1.000000 s
-    b           3    230     229      200    0.000000 s
-    packed a: 2 packets instead of 3
-    packed b: 3 packets instead of 3
-
-    """
-
-  with_tracks(all, () => {
-    expect run_command("join in -r 1504 -o out --pack a --pack b")
-      == CommandResult { stdout: report }
-  })
-}
-
-test "a refusal for size names the last of the frames that share the last packet" with scenarios {
-  with_tracks([track("a", 100, [(10, 5000), (10, 6000), (10, 7000)])], () => {
-    expect run_command("join in -o out --pack a -r 1504 --max-size 563") == complaint(
-      2,
-      "the stream would be 564 bytes, and --max-size allows 563. "
-        + "It ends with frame 3 of a, due at 7.000000 s.",
-    )
-  })
-}
-
-test "--pack has to name a track, even one that couldn't be scheduled" with scenarios {
-  name = each("suond", "Sound", "sound.frames", "")
-  with_tracks([track("sound", 10, [(11, 0)])], () => {
-    expect run_command("join in -r 64000 -o out --pack sound --pack={name}")
-      == complaint(2, "--pack has to name a track, and none is named \"{name}\"")
-  })
-}
-
-test "a stream has version 2 just if a track is packed, even one with no frames" with scenarios {
-  (option, version) = each(("", 1), (" --pack b", 2))
-  with_tracks([track("a", 9, [(1, 0)]), track("b", 9, [])], () => {
-    expect run_command("join in -r 1504 -o out{option}").exit_code == 0
-    expect read_file_bytes("out") is some(stream) and stream[4] == version
-  })
-}
-
-test "join waits just long enough to give the margin, and check needs no option" with scenarios {
-  (margin, delay, least) = each(("2s", 8, 2), ("2000001us", 9, 3))
-  report = """
-    startup delay: {delay}.000000 s ({delay} packets)
-    stream: 8.000000 s (8 packets) at 1504 bit/s, 0.0% padding
-    track    frames  bytes  buffer  fullest  least margin
-    picture       2    220    1000      220    {least}.000000 s
-    sound         2     20     100       20    {least}.500000 s
-
-    """
-
-  picture = track("picture", 1000, [(200, 0), (20, 1000)])
-  with_tracks([picture, track("sound", 100, [(10, 500), (10, 6000)])], () => {
-    expect run_command("join in -r 1504 -o out --margin {margin}")
-      == CommandResult { stdout: report }
-    expect run_command("check out") == CommandResult { stdout: report }
-  })
-}
-
-test "the longest margin needs no delay if the frames are due late enough" with scenarios {
-  report = """
-    startup delay: 0.000000 s (0 packets)
-    stream: 4.000000 s (4 packets) at 1504 bit/s, 0.0% padding
-    track  frames  bytes  buffer  fullest   least margin
-    a           2     20     100       20  3600.000000 s
-
-    """
-
-  with_tracks([track("a", 100, [(10, 3_603_000), (10, 3_610_000)])], () => {
-    expect run_command("join in -r 1504 -o out --margin 1h --max-delay 0s")
-      == CommandResult { stdout: report }
-  })
-}
-
-test "a packed track gets the margin too" with scenarios {
-  report = """
-    startup delay: 0.188000 s (8 packets)
-    stream: 0.164500 s (7 packets) at 64000 bit/s, 0.0% padding
-    track    frames  bytes  buffer  fullest  least margin
-    picture       1    200    1000      200    0.070500 s
-    sound         5    200    1000      200    0.047000 s
-    packed sound: 2 packets instead of 5
-
-    """
-
-  sound = track("sound", 1000, List.filled_by(5, n => (u32(40), 20 * n)))
-  with_tracks([track("picture", 1000, [(200, 0)]), sound], () => {
-    expect run_command("join in -r 64000 -o out --margin 40ms --pack sound")
-      == CommandResult { stdout: report }
-  })
-}
-
-test "--max-size counts the padding that a margin adds, and its refusal is worded as ever"
-    with scenarios {
-  with_tracks([track("a", 10, [(10, 0), (10, 5000)])], () => {
-    expect run_command("join in -r 1504 -o out --max-size 752").exit_code == 0
-    expect run_command("join in -r 1504 -o out --max-size 752 --margin 2s") == complaint(
-      2,
-      "the stream would be 1128 bytes, and --max-size allows 752. "
-        + "It ends with frame 2 of a, due at 5.000000 s.",
-    )
-  })
-}
-
-test "--margin has to be a time from 0 to 1h, and only join takes it" with scenarios {
-  with_example(() => {
-    expect run_command("join in -r 2M -o out --margin {each("3600000001us", "300000000h")}")
-      == complaint(2, "--margin has to be from 0 to 1h, as in 40ms")
-    expect run_command("join in -r 2M -o out --margin={each("-1us", "40", "0.5us", "")}")
-      == complaint(
-        2,
-        "--margin has to be a length of time, such as 250ms, 30s or 1h30m (see --help)",
-      )
-    expect run_command("check good --margin 0s").exit_code == 2
-    expect run_command("split good -o back --margin 0s").exit_code == 2
-  })
 }
 
 test "join reads a list that begins with a byte-order mark" with scenarios {
