@@ -36,7 +36,9 @@ test "a forged stream always gets a report" (edits: List<(PacketNumber, Offset, 
   expect not report_on(stream).is_empty()
 }
 
-test "so does a forged stream with shared packets" (edits: List<(PacketNumber, u8, u8)>) {
+test "a forged stream with shared packets always gets a report" (
+  edits: List<(PacketNumber, u8, u8)>,
+) {
   var stream = packed_by_hand()
   for (packet, offset, byte) in edits.first_items(3) {
     stream = forged(stream, packet % 4, offset % 184, [byte])
