@@ -21,6 +21,7 @@ test "check says where a stream goes wrong" with scenarios {
     expect run_command("check -", input: stream)
       == complaint(1, "at byte 940: the packet's checksum is wrong")
     expect run_command("check -") == complaint(1, "this isn't a woven stream")
+    expect run_command("check in/notes.txt") == complaint(1, "this isn't a woven stream")
     expect run_command("check nothing") == complaint(2, "nothing: no such file or folder")
   })
 }

@@ -212,3 +212,34 @@ test "join blames the packing if a shared packet doesn't fit beside the frames w
       == late("frame {number} of a", due_of(original, number), ending, margin: "0.040000")
   })
 }
+
+// At 75.2k a packet lasts just the 20 ms between frames. At 128k it's shorter, but some of those
+// gaps have no whole slot in them.
+test "a tight buffer can be refused at a higher rate than one that works" with scenarios {
+  list = "# a tight buffer\r\nbuffer 160\r\n\r\n160\t0 # first\r\n"
+    + "160 0.02\n160 0.04\n160 0.06\n160 0.08\n160 0.1"
+  report = """
+    startup delay: 0.060000 s (3 packets)
+    stream: 0.160000 s (8 packets) at 75200 bit/s, 0.0% padding
+    track  frames  bytes  buffer  fullest  least margin
+    a           6    960     160      160    0.000000 s
+
+    """
+
+  with_tracks([], () => {
+    write_file("in/a.frames", list)
+    write_file("in/a.data", "x".repeat(960))
+    expect run_command("join in --rate 75.2k --out out") == CommandResult { stdout: report }
+    expect run_command("join in --rate 128k --out out")
+      == late("frame 5 of a", "0.080000", no_delay_helps)
+    expect run_command("check out") == CommandResult { stdout: report }
+  })
+}
+
+test "a packed track with a margin can be refused with a larger buffer than one that works"
+    with scenarios {
+  (buffer, exit_code): (u32, Int) = each((194, 0), (195, 1), (300, 1), (365, 0))
+  with_tracks([track("a", buffer, [(170, 1000), (10, 1020), (185, 2000)])], () => {
+    expect run_command("join in -r 1M -o out --pack a --margin 40ms").exit_code == exit_code
+  })
+}

@@ -43,6 +43,7 @@ test "join refuses a folder whose files don't agree" with scenarios {
   (file, contents, message) = each(
     ("in/b.data", "x", "b.data has 1 bytes, but its frames add up to 0"),
     ("in/b.frames", "buffer 9\n1 0", "b.data has 0 bytes, but its frames add up to 1"),
+    ("in/a.frames", "buffer 10\n3 0\n", "a.data has 750 bytes, but its frames add up to 3"),
     ("in/b.frames", "0 0", "b.frames, line 1: expected \"buffer BYTES\" before any frames"),
     (
       "in/b.frames",
@@ -58,6 +59,14 @@ test "join refuses a folder whose files don't agree" with scenarios {
     write_file(file, contents)
     expect run_command("join in -o out -r 2M") == complaint(2, message)
     expect read_file_bytes("out") is none
+  })
+}
+
+test "a hidden file counts as a track, and can get the folder refused" with scenarios {
+  with_example(() => {
+    write_file("in/._a.frames", "attributes\n")
+    expect run_command("join in -o out -r 64k")
+      == complaint(2, "._a.frames, line 1: expected \"buffer BYTES\" before any frames")
   })
 }
 
