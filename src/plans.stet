@@ -5,27 +5,23 @@ must only panic explicitly
 part proofs/plans
 
 import ./attempts { Attempt }
+import ./causes { Cause }
 import ./packets
 import ./rules
 import ./schedule { Burst, Late }
 import ./timing { Margin, Rate }
-import ./tracks { Frame, Micros, Track }
+import ./tracks { Frame, Track }
 
 // The player's clock starts `delay` slots into the stream.
 pub data Plan { rate: Rate, margin: Margin, delay: Size, bursts: List<Burst> }
-
-pub type Cause =
-  | larger_than_buffer
-  | larger_together(count: Size, bytes: i128)  // with its track's frames that are due at that time
-  | larger_within_margin(count: Size, bytes: i128)  // with those up to the margin earlier too
-  | larger_packed(bytes: i128)  // with the parts of later ones that are in its last packet
-  | rate_too_low  // for these buffers, whatever the delay
-  | delay_too_short(needed: Size)
 
 pub data Refusal { late: Late, cause: Cause }
 
 // Schedules the tracks with the shortest delay that gives the margin. `max_delay` is in slots.
 pub fn plan(all: [Track], rate: Rate, max_delay: Size?, margin: Margin = 0) -> Plan fails Refusal {
+  claim terminates
+
+  // A plan can be played, and has the shortest delay that works.
   claim if succeeds {
     result.rate == rate
       and result.margin == margin
@@ -37,8 +33,6 @@ pub fn plan(all: [Track], rate: Rate, max_delay: Size?, margin: Margin = 0) -> P
     attempts.no_shorter_delay_works(all, rate, margin, result.delay)
   }
 
-  claim terminates
-
   // Tracks are refused only if no order of packets works, and all that a refusal says is true.
   claim fails == attempts.nothing_works(all, rate, margin, max_delay)
   claim if fails refusal {
@@ -46,52 +40,16 @@ pub fn plan(all: [Track], rate: Rate, max_delay: Size?, margin: Margin = 0) -> P
     attempts.is_first_late(refusal.late, all, rate, margin, ceiling)
   }
 
-  claim if fails refusal and refusal.cause is not :delay_too_short(_) {
-    track = all[refusal.late.track]
-    (refusal.cause is :larger_than_buffer) == (track.frames[refusal.late.frame].size > track.buffer)
+  claim if fails refusal {
+    refusal.cause.is_true_of(all[refusal.late.track], refusal.late.frame, margin)
   }
 
-  claim if fails refusal and refusal.cause is :larger_together(count, bytes) {
-    track = all[refusal.late.track]
-    due = track.frames[refusal.late.frame].due
-    count == track.frames.count(frame => frame.due == due)
-      and bytes == rules.bytes_due_at(track.frames, due)
-      and bytes > track.buffer
-  }
-
-  // The margin is only blamed if those frames do fit.
-  claim if fails refusal and refusal.cause is :larger_within_margin(count, bytes) {
-    track = all[refusal.late.track]
-    due = track.frames[refusal.late.frame].due
-    count == track.frames.count(frame => due - margin <= frame.due <= due)
-      and bytes == rules.bytes_due_within(track.frames, due, margin)
-      and rules.bytes_due_at(track.frames, due) <= track.buffer < bytes
-  }
-
-  // The packing is only blamed if there is any, and the frames within the margin do fit.
-  claim if fails refusal and refusal.cause is :larger_packed(bytes) {
-    track = all[refusal.late.track]
-    due = track.frames[refusal.late.frame].due
-    track.is_packed
-      and bytes == rules.bytes_at_once(track.frames, refusal.late.frame, margin)
-      and rules.bytes_due_within(track.frames, due, margin) <= track.buffer < bytes
-  }
-
-  // A rate or a delay is only suggested if the late frame fits along with those that are due with
-  // it or within the margin before it, and with all that's in its last packet.
-  claim if fails refusal and refusal.cause is :rate_too_low | :delay_too_short(_) {
-    track = all[refusal.late.track]
-    due = track.frames[refusal.late.frame].due
-    rules.bytes_due_at(track.frames, due) <= track.buffer
-      and rules.bytes_due_within(track.frames, due, margin) <= track.buffer
-      and rules.bytes_at_once(track.frames, refusal.late.frame, margin) <= track.buffer
-  }
-
-  // Nobody is told to get a larger buffer if another rate would have done.
-  claim if fails refusal and refusal.cause is not :rate_too_low | :delay_too_short(_) {
+  // If a refusal says that something doesn't fit in its buffer, no other rate would have done.
+  claim if fails refusal and refusal.cause is not :buffers_too_tight | :delay_too_short(_) {
     every other: Rate { attempts.nothing_works(all, other, margin, none) }
   }
 
+  // A delay that's suggested works, and is the shortest that does.
   claim if fails refusal and refusal.cause is :delay_too_short(needed) {
     max_delay is some(allowed)
       and allowed < needed
@@ -107,42 +65,17 @@ pub fn plan(all: [Track], rate: Rate, max_delay: Size?, margin: Margin = 0) -> P
   }
 
   bursts = schedule.bursts(all, rate, margin, delay) catch late {
-    proof attempts.what_is_due_together_has_to_fit(all, margin, late.track, late.frame)
-    fail Refusal { late, cause: cause_of(all[late.track], late.frame, margin) }
+    proof attempts.what_is_held_at_once_has_to_fit(all, margin, late.track, late.frame)
+    fail Refusal { late, cause: causes.find(all[late.track], late.frame, margin) }
   }
 
   if max_delay is some(allowed) and allowed < delay {
     late = first_late(all, rate, margin, allowed)
-    proof attempts.what_is_due_together_has_to_fit(all, margin, late.track, late.frame)
+    proof attempts.what_is_held_at_once_has_to_fit(all, margin, late.track, late.frame)
     fail Refusal { late, cause: :delay_too_short(delay) }
   }
 
   Plan { rate, margin, delay, bursts }
-}
-
-// Says why a frame is late whatever the delay.
-fn cause_of(track: Track, index: Size, margin: Margin) -> Cause {
-  require index < track.frames.size
-
-  late = track.frames[index]
-  if late.size > track.buffer { return :larger_than_buffer }
-  together = due_within(track.frames, late.due, 0)
-  if together.bytes > track.buffer { return :larger_together(together.count, together.bytes) }
-  near = due_within(track.frames, late.due, margin)
-  if near.bytes > track.buffer { return :larger_within_margin(near.count, near.bytes) }
-  at_once = due_within(track.frames[..index + 1], late.due, margin).bytes
-    + schedule.bytes_shared(track.frames, index)
-  if at_once > track.buffer { :larger_packed(at_once) } else { :rate_too_low }
-}
-
-data Tally { count: Size, bytes: i128 }
-
-// Adds up the frames that are due at some time, or no more than `margin` before it.
-fn due_within(frames: [Frame], due: Micros, margin: Margin) -> Tally {
-  Tally {
-    count: frames.count(frame => due - margin <= frame.due <= due),
-    bytes: frames.sum(frame => if due - margin <= frame.due <= due { i128(frame.size) } else { 0 }),
-  }
 }
 
 // Returns the frame that would be late with a delay that's too short.

@@ -1,4 +1,5 @@
 import random
+import ./causes { Tally }
 import ./packing { pack }
 import ./samples { Sample, SmallRate, some_packed, plain_cut, slot_each_ms, track }
 import ./tracks { Frame }
@@ -59,7 +60,7 @@ test "the packets that would miss the margin count as missing, even if it's befo
 test "a longer delay isn't suggested if it wouldn't help" {
   expect plan([track("a", 400, [(400, 0), (400, 2)])], slot_each_ms, 0) fails Refusal {
     late: Late { track: 0, frame: 1, missing: 1 },
-    cause: :rate_too_low,
+    cause: :buffers_too_tight,
   }
 
   expect plan([track("a", 399, [(400, 0)])], slot_each_ms, 0) fails Refusal {
@@ -74,14 +75,14 @@ test "frames that are due together can add up to more than any buffer" {
     [track("a", most, [(most, 0), (most, 0), (most, 0)])],
     slot_each_ms,
     none,
-  ) fails Refusal { cause: :larger_together(3, 12_884_901_885), .. }
+  ) fails Refusal { cause: :larger_together(Tally { count: 3, bytes: 12_884_901_885 }), .. }
 }
 
 test "other tracks' frames don't count as due together" {
   all = [track("a", 9, [(9, 0), (9, 1)]), track("b", 9, [(9, 0), (9, 1), (9, 1)])]
   expect plan(all, slot_each_ms - 1, none) fails Refusal {
     late: Late { track: 0, frame: 1, missing: 1 },
-    cause: :rate_too_low,
+    cause: :buffers_too_tight,
   }
 }
 
@@ -95,7 +96,7 @@ test "a higher rate is suggested just if the late frame's track could get past i
     culprit = all[refusal.late.track]
     due = culprit.frames[refusal.late.frame].due
     so_far = Track { ..culprit, frames: culprit.frames.filter(frame => frame.due <= due) }
-    expect (refusal.cause is :rate_too_low) == can_be_planned([so_far], 4294967295)
+    expect (refusal.cause is :buffers_too_tight) == can_be_planned([so_far], 4294967295)
     return
   }
 }
@@ -110,7 +111,7 @@ test "with any margin, a higher rate is only suggested if one gets the late fram
 ) {
   all = some_packed(samples, each(false, true))
   _ = plan(all, rate, none, margin * 1000) catch refusal {
-    if refusal.cause is not :rate_too_low { return }
+    if refusal.cause is not :buffers_too_tight { return }
     _ = plan([all[refusal.late.track]], 4294967295, none, margin * 1000) catch at_best {
       expect at_best.late.frame > refusal.late.frame
       return

@@ -44,16 +44,15 @@ pub fn refusal(refused: Refusal, all: [Track], rate: Rate, margin: Margin) -> Te
   frame = track.frames[late.frame]
   reason = match refused.cause {
     :larger_than_buffer => "Its {frame.size} bytes don't fit in a buffer of {track.buffer}."
-    :larger_together(count, bytes) => "{count} frames of this track are due then, "
-      + "and their {bytes} bytes don't fit in a buffer of {track.buffer}."
-    :larger_within_margin(count, bytes) =>
-      "{count} frames of this track are due within the margin, "
-        + "and their {bytes} bytes don't fit in a buffer of {track.buffer}. "
-        + "Try a larger buffer or a smaller margin."
+    :larger_together(tally) => "{tally.count} frames of this track are due then, "
+      + "and their {tally.bytes} bytes don't fit in a buffer of {track.buffer}."
+    :larger_within_margin(tally) => "{tally.count} frames of this track are due within the margin, "
+      + "and their {tally.bytes} bytes don't fit in a buffer of {track.buffer}. "
+      + "Try a larger buffer or a smaller margin."
     :larger_packed(bytes) =>
       "Packed, this track needs room for {bytes} bytes at once, in a buffer of {track.buffer}. "
         + "Try a larger buffer, a smaller margin or leaving it unpacked."
-    :rate_too_low => "No startup delay would help: it takes a higher rate or larger buffers."
+    :buffers_too_tight => "No startup delay would help: it takes a higher rate or larger buffers."
     :delay_too_short(needed) => "A startup delay of {timing.seconds(needed, rate)} s would do."
   }
 

@@ -207,7 +207,7 @@ proof fn first_frames_fit(
 }
 
 // If what has to be in the buffer along with a frame doesn't fit, no rate or delay helps.
-pub proof fn what_is_due_together_has_to_fit(
+pub proof fn what_is_held_at_once_has_to_fit(
   all: [Track],
   margin: Margin,
   track: Size,
