@@ -40,7 +40,7 @@ pub type Receiver {
   pub readonly packets: Size = 0,
   pub readonly unpacked: i128 = 0,  // how many packets its complete frames would take unpacked
   pub readonly fullest: u32 = 0,
-  pub readonly least_margin: i128? = none,  // in ticks, from a frame's completion to its due time
+  least_margin: i128? = none,  // in ticks, from a frame's completion to its due time
   rate: Rate,
   buffer: Buffer,
   completed: Size = 0,
@@ -313,6 +313,9 @@ inline fn Checker.deliver(edit self, packet: [u8], delay: Size, edit pieces: Lis
 fn Receiver.new(header: TrackHeader, rate: Rate) -> Receiver {
   Receiver { header, rate, buffer: Buffer.new(header.buffer) }
 }
+
+// Returns how near a frame came to being late, rounded down. It's none if no frame is complete.
+pub fn Receiver.least_margin_in_micros(self) -> i128? { @least_margin.map(ticks => ticks / @rate) }
 
 fn Receiver.is_finished(self) -> Bool { @completed >= @header.frame_count }
 

@@ -9,13 +9,13 @@ fn example() -> List<Track> {
 }
 
 // Compares a stream with the example. A fault that the checker finds fails the test.
-fn mismatch_in(stream: [u8]) -> Mismatch? {
+fn mismatch_in(stream: [u8], margin: Margin = 0) -> Mismatch? {
   all = example()
-  var originals = Originals(all), player = Checker.new()
+  checksums = List.filled_by(all.size, number => crc.crc32c(0, data_of(all, number)))
+  var originals = Originals(all, margin), player = Checker.new()
   {
     player.feed(stream, event => originals.compare(event))
-    _ = player.finish()
-    originals.finish(List.filled_by(all.size, number => crc.crc32c(0, data_of(all, number))))
+    originals.finish(player.finish(), checksums)
   } catch Mismatch(mismatch) {
     return mismatch
   }
@@ -57,4 +57,8 @@ test "a track or a frame too few or too many is found" {
   expect mismatch_in(woven([a, track("b", 9, [])])) == :frames(1)
   expect mismatch_in(woven([a, b, track("c", 0, [])])) == :header(2)
   expect mismatch_in(woven([a, track("b", 9, [(5, 9), (0, 9)])])) == :frames(1)
+}
+
+test "a margin that's missed by a microsecond is found" {
+  expect mismatch_in(woven(example()), margin: 1) == :margin
 }

@@ -20,7 +20,7 @@ pub fn summary(stream: Summary) -> Text {
       "{receiver.bytes}",
       "{header.buffer}",
       "{receiver.fullest}",
-      receiver.least_margin.map(ticks => "{decimals.seconds(ticks / rate)} s") else "-",
+      receiver.least_margin_in_micros().map(least => "{decimals.seconds(least)} s") else "-",
     ])
   }
 

@@ -45,8 +45,6 @@ pub fn check<E>(take input: io.Reader, visit: fn(Event) fails E) -> Summary {
   player.finish()
 }
 
-data MissedMargin {}
-
 // Saves a stream, all or nothing. Its bytes go through the checker on their way to the disk, and
 // what that reads is compared with the tracks. So not even a bug in the scheduler or the writer
 // could leave a file that a player would fail on, that misses the margin, or that separates into
@@ -54,19 +52,20 @@ data MissedMargin {}
 pub fn save(out: Path, all: [Track], plan: Plan, edit sources: Sources) -> Summary {
   proved require rules.is_playable(plan.bursts, all, plan.rate, plan.margin, plan.delay)
 
-  var player = Checker.new()
-  {
-    io.save_with(out, add => write_checked(all, plan, edit sources, edit player, add))
-    player.finish()
-  } catch failure {
+  var summary: Summary? = none
+  io.save_with(out, add => {
+    summary = write_checked(all, plan, edit sources, add)
+  }) catch failure {
     match failure {
       checker.Fault(fault) => panic("a bad stream was nearly saved: {reports.fault(fault)}")
+      Mismatch(:margin) => panic("a stream that misses its margin was nearly saved")
       Mismatch(mismatch) =>
         panic("a stream that differs from its tracks was nearly saved: {mismatch}")
-      MissedMargin(_) => panic("a stream that misses its margin was nearly saved")
       io.Error(error) => fail error
     }
   }
+
+  summary else panic("a stream was saved without being written")
 }
 
 // The file only gets its name if this succeeds.
@@ -74,9 +73,8 @@ fn write_checked(
   all: [Track],
   plan: Plan,
   edit sources: Sources,
-  edit player: Checker,
   add: fn([u8]) fails io.Error,
-) {
+) -> Summary {
   proved require rules.is_playable(plan.bursts, all, plan.rate, plan.margin, plan.delay)
   claim if succeeds { Checker.finish returned _ and Originals.finish returned _ }
 
@@ -84,7 +82,7 @@ fn write_checked(
   claim if succeeds { Sources.fail_if_changed returned _ }
   claim before Sources.fail_if_changed { writer.write returned _ }
 
-  var expected = Originals(all)
+  var player = Checker.new(), expected = Originals(all, plan.margin)
   _ = writer.write(
     all,
     plan,
@@ -96,10 +94,7 @@ fn write_checked(
   )
 
   sources.fail_if_changed()
-  needed = i128(plan.margin) * plan.rate  // in the checker's ticks
-  for receiver in player.finish().receivers {
-    if receiver.least_margin is some(least) and least < needed { fail MissedMargin {} }
-  }
-
-  expected.finish(sources.checksums())
+  summary = player.finish()
+  expected.finish(summary, sources.checksums())
+  summary
 }

@@ -12,6 +12,12 @@ test "a file that has just been opened meets the condition of the claim on check
   expect input.position() == 0 and input.end == system.no_limit
 }
 
+fn write_three_byte_track() {
+  io.make_folders("in")
+  io.save("in/a.frames", "buffer 9\n3 0")
+  io.save("in/a.data", "abc")
+}
+
 fn save_two_bytes() {
   var (_, sources) = folders.open("in")
   shorter = [samples.track("a", 9, [(2, 0)])]
@@ -20,9 +26,7 @@ fn save_two_bytes() {
 
 test "a sound stream that has lost a byte of its track isn't saved" {
   sim.allow_panics(1)
-  io.make_folders("in")
-  io.save("in/a.frames", "buffer 9\n3 0")
-  io.save("in/a.data", "abc")
+  write_three_byte_track()
   expect tasks.isolated(() => save_two_bytes()) fails tasks.StopReport { .. }
   expect runtime.last_stop() is some(stop) and stop.message.contains("differs from its tracks")
   expect not io.exists("out")
@@ -36,9 +40,7 @@ fn save_a_microsecond_short() {
 
 test "a sound stream that misses its margin isn't saved" {
   sim.allow_panics(1)
-  io.make_folders("in")
-  io.save("in/a.frames", "buffer 9\n3 0")
-  io.save("in/a.data", "abc")
+  write_three_byte_track()
   expect tasks.isolated(() => save_a_microsecond_short()) fails tasks.StopReport { .. }
   expect runtime.last_stop() is some(stop) and stop.message.contains("misses its margin")
   expect not io.exists("out")
