@@ -4,6 +4,7 @@
 import crc
 import file_details
 import io
+import ./complaints { Unusable }
 import ./tracks { Name, Track }
 
 pub const list_suffix = ".frames"
@@ -12,9 +13,6 @@ pub const data_suffix = ".data"
 pub fn has_track_suffix(file: Str) -> Bool {
   file.ends_with(list_suffix) or file.ends_with(data_suffix)
 }
-
-// A message about something that the user has to put right.
-pub data Unusable { message: Text }
 
 // A file or a folder, and how it looked before anything was read from it. It's kept open, or else
 // one that replaced it could be given its inode, and pass for it.

@@ -2,7 +2,8 @@ import cli
 import io
 import system
 import ./checker { Summary }
-import ./folders { Unusable }
+import ./complaints { Unschedulable, Unusable }
+import ./folders
 import ./packing
 import ./plans
 import ./reports
@@ -40,8 +41,6 @@ Join is cli.Cli {
 }
 
 Split is cli.Cli { out as "-o --out FOLDER" }
-
-data Unschedulable { message: Text }
 
 fn join(folder: Path, out: Path, options: Join) -> Summary {
   // Nothing is written for tracks that are refused.

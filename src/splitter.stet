@@ -2,7 +2,8 @@
 
 import io
 import ./checker { Summary }
-import ./folders { Unusable, data_suffix, list_suffix }
+import ./complaints { Unusable }
+import ./folders { data_suffix, list_suffix }
 import ./stream_files
 import ./tracks
 
