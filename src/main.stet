@@ -65,7 +65,7 @@ fn join(folder: Path, out: Path, options: Join) -> Summary {
   }
 
   var (all, sources) = folders.open(folder)
-  if folders.is_input(out, folder, all) { fail Unusable { message: "--out is one of the inputs" } }
+  if sources.is_input(out) { fail Unusable { message: "--out is one of the inputs" } }
   packing.pack_named(edit all, options.pack) catch unknown {
     fail Unusable { message: "--pack has to name a track, and none is named \"{unknown.name}\"" }
   }

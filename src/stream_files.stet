@@ -3,12 +3,12 @@
 import io
 import system
 import ./checker { Checker, Event, Summary }
-import ./folders { Sources }
 import ./originals { Mismatch, Originals }
 import ./packets
 import ./plans { Plan }
 import ./reports
 import ./rules
+import ./sources { Sources }
 import ./streams
 import ./tracks { Track }
 import ./writer

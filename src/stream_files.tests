@@ -1,21 +1,15 @@
 import runtime
 import sim
-import system { FakeDisk }
 import tasks
+import ./folders { disk_with_a_track }
 import ./samples { slot_each_ms }
 
-with Fs, Disk, FileInfo, FileControl = FakeDisk.new()
+with Fs, Disk, FileInfo, FileControl = disk_with_a_track()
 
 test "a file that has just been opened meets the condition of the claim on check" {
   io.save("stream", "WEAV")
   input = io.reader_or_stdin("stream")
   expect input.position() == 0 and input.end == system.no_limit
-}
-
-fn write_three_byte_track() {
-  io.make_folders("in")
-  io.save("in/a.frames", "buffer 9\n3 0")
-  io.save("in/a.data", "abc")
 }
 
 fn save_two_bytes() {
@@ -26,7 +20,6 @@ fn save_two_bytes() {
 
 test "a sound stream that has lost a byte of its track isn't saved" {
   sim.allow_panics(1)
-  write_three_byte_track()
   expect tasks.isolated(() => save_two_bytes()) fails tasks.StopReport { .. }
   expect runtime.last_stop() is some(stop) and stop.message.contains("differs from its tracks")
   expect not io.exists("out")
@@ -40,7 +33,6 @@ fn save_a_microsecond_short() {
 
 test "a sound stream that misses its margin isn't saved" {
   sim.allow_panics(1)
-  write_three_byte_track()
   expect tasks.isolated(() => save_a_microsecond_short()) fails tasks.StopReport { .. }
   expect runtime.last_stop() is some(stop) and stop.message.contains("misses its margin")
   expect not io.exists("out")
