@@ -2,6 +2,7 @@
 # Weaves a film's picture, sound and subtitles with the built program, $PROGRAM, and separates them
 # again. It runs in an empty folder. The film lasts ten minutes, unless MINUTES says otherwise.
 set -eu
+. "$(dirname "$0")/helpers.sh"
 seconds=$((${MINUTES:-10} * 60))
 
 # Makes a track from its name, buffer, frames a second, and an awk expression for frame n's size.
@@ -30,9 +31,7 @@ diff -r film back
 micros=$(awk '/^startup delay/ { printf "%.0f", $3 * 1000000 }' joined)
 "$PROGRAM" join film --rate 4.5M --max-delay "${micros}us" --out /dev/null > again
 cmp joined again
-code=0
-"$PROGRAM" join film --rate 4.5M --max-delay "$((micros - 1000))us" --out late.weave 2> err || code=$?
-test "$code" = 1
+expect_exit 1 "$PROGRAM" join film --rate 4.5M --max-delay "$((micros - 1000))us" --out late.weave
 grep -q 'frame [0-9]* of [a-z]* would be late' err
 test ! -e late.weave
 

@@ -1,6 +1,7 @@
 #!/bin/sh
 # Runs the built program, $PROGRAM, at the limits of the format. It runs in an empty folder.
 set -eu
+. "$(dirname "$0")/helpers.sh"
 
 # The most tracks, each with the longest name, and a buffer that's nearly always full.
 mkdir many
@@ -24,15 +25,11 @@ diff -r many packed
 
 echo 'buffer 0' > many/extra.frames
 : > many/extra.data
-code=0
-"$PROGRAM" join many --rate 25M --out many.weave 2> err || code=$?
-test "$code" = 2
+expect_exit 2 "$PROGRAM" join many --rate 25M --out many.weave
 grep -q 'but found 256' err
 
-# The largest frame and buffer, at the lowest rate and the highest. The data file is sparse.
-mkdir large
-printf 'buffer 4294967295\n4294967295 0\n0 281474976.710655\n' > large/a.frames
-truncate -s 4294967295 large/a.data
+# The largest frame and buffer, at the lowest rate and the highest.
+make_largest_track large
 "$PROGRAM" join large --rate 1 --out /dev/null > report
 grep -qF 'startup delay: 35298532576.000000 s (23,469,769 packets)' report
 "$PROGRAM" join large --rate 4294967295 --out /dev/null > report
@@ -42,8 +39,6 @@ grep -q '^a  *2  *4294967295  *4294967295  *4294967295 ' report
 grep -qx 'packed a: 23,469,767 packets instead of 23,469,768' report
 
 # The delay that's suggested can be given as the ceiling, even if it's a thousand years.
-code=0
-"$PROGRAM" join large --rate 1 --max-delay 1s --out /dev/null 2> err || code=$?
-test "$code" = 1
+expect_exit 1 "$PROGRAM" join large --rate 1 --max-delay 1s --out /dev/null
 grep -qF 'A startup delay of 35298532576.000000 s would do' err
 "$PROGRAM" join large --rate 1 --max-delay 35298532576.000000s --out /dev/null > report

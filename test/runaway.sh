@@ -2,13 +2,12 @@
 # Gives the built program, $PROGRAM, due times that call for terabytes of padding. It has to refuse
 # them without working through that. It runs in an empty folder.
 set -eu
+. "$(dirname "$0")/helpers.sh"
 
 # Takes a rate, a list of two 10-byte frames, the message, and perhaps another option.
 expect_refusal() {
   printf "$2" > in/a.frames
-  code=0
-  (ulimit -t 3; exec "$PROGRAM" join in --rate "$1" --out /dev/null ${4-}) > out 2> err || code=$?
-  test "$code" = 2
+  expect_exit 2 within_cpu_seconds 3 "$PROGRAM" join in --rate "$1" --out /dev/null ${4-}
   test ! -s out
   test "$(cat err)" = "weave: $3"
 }
