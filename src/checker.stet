@@ -266,7 +266,7 @@ fn Checker.accept_first(edit self, packet: [u8]) fails Problem {
 fn Checker.add_track(edit self, packet: [u8], stream: StreamHeader) -> TrackHeader fails Problem {
   require packet.size == packets.size
   proved require @stopped_by is none, @header == stream, @receivers.size < stream.track_count
-  proved require streams.carries_on(@passed.stream, packet)
+  proved require streams.continues_chain(@passed.stream, packet)
   spec earlier = old @passed.stream
   claim succeeds == streams.is_new_track(earlier, packet)
   claim if succeeds { @passed.stream == earlier + [packet] } else { @passed.stream == earlier }
@@ -289,7 +289,7 @@ inline fn Checker.deliver(edit self, packet: [u8], delay: Size, edit pieces: Lis
   proved require @header is some(header)
     and header.delay == delay
     and @receivers.size == header.track_count
-  proved require streams.carries_on(@passed.stream, packet)
+  proved require streams.continues_chain(@passed.stream, packet)
   spec earlier = old @passed.stream
   claim succeeds == streams.can_be_played(earlier, packet)
   claim if succeeds { @passed.stream == earlier + [packet] } else { @passed.stream == earlier }
@@ -422,7 +422,7 @@ inline fn Receiver.receive_part(
   if @remaining == 0 {
     @buffer.complete_frame(due)
     @completed += 1
-    @unpacked += packets.in_frame(frame.size)
+    @unpacked += packets.needed_unpacked(frame.size)
     @least_margin = min(@least_margin else due - end, due - end)
   }
 

@@ -21,7 +21,9 @@ pub type Offset = u8 where it <= body_size - shared_label_size
 pub fn in_header(track_count: Size) -> Int { 1 + track_count }
 
 // Returns how many packets a frame takes unpacked. Even an empty frame needs one, for its label.
-pub fn in_frame(frame_size: u32) -> Int { (Int(frame_size) + label_size).ceil_div(body_size) }
+pub fn needed_unpacked(frame_size: u32) -> Int {
+  (Int(frame_size) + label_size).ceil_div(body_size)
+}
 
 // Returns where a frame's bytes begin in the body of the packet that has its label.
 pub fn label_end(offset: Offset) -> Size {
@@ -86,7 +88,7 @@ pub fn that_fit(frame: Frame, shared: Size, room: u32) -> Size {
   max(min((room + lead(frame)) / body_size, owned_by(frame) - 1), 0)
 }
 
-expect [0, 173, 174, 356, 357].map(bytes => in_frame(u32(bytes))) == [1, 1, 2, 2, 3]
+expect [0, 173, 174, 356, 357].map(bytes => needed_unpacked(u32(bytes))) == [1, 1, 2, 2, 3]
 
 const alone = Frame { size: 400, due: 0 }
 const sharer = Frame { size: 300, due: 0, offset: 44 }

@@ -105,7 +105,7 @@ pub spec fn packets_sent(bursts: [Burst], track: Int) -> Int {
 }
 
 // Whether a burst begins with the packet of its track that comes after the `earlier` bursts' ones.
-pub spec fn carries_on(burst: Burst, earlier: [Burst], all: [Track]) -> Bool {
+pub spec fn resumes_track(burst: Burst, earlier: [Burst], all: [Track]) -> Bool {
   burst.track < all.size
     and burst.frame <= all[burst.track].frames.size
     and packets_sent(earlier, burst.track)
@@ -113,7 +113,7 @@ pub spec fn carries_on(burst: Burst, earlier: [Burst], all: [Track]) -> Bool {
 }
 
 pub spec fn are_in_order(bursts: [Burst], all: [Track]) -> Bool {
-  every i, burst in bursts { carries_on(burst, bursts[..i], all) }
+  every i, burst in bursts { resumes_track(burst, bursts[..i], all) }
 }
 
 // Whether every packet of every track goes once, in order, in time and into a buffer that has room.

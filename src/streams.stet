@@ -150,13 +150,13 @@ pub spec fn is_whole(stream: [Packet]) -> Bool {
 }
 
 // Whether a packet's checksum follows from the `earlier` ones', and the stream hasn't ended.
-pub spec fn carries_on(earlier: [Packet], packet: Packet) -> Bool {
+pub spec fn continues_chain(earlier: [Packet], packet: Packet) -> Bool {
   container.verify(packet, last_checksum(earlier)) is not none and not is_whole(earlier)
 }
 
 // Whether a packet keeps the rules if it comes straight after the `earlier` ones.
 pub spec fn may_follow(earlier: [Packet], packet: Packet) -> Bool {
-  if not carries_on(earlier, packet) { return false }
+  if not continues_chain(earlier, packet) { return false }
   if earlier.is_empty() { return is_first_packet(packet) }
   if earlier.size < header_size(earlier) { return is_new_track(earlier, packet) }
   packet[0] == container.padding or can_be_played(earlier, packet)
@@ -219,19 +219,19 @@ pub spec fn holds(stream: [Packet], all: [Track], contents: [List<u8>]) -> Bool 
 }
 
 // Cuts a file into packets.
-pub spec fn packets_in(bytes: [u8]) -> List<Packet> {
+pub spec fn cut_into_packets(bytes: [u8]) -> List<Packet> {
   last = bytes.size - packets.size
-  if last < 0 { [] } else { packets_in(bytes[..last]) + [bytes[last..]] }
+  if last < 0 { [] } else { cut_into_packets(bytes[..last]) + [bytes[last..]] }
 }
 
 pub spec fn is_sound_file(bytes: [u8]) -> Bool {
-  bytes.size % packets.size == 0 and is_sound(packets_in(bytes))
+  bytes.size % packets.size == 0 and is_sound(cut_into_packets(bytes))
 }
 
 pub proof fn cuts_back(stream: [Packet]) {
   about bytes_of(stream)
   claim bytes_of(stream).size == stream.size * packets.size
-  claim packets_in(bytes_of(stream)) == stream
+  claim cut_into_packets(bytes_of(stream)) == stream
 }
 
 // Each packet of a sound file may follow those before it.
@@ -251,10 +251,10 @@ proof fn packet_at(contents: [u8], index: Int) {
   spec at = index * packets.size
 
   require contents.size % packets.size == 0,
-    has_no_fault(packets_in(contents)),
+    has_no_fault(cut_into_packets(contents)),
     0 <= at < contents.size
 
-  claim may_follow(packets_in(contents[..at]), contents[at..at + packets.size])
+  claim may_follow(cut_into_packets(contents[..at]), contents[at..at + packets.size])
 
   if at + packets.size < contents.size {
     packet_at(contents[..contents.size - packets.size], index)

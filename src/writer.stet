@@ -201,16 +201,16 @@ pub fn write<E>(
   // The stream reads back as the very tracks and bytes that went into it, and the checker passes
   // it.
   claim if succeeds {
-    streams.holds(streams.packets_in(result.bytes), all, result.given)
+    streams.holds(streams.cut_into_packets(result.bytes), all, result.given)
   }
 
   claim if succeeds {
-    streams.header_of(streams.packets_in(result.bytes)) == header_for(all, plan)
+    streams.header_of(streams.cut_into_packets(result.bytes)) == header_for(all, plan)
   }
 
   claim if succeeds and have_different_names(all) { streams.is_sound_file(result.bytes) }
   claim if succeeds {
-    streams.keeps_margin(streams.packets_in(result.bytes), plan.margin)
+    streams.keeps_margin(streams.cut_into_packets(result.bytes), plan.margin)
   }
 
   claim if succeeds { result.bytes.size == sizes.of_stream(all, plan) }

@@ -336,7 +336,7 @@ pub proof fn a_full_buffer_stops_everyone(
   if last.track != track or last.slot >= rival.delay + slot { return }
 
   sent_at_the_ends(earlier, 1 + all.size, track, rival.delay + slot)
-  prove rules.carries_on(last, earlier, all)
+  prove rules.resumes_track(last, earlier, all)
   if last.frame < frame {
     first_frames_have_fewer(frames, last.frame + 1, frame)
   } else if last.frame > frame {

@@ -157,7 +157,7 @@ proof fn after_padding(
   given: [List<u8>],
 ) {
   require is_start(earlier, all, header), carries(earlier, bursts, all, given)
-  require rules.carries_on(next, bursts, all),
+  require rules.resumes_track(next, bursts, all),
     rules.is_safe(next, all, header.rate, margin, header.delay)
   require container.verify(packet, streams.last_checksum(earlier)) is not none
   require packet[0] == container.padding
@@ -303,7 +303,7 @@ proof fn after_piece(
 
   require is_start(earlier, all, header),
     carries_more(earlier, bursts, all, given, burst.track, sent)
-  require rules.carries_on(burst, bursts, all),
+  require rules.resumes_track(burst, bursts, all),
     rules.is_safe(burst, all, header.rate, margin, header.delay)
   require 0 <= sent < burst.count, earlier.size == burst.slot + sent
   require container.verify(packet, streams.last_checksum(earlier)) is not none
