@@ -13,8 +13,7 @@ None.
 5. The startup delay is no longer than it has to be for those packets and that margin.
 6. The checker passes a file only if it's whole, undamaged and keeps rules 1 and 2 with a margin of 0,
    and no file can crash it, short of using up its memory. The memory of `check` and `split` doesn't
-   grow with the number of empty frames, whatever their due times. It may grow with the other frames
-   that the buffers hold at once.
+   grow with the number of empty frames, whatever their due times.
 7. `join` never writes a stream larger than `--max-size`, and that limit never changes a stream that's
    within it. A refusal gives the exact size, which works as the limit unless it's over 1000000000G.
 8. A packed track never takes more packets than it would unpacked.
@@ -35,11 +34,10 @@ None.
   ends.
 - A buffer holds only the frames' own bytes. A player is assumed to keep their sizes and due times
   elsewhere.
-- A margin only changes when a frame has to be complete. The frame still leaves its buffer whole at its
-  listed due time, and the cut goes by the listed times too.
-- Each frame starts a new packet, unless its track is packed. Then it begins in the packet where the
-  one before it ends, if 11 bytes are left there for its label, and the buffer can hold it whole along
-  with all of the earlier frames, whole, that are due no sooner than that packet.
+- In a packed track, a frame begins in the packet where the one before it ends, if 11 bytes are left
+  there for its label, and the buffer can hold it whole along with all of the earlier frames, whole,
+  that are due no sooner than that packet. Otherwise it starts a new one. This goes by the listed due
+  times, whatever the margin.
 - A packet is due when the first frame that has a part in it is, and a label alone counts as a part.
   "Still to come" counts the missing packets that have a part of the late frame.
 - `--pack` takes a track's exact name, and a repeat changes nothing. The first name that's no track's
@@ -53,19 +51,17 @@ None.
   be negative or go backward, and have at most six decimal places.
 - One UTF-8 byte-order mark at the very start of a .frames file is skipped. Anywhere else outside a
   comment, it's a mistake. In a .data file, it's three bytes like any others.
-- The format allows 255 tracks, frames and buffers of 4,294,967,295 bytes, that many bits a second,
-  and due times of almost nine years. A name is 1 to 160 bytes of UTF-8, with no slash, backslash,
-  line break, control character or direction mark.
 - Messages number frames from 1. Only the first late frame, or a stream's first fault, is reported.
 - The first late frame is the earliest that can't be on time along with all that are due before it.
   Frames that share a due time count in the order of their tracks, and then of their list.
 - A refusal that blames several frames gives their number, empty ones included. That number and all
   counts of bytes are written without commas.
-- If all that rule 11 lists fits and no delay would work, the refusal suggests "a higher rate or larger
-  buffers", even at the highest rate.
+- If no delay would work, the refusal is the same whatever `--max-delay` is. If all that rule 11 lists
+  fits, it suggests "a higher rate or larger buffers", even at the highest rate.
+- A refusal for the frames within the margin suggests a larger buffer or a smaller margin. One for the
+  bytes up to the end of a shared packet also suggests leaving the track unpacked.
 - A margin that isn't 0 begins every refusal for a late frame, even one that's larger than its buffer,
   and no refusal for size. A wrong `--margin` is refused before the tracks are read.
-- `--max-delay` can be up to 36,000 years. If no delay would work, the report says so, whatever it is.
 - Tracks that can't be scheduled are refused for that, whatever their size. So a stream with the delay
   that's suggested may still be over `--max-size`.
 - A refusal for size is made without working through the padding. It names the last frame in the
@@ -77,13 +73,11 @@ None.
 - `join` looks for changes once it has written the whole stream, just before that's synced and named.
   A later change doesn't stop it, and the stream has the tracks as they were read. It names the first
   track's file that has changed, the list before the data, or else the folder if that was swapped.
-- Like `split`, `join` keeps two files open for each track.
 - `join` replaces an existing output, unless that's one of its inputs. `--out /dev/null` just reports,
   and `--max-size` holds for it too.
 - A stream ends with its last frame's last packet, and the checker refuses anything after that.
-- The checker passes a stream with no tracks, and packets whose unused bytes aren't zero, if their
-  checksums are right. So a stream that passes can carry hidden data. In a packed track, a 1 straight
-  after a frame isn't unused if there's room for a label: it begins the next frame.
+- The checker passes a stream with no tracks. It ignores a packet's unused bytes, but in a packed track,
+  a 1 straight after a frame isn't unused if there's room for a label: it begins the next frame.
 - A run that's stopped leaves a hidden, unfinished file or folder, which the next run with that `--out`
   removes. For `split` that's the subfolder .weave-drafts, which is only removed if it has nothing but
   .data and .frames files. If `split` had begun to move its files into place, the folder has to be
