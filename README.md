@@ -102,8 +102,8 @@ the exact size.
     $ tmp/weave join demo --rate 64k --max-size 10k --out tmp/small.weave
     weave: the stream would be 10340 bytes, and --max-size allows 10000. It ends with frame 16 of picture, due at 1.875000 s.
 
-`check` and `split` need none of these options. A stream records its packing, and doesn't record its
-margin.
+`check` and `split` need none of these options, and take a stream of any size. A stream records its
+packing, but not its margin.
 
 ## Limits
 
@@ -182,9 +182,9 @@ stream over the `--max-size` that it read, and it uses just the `--margin` that 
 `split` succeed on a stream only if the checker has passed it. Until then `split` moves no file into
 place, and it never moves one over another file.
 
-**Planning always ends, and the core doesn't crash.** The planner, the checker and the writer can't
-index out of range or overflow, short of a stream so long that a counter runs out. They can still run
-out of memory.
+**Numbers and indexes stay in range** in the planner's, the checker's and the writer's own code, short
+of a stream so long that a counter runs out. Planning always ends. Any of them can still run out of
+memory.
 
 ### Checked on every run
 
@@ -204,7 +204,8 @@ that each list and data file is still the same file, with the same size and modi
 - That each packet is the most urgent one that fits is tested against a plain scheduler. That some
   higher rate gets a late frame there in time, when one is suggested, is tested on small tracks.
 - The layout of a packet and the choice of version are only tested, since the proofs just show that the
-  reader undoes the writer. So is the checksums' catching of damage, and of lost or repeated packets.
+  reader undoes the writer.
+- Tests show that damage, or a lost or repeated packet, makes a checksum wrong.
 - That empty frames cost the checker no memory is proved for its buffers, and tested for the rest of
   it. The memory of `split` was measured by hand.
 - Tests show that a crash or a failing disk leaves `join`'s output old or new, and never half written.
